@@ -20,3 +20,13 @@ pub data Sample { position: Position, torque: i16 }
 
 // A wrist's angles. It's straight when all three are 0.
 pub data Pose { pitch: i32 = 0, yaw: i32 = 0, grip: i32 = 0 }
+
+pub table Direction | sign: Sign {
+  back              | -1
+  forward           | 1
+}
+
+type Sign = Int where -1 <= it <= 1
+
+// How far a motor's target moves in one tick while the driver is testing a tool.
+pub type Nudge = Int where -degree <= it <= degree

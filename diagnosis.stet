@@ -1,0 +1,19 @@
+// Why a tool was refused, or stopped.
+
+pub module
+
+import ./units { Direction }
+
+pub type DiskFault = not_caught | only_friction | holds_only(Direction) | jammed | cable_loose
+
+DiskFault is Shown {
+  fn text(self) -> Text {
+    match self {
+      :not_caught => "its peg never caught"
+      :only_friction => "it met friction, which didn't push back as a stop or a cable does"
+      :holds_only(direction) => "it only holds when turned {direction.name}, so its peg is slipping"
+      :jammed => "it stops short of its travel"
+      :cable_loose => "it turns too far, so its cable is broken or loose"
+    }
+  }
+}

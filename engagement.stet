@@ -1,0 +1,111 @@
+// Gets one disk's peg to catch, and proves that it has.
+//
+// The motor wiggles: it sweeps back until it meets the proof torque, and then forward. A sweep is
+// long enough to pass the hole and carry the tool's disk on to its back stop or its taut cable.
+// Friction can reach the same torque, so the motor then eases off. A stop or a cable goes on
+// pushing against it as it retreats, whereas friction changes sides.
+
+import ./diagnosis { DiskFault }
+import ./tool { Load, Tool }
+import ./units { Direction, Nudge, Position, Sample, degree, full_turn }
+
+// A peg can skip over its hole, or meet something else first, so one round isn't enough.
+const max_rounds = 3
+const sweep_margin = 10 * degree
+
+const fastest_sweep = 400
+const slowest_sweep = 20
+const easing_speed = 20
+
+// This is well past the distance over which friction itself feels like a spring.
+const easing_distance = degree / 2
+
+// What one sweep found.
+type Finding = nothing | friction | held(Position)
+
+// The peak is where the motor met the proof torque.
+data Retreat { peak: Position, has_held: Bool }
+
+type Stage =
+  | sweeping(Size)  // How far it has gone.
+  | easing(Retreat)
+  | engaged
+
+pub type Probe {
+  stage: Stage = :sweeping(0),
+  direction: Direction = :back,
+  back_finding: Finding = :nothing,
+  round: Int = 1,
+} where 1 <= round <= max_rounds
+
+pub fn Probe.new() -> Probe { Probe {} }
+
+pub fn Probe.is_engaged(self) -> Bool { @stage is :engaged }
+
+// Takes one tick's sample, and returns how far to move the motor's target.
+pub fn Probe.step(edit self, sample: Sample, tool: Tool) -> Nudge fails DiskFault {
+  sign = @direction.sign
+  load = sign * sample.torque
+  proof = tool.torques.proof
+  match @stage {
+    :sweeping(swept) => {
+      if load >= proof {
+        @stage = :easing(Retreat { peak: sample.position, has_held: true })
+      } else if swept >= full_turn + tool.max_travel + sweep_margin {
+        @end_sweep(:nothing, tool)
+      } else {
+        speed = sweep_speed(load, proof)
+        @stage = :sweeping(swept + speed)
+        return sign * speed
+      }
+    }
+    :easing(retreat) => {
+      // The retreat is finished even once it has shown friction, to get the peg off a rough patch.
+      has_held = retreat.has_held and 4 * load >= proof
+      if sign * (retreat.peak - sample.position) < easing_distance {
+        @stage = :easing(Retreat { peak: retreat.peak, has_held })
+        return -sign * easing_speed
+      }
+
+      @end_sweep(if has_held { :held(retreat.peak) } else { :friction }, tool)
+    }
+    :engaged => {}
+  }
+
+  0
+}
+
+// The motor slows as the load rises, so that it doesn't ram a stiff stop.
+fn sweep_speed(load: Int, proof: Load) -> Nudge {
+  require -32_768 <= load <= 32_768
+
+  (2 * (proof - load)).clamp(slowest_sweep, fastest_sweep)
+}
+
+fn Probe.end_sweep(edit self, finding: Finding, tool: Tool) fails DiskFault {
+  if @direction is :back {
+    self = Probe { direction: :forward, back_finding: finding, round: @round }
+  } else if round_fault(@back_finding, finding, tool) is some(fault) {
+    // Both directions have to hold in one round, since a peg that held earlier may have come out.
+    if @round == max_rounds { fail fault }
+    self = Probe { round: @round + 1 }
+  } else {
+    @stage = :engaged
+  }
+}
+
+fn round_fault(back: Finding, forward: Finding, tool: Tool) -> DiskFault? {
+  match (back, forward) {
+    (:held(stop), :held(taut)) => travel_fault(taut - stop, tool)
+    (:friction, _) | (_, :friction) => :only_friction
+    (:held(_), :nothing) => :holds_only(:back)
+    (:nothing, :held(_)) => :holds_only(:forward)
+    (:nothing, :nothing) => :not_caught
+  }
+}
+
+fn travel_fault(travel: Int, tool: Tool) -> DiskFault? {
+  if travel < tool.min_travel { return :jammed }
+  if travel > tool.max_travel { return :cable_loose }
+  none
+}

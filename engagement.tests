@@ -1,0 +1,90 @@
+import ./catalog { forceps }
+import ./simulation/disk { Build, Disk, Patch }
+
+// Probes a simulated disk to the end, and returns how many ticks that took.
+fn probe(build: Build, seed: Int = 0) -> Int fails DiskFault {
+  tool = forceps()
+  var disk = Disk(build, seed: seed), probe = Probe(), target = 0, ticks = 0
+  while not probe.is_engaged() {
+    sample = disk.sense()
+    expect Int(sample.torque).abs() <= tool.torques.overload
+    target += probe.step(sample, tool)
+    disk.drive(target)
+    ticks += 1
+  }
+
+  expect disk.is_caught
+  ticks
+}
+
+type AnyAngle = Int where 0 <= it < full_turn
+type AnyStart = Int where 0 <= it <= 120 * degree
+type Friction = Int where 0 <= it <= 390
+
+test "a sound disk engages in two seconds from any angle" (
+  hole: AnyAngle,
+  start: AnyStart,
+  seed: u8,
+) {
+  expect probe(Build { hole, start }, seed) <= 2000
+}
+
+test "a peg that skips its hole gets more tries" {
+  expect probe(Build { hole: each(0, 100, 250) * degree, misses: each(1, 2, 3) }) succeeds
+}
+
+test "heavy friction below the proof torque only slows it" {
+  expect probe(Build { face_friction: 200 }) succeeds
+}
+
+test "a rough patch or a bump that blocks the first sweep is left the other way" {
+  patch = Patch { from: -40 * degree, width: 5 * degree, friction: 300 }
+  expect probe(Build { face: :rough(patch) }) succeeds
+  expect probe(Build { face: :bump(-40 * degree) }) succeeds
+}
+
+test "friction is never taken for engagement" (
+  face_friction: Friction,
+  from: AnyAngle,
+  width: AnyAngle,
+  friction: Friction,
+) {
+  build = Build { misses: 99, face_friction, face: :rough(Patch { from, width, friction }) }
+  expect probe(build) fails :not_caught | :only_friction
+}
+
+test "a patch that stops the motor just where the real stops would be is still friction" {
+  patch = Patch { from: 70 * degree, width: 225 * degree, friction: 300 }
+  expect probe(Build { misses: 99, face: :rough(patch) }) fails :only_friction
+}
+
+test "a bump that pushes back from both sides isn't engagement" {
+  expect probe(Build { misses: 99, face: :bump(each(20, 180, 340) * degree) }) fails :cable_loose
+}
+
+test "each failure has its own diagnosis" {
+  expect probe(Build { misses: 99 }) fails :not_caught
+  expect probe(Build { face_friction: 300 }) fails :only_friction
+  expect probe(Build { pops_out_at: 150 }) fails :holds_only(:back)
+  expect probe(Build { slack: 70 * degree }) fails :jammed
+  expect probe(Build { slack: 170 * degree }) fails :cable_loose
+  expect probe(Build { cable_stiffness: 0 }) fails :cable_loose
+}
+
+fn probe_with_stuck_sensor(torque: i16) fails DiskFault {
+  var probe = Probe(), position = 0
+  while not probe.is_engaged() {
+    position += probe.step(Sample { position, torque }, forceps())
+  }
+}
+
+test "a sensor that's stuck at a high torque proves one direction, which isn't enough" {
+  expect probe_with_stuck_sensor(250) fails :holds_only(:forward)
+  expect probe_with_stuck_sensor(-250) fails :holds_only(:back)
+}
+
+test "the travel may be anywhere in the tool's range" {
+  expect travel_fault(109_999, forceps()) == :jammed
+  expect travel_fault(each(110_000, 160_000), forceps()) is none
+  expect travel_fault(160_001, forceps()) == :cable_loose
+}
