@@ -4,7 +4,17 @@ pub module
 
 import ./units { Direction }
 
-pub type DiskFault = not_caught | only_friction | holds_only(Direction) | jammed | cable_loose
+pub type DiskFault =
+  | not_caught
+  | only_friction
+  | holds_only(Direction)
+  | jammed
+  | cable_loose
+  | stays_loaded
+  | tension_lost
+  | cable_drags
+  | too_stretchy
+  | too_stiff
 
 DiskFault is Shown {
   fn text(self) -> Text {
@@ -14,6 +24,11 @@ DiskFault is Shown {
       :holds_only(direction) => "it only holds when turned {direction.name}, so its peg is slipping"
       :jammed => "it stops short of its travel"
       :cable_loose => "it turns too far, so its cable is broken or loose"
+      :stays_loaded => "its torque doesn't fall as its cable is paid out"
+      :tension_lost => "its cable lost tension, so it has broken or the peg has come out"
+      :cable_drags => "its cable has too much friction"
+      :too_stretchy => "its cable stretches too much, and may be frayed"
+      :too_stiff => "its cable stretches too little, and may be snagged"
     }
   }
 }
