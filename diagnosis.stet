@@ -32,3 +32,14 @@ DiskFault is Shown {
     }
   }
 }
+
+pub type MemoryFault = silent | unsteady
+
+MemoryFault is Shown {
+  fn text(self) -> Text {
+    match self {
+      :silent => "doesn't answer"
+      :unsteady => "reads differently each time, so its contacts may be dirty"
+    }
+  }
+}
