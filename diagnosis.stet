@@ -33,13 +33,14 @@ DiskFault is Shown {
   }
 }
 
-pub type MemoryFault = silent | unsteady
+pub type MemoryFault = silent | unsteady | ignores_writes
 
 MemoryFault is Shown {
   fn text(self) -> Text {
     match self {
       :silent => "doesn't answer"
       :unsteady => "reads differently each time, so its contacts may be dirty"
+      :ignores_writes => "doesn't keep what is written to it"
     }
   }
 }

@@ -1,0 +1,40 @@
+// A tool's use count, in the second half of its memory.
+//
+// Each rated use has a slot of two bytes: the arm that took it, and then its mark. The count is how
+// many marks are still `unused`, so spending a use changes it through just one byte. However that
+// byte is torn by a removal, the count has fallen by one or not at all.
+
+pub module
+
+import ./tool { Memory, Tool, Uses, encode, max_uses }
+
+const tally_at = 128
+
+// Neither is 0 or 0xff, which is how a blank memory or an open contact reads.
+pub const unused: u8 = 0xa5
+pub const used: u8 = 0x5a
+
+// Names a driver in the slots that it takes. Drivers that share tools need different ones.
+pub type Arm = u8 where 1 <= it <= 254
+pub type Slot = Int where 0 <= it < max_uses
+
+pub fn arm_address(slot: Slot) -> u8 { u8(tally_at + 2 * slot) }
+pub fn mark_address(slot: Slot) -> u8 { u8(tally_at + 2 * slot + 1) }
+
+// Returns the memory of a tool as it leaves the factory.
+pub fn new_memory(tool: Tool) -> Memory {
+  var memory = encode(tool)
+  for slot in 0..tool.rated_uses { memory[mark_address(slot)] = unused }
+  memory
+}
+
+pub fn is_unused(memory: Memory, slot: Slot) -> Bool { memory[mark_address(slot)] == unused }
+
+pub fn uses_left(memory: Memory, rated_uses: Uses) -> Uses {
+  var count = 0
+  for slot in 0..rated_uses {
+    if is_unused(memory, slot) { count += 1 }
+  }
+
+  count
+}
