@@ -2,7 +2,27 @@
 
 pub module
 
-import ./units { Direction }
+import ./tool { Unreadable }
+import ./units { Direction, DiskIndex }
+
+pub type Diagnosis =
+  | memory(MemoryFault)
+  | description(Unreadable)
+  | used_up
+  | disk(DiskIndex, DiskFault)
+
+Diagnosis is Shown {
+  fn text(self) -> Text {
+    match self {
+      :memory(fault) => "the tool's memory {fault}"
+      :description(:unknown_format) => "the tool's memory is blank, or in an unknown format"
+      :description(:bad_checksum) => "the tool's description is damaged"
+      :description(:bad_setting(setting)) => "the tool's description has unusable {setting.name}"
+      :used_up => "the tool has no uses left"
+      :disk(index, fault) => "disk {index}: {fault}"
+    }
+  }
+}
 
 pub type DiskFault =
   | not_caught
@@ -15,6 +35,8 @@ pub type DiskFault =
   | cable_drags
   | too_stretchy
   | too_stiff
+  | overloaded
+  | motor_stalled
 
 DiskFault is Shown {
   fn text(self) -> Text {
@@ -29,6 +51,8 @@ DiskFault is Shown {
       :cable_drags => "its cable has too much friction"
       :too_stretchy => "its cable stretches too much, and may be frayed"
       :too_stiff => "its cable stretches too little, and may be snagged"
+      :overloaded => "its torque is over the tool's limit"
+      :motor_stalled => "its motor isn't following its target"
     }
   }
 }

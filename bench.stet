@@ -1,0 +1,93 @@
+// A simulated bench: four motors, and a tool that can be snapped onto them and pulled off.
+
+pub module
+
+import ./simulation/chip
+import ./simulation/disk
+import ./tally { new_memory, uses_left }
+import ./tool { Memory, Tool, Uses }
+import ./units { Pose, disk_count }
+import ./wrist { Driver, Output, Sensors, Status }
+
+pub type Condition = chip.Condition
+
+pub type Face = disk.Face
+
+pub type Build = disk.Build
+pub type Chip = chip.Chip
+pub type Disk = disk.Disk
+pub type Patch = disk.Patch
+
+// A tool as a physical thing, which may not live up to its description.
+pub data Specimen { tool: Tool, builds: [Build; disk_count], chip: Chip }
+
+pub fn Specimen.new(tool: Tool, builds: [Build; disk_count] = [Build {}; disk_count]) -> Specimen {
+  Specimen { tool, builds, chip: Chip(new_memory(tool)) }
+}
+
+pub fn Specimen.uses_left(self) -> Uses { uses_left(@chip.memory, @tool.rated_uses) }
+
+pub type Bench {
+  pub driver: Driver,
+  pub specimen: Specimen,
+  pub disks: [Disk; disk_count],
+  pub readonly is_attached: Bool = false,
+  seed: Int,
+}
+
+// The tool starts off the motors. The seed decides the sensors' noise.
+pub fn Bench.new(driver: Driver, specimen: Specimen, seed: Int = 0) -> Bench {
+  Bench { driver, specimen, disks: [Disk(Build {}); disk_count], seed }
+}
+
+// Snaps the tool on, with its wrist held straight in a cannula until the driver is ready.
+pub fn Bench.attach(edit self) {
+  for i, build in @specimen.builds {
+    @seed +%= 1
+    @disks[i] = Disk(build, @disks[i].position, @seed)
+  }
+
+  @is_attached = true
+}
+
+// Pulls the tool off, for one tick at least. A byte that was being written is left as `torn`, or
+// unchanged if that's none.
+pub fn Bench.remove(edit self, torn: u8? = none) {
+  @specimen.chip.disconnect(torn)
+  @is_attached = false
+  _ = @tick()
+}
+
+pub fn Bench.tick(edit self, request: Pose = Pose {}) -> Output {
+  output = @driver.tick(@sense(), request)
+  @apply(output)
+  output
+}
+
+// Ticks until the driver is ready or has failed, and returns which.
+pub fn Bench.start_up(edit self) -> Status {
+  require @is_attached
+
+  while @driver.status() is not (:ready | :failed(_)) { _ = @tick() }
+  @driver.status()
+}
+
+// These are the two halves of a tick, for a program that calls the driver itself.
+pub fn Bench.sense(edit self) -> Sensors {
+  Sensors {
+    is_tool_present: @is_attached,
+    disks: [@disks[0].sense(), @disks[1].sense(), @disks[2].sense(), @disks[3].sense()],
+    reply: @specimen.chip.poll(),
+  }
+}
+
+pub fn Bench.apply(edit self, output: Output) {
+  if output.transfer is some(transfer) { @specimen.chip.start(transfer) }
+  if not output.is_powered { return }
+
+  tool = @specimen.tool
+  for i in 0..disk_count {
+    if output.motion is not :refused { @disks[i].free_wrist(tool.torques.pretension, tool.flex) }
+    @disks[i].drive(output.targets[i])
+  }
+}

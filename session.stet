@@ -1,0 +1,152 @@
+// The part of a tool's stay in which the motors are powered: from the first wiggle until it's
+// removed or fails.
+
+import ./bus { Reply, Transfer }
+import ./charge { Charge }
+import ./diagnosis { Diagnosis, DiskFault }
+import ./engagement { Probe }
+import ./ledger { Ledger }
+import ./motion { Fraction, Mover }
+import ./tally { Slot }
+import ./tension { Calibration, Tensioner, is_slack }
+import ./tool { Tool }
+import ./units { Pose, Sample, Target, degree, disk_count }
+
+// This is five ticks' travel at the highest speed that a tool may ask for.
+const max_lag = 10 * degree
+
+// A cable's load may dip for a moment as the wrist reverses.
+const max_slack_ticks = 10
+
+pub type Samples = [Sample; disk_count]
+pub type Targets = [Target; disk_count]
+pub type Calibrations = [Calibration; disk_count]
+
+type SlackTicks = Int where 0 <= it <= max_slack_ticks
+
+// Four tensioned cables.
+pub type Cables {
+  pub readonly calibrations: Calibrations,
+  mover: Mover,
+  slack_ticks: [SlackTicks; disk_count] = [0; disk_count],
+}
+
+// A session goes through these in order. The use is charged last, so a tool that fails a check
+// keeps it.
+pub type Stage =
+  | engaging([Probe; disk_count])
+  | tensioning([Tensioner; disk_count])
+  | charging(Cables, Charge)
+  | ready(Cables)
+
+pub type Session {
+  pub readonly tool: Tool,
+  pub readonly targets: Targets,
+  pub readonly stage: Stage = :engaging([Probe(); disk_count]),
+  slot: Slot,
+}
+
+pub fn Session.new(tool: Tool, slot: Slot, samples: Samples) -> Session {
+  Session { tool, targets: at_rest(samples), slot }
+}
+
+// Returns targets that leave the motors where they are.
+pub fn at_rest(samples: Samples) -> Targets {
+  [samples[0].position, samples[1].position, samples[2].position, samples[3].position]
+}
+
+// Does all of a tick's work that doesn't depend on the request, and returns the transfer to start.
+pub fn Session.advance(edit self, samples: Samples, reply: Reply, edit ledger: Ledger) -> Transfer?
+    fails Diagnosis {
+  for i, sample in samples {
+    if motor_fault(sample, @targets[i], @tool) is some(fault) { fail :disk(i, fault) }
+  }
+
+  match edit @stage {
+    :engaging(probes) => {
+      engage(edit probes, edit @targets, samples, @tool)
+      if probes.all(probe => probe.is_engaged()) { @stage = :tensioning(tensioners_at(@targets)) }
+    }
+    :tensioning(tensioners) => {
+      calibrations = tension(edit tensioners, edit @targets, samples, @tool) else return none
+      ledger.open(@tool.serial, @slot)
+      @stage = :charging(Cables(@tool, calibrations), Charge(@slot, ledger.arm))
+    }
+    :charging(cables, charge) => {
+      cables.watch(samples, @tool)
+      transfer = charge.step(reply) catch fault { fail :memory(fault) }
+      if not charge.is_confirmed() { return transfer }
+      ledger.close(@tool.serial)
+      @stage = :ready(cables)
+    }
+    :ready(cables) => cables.watch(samples, @tool)
+  }
+
+  none
+}
+
+// Steps the targets toward a request, and returns how much of it fits. Returns none if it's
+// refused.
+pub fn Session.follow(edit self, request: Pose) -> Fraction? {
+  if edit @stage is :ready(cables) {
+    fraction = cables.mover.follow(request)
+    for i in 0..disk_count {
+      @targets[i] = cables.calibrations[i].home + cables.mover.offsets[i]
+    }
+
+    return fraction
+  }
+
+  none
+}
+
+fn motor_fault(sample: Sample, target: Target, tool: Tool) -> DiskFault? {
+  if Int(sample.torque).abs() > tool.torques.overload { return :overloaded }
+  if (target - sample.position).abs() > max_lag { return :motor_stalled }
+  none
+}
+
+fn engage(edit probes: [Probe; disk_count], edit targets: Targets, samples: Samples, tool: Tool)
+    fails Diagnosis {
+  for i in 0..disk_count {
+    targets[i] += probes[i].step(samples[i], tool) catch fault { fail :disk(i, fault) }
+  }
+}
+
+fn tensioners_at(targets: Targets) -> [Tensioner; disk_count] {
+  [Tensioner(targets[0]), Tensioner(targets[1]), Tensioner(targets[2]), Tensioner(targets[3])]
+}
+
+// Returns the calibrations once all four cables are tensioned.
+fn tension(
+  edit tensioners: [Tensioner; disk_count],
+  edit targets: Targets,
+  samples: Samples,
+  tool: Tool,
+) -> Calibrations? fails Diagnosis {
+  for i in 0..disk_count {
+    targets[i] += tensioners[i].step(samples[i], targets[i], tool) catch fault {
+      fail :disk(i, fault)
+    }
+  }
+
+  [a, b, c, d] = tensioners
+  [try a.calibration(), try b.calibration(), try c.calibration(), try d.calibration()]
+}
+
+fn Cables.new(tool: Tool, calibrations: Calibrations) -> Cables {
+  [a, b, c, d] = calibrations
+  Cables { calibrations, mover: Mover(tool, [a.stretch, b.stretch, c.stretch, d.stretch]) }
+}
+
+fn Cables.watch(edit self, samples: Samples, tool: Tool) fails Diagnosis {
+  for i, sample in samples {
+    if not is_slack(sample, tool.torques) {
+      @slack_ticks[i] = 0
+    } else if @slack_ticks[i] < max_slack_ticks {
+      @slack_ticks[i] += 1
+    } else {
+      fail :disk(i, :tension_lost)
+    }
+  }
+}

@@ -1,0 +1,38 @@
+import ./bench { Bench, Build, Specimen }
+import ./catalog { forceps }
+
+fn attached(specimen: Specimen = Specimen(forceps())) -> Bench {
+  var bench = Bench(Driver(1), specimen)
+  bench.attach()
+  bench
+}
+
+test "a sound tool goes through each stage, and loses one use" {
+  var bench = attached(), seen: List<Status> = [bench.driver.status()]
+  for _ in 0..4000 {
+    _ = bench.tick()
+    seen.push(bench.driver.status())
+  }
+
+  seen.dedup()
+  expect seen == [:no_tool, :reading, :engaging, :tensioning, :charging, :ready]
+  expect bench.specimen.uses_left() == 9
+  expect bench.disks.all(disk => disk.is_caught and (disk.tension() - 100.0).abs() <= 3.0)
+}
+
+test "a request is followed, or scaled back" {
+  var bench = attached()
+  expect bench.tick(Pose { yaw: 10 * degree }).motion == :refused
+  expect bench.start_up() == :ready
+  expect bench.tick(Pose { yaw: 10 * degree }).motion == :followed
+  expect bench.tick(Pose { yaw: 100 * degree }).motion is :scaled_back(_)
+}
+
+test "removing the tool stops the motors in the same tick" {
+  var bench = attached()
+  expect bench.start_up() == :ready
+  sensors = Sensors { ..bench.sense(), is_tool_present: false }
+  output = bench.driver.tick(sensors, Pose { yaw: 10 * degree })
+  expect not output.is_powered and output.motion == :refused
+  expect bench.driver.status() == :no_tool
+}
