@@ -9,7 +9,7 @@ import ./ledger { Ledger }
 import ./motion { Fraction, Mover }
 import ./tally { Slot }
 import ./tension { Calibration, Tensioner, is_slack }
-import ./tool { Tool }
+import ./tool { Stretch, Tool, Uses }
 import ./units { Pose, Sample, Target, degree, disk_count }
 
 // This is five ticks' travel at the highest speed that a tool may ask for.
@@ -43,11 +43,12 @@ pub type Session {
   pub readonly tool: Tool,
   pub readonly targets: Targets,
   pub readonly stage: Stage = :engaging([Probe(); disk_count]),
+  pub readonly uses_left: Uses,  // Once this session's has been charged.
   slot: Slot,
 }
 
-pub fn Session.new(tool: Tool, slot: Slot, samples: Samples) -> Session {
-  Session { tool, targets: at_rest(samples), slot }
+pub fn Session.new(tool: Tool, slot: Slot, uses_left: Uses, samples: Samples) -> Session {
+  Session { tool, targets: at_rest(samples), uses_left, slot }
 }
 
 // Returns targets that leave the motors where they are.
@@ -135,8 +136,12 @@ fn tension(
 }
 
 fn Cables.new(tool: Tool, calibrations: Calibrations) -> Cables {
+  Cables { calibrations, mover: Mover(tool, stretches(calibrations)) }
+}
+
+pub fn stretches(calibrations: Calibrations) -> [Stretch; disk_count] {
   [a, b, c, d] = calibrations
-  Cables { calibrations, mover: Mover(tool, [a.stretch, b.stretch, c.stretch, d.stretch]) }
+  [a.stretch, b.stretch, c.stretch, d.stretch]
 }
 
 fn Cables.watch(edit self, samples: Samples, tool: Tool) fails Diagnosis {

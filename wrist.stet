@@ -10,9 +10,9 @@ import ./diagnosis
 import ./ledger { Ledger }
 import ./motion
 import ./reader { Reader }
-import ./session { Session, at_rest }
+import ./session { Session, at_rest, stretches }
 import ./tally
-import ./tool { Memory, Tool, Uses, decode }
+import ./tool { Memory, Stretch, Tool, Uses, decode }
 import ./units { Target, disk_count }
 
 pub type Arm = tally.Arm
@@ -45,6 +45,9 @@ pub data Output {
 // A failure lasts until the tool is removed.
 pub type Status = no_tool | reading | engaging | tensioning | charging | ready | failed(Diagnosis)
 
+// What the driver found out about a tool. The uses left don't include the present one.
+pub data Report { tool: Tool, uses_left: Uses, stretches: [Stretch; disk_count] }
+
 type Phase = no_tool | reading(Reader) | powered(Session) | failed(Diagnosis)
 
 pub type Driver { ledger: Ledger, phase: Phase = :no_tool }
@@ -63,6 +66,17 @@ pub fn Driver.status(self) -> Status {
       :charging(_, _) => :charging
       :ready(_) => :ready
     }
+  }
+}
+
+// Returns none unless the driver is ready.
+pub fn Driver.report(self) -> Report? {
+  :powered(session) = @phase else return none
+  :ready(cables) = session.stage else return none
+  Report {
+    tool: session.tool,
+    uses_left: session.uses_left,
+    stretches: stretches(cables.calibrations),
   }
 }
 
@@ -108,5 +122,7 @@ fn Driver.advance(edit self, sensors: Sensors) -> Transfer? fails Diagnosis {
 fn admit(memory: Memory, ledger: Ledger, sensors: Sensors) -> Session fails Diagnosis {
   tool = decode(memory) catch reason { fail :description(reason) }
   slot = ledger.choose_slot(tool, memory) else fail :used_up
-  Session(tool, slot, sensors.disks)
+  var once_charged = copy memory
+  once_charged[tally.mark_address(slot)] = tally.used
+  Session(tool, slot, tally.uses_left(once_charged, tool.rated_uses), sensors.disks)
 }

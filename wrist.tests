@@ -36,3 +36,17 @@ test "removing the tool stops the motors in the same tick" {
   expect not output.is_powered and output.motion == :refused
   expect bench.driver.status() == :no_tool
 }
+
+test "a ready driver reports the tool, its uses and each cable's stretch" {
+  var specimen = Specimen(forceps(serial: 42, rated_uses: 3))
+  specimen.builds[2].cable_stiffness = 15
+  var bench = attached(specimen)
+  expect bench.driver.report() is none
+  expect bench.start_up() == :ready
+
+  report = bench.driver.report() else panic("the driver is ready")
+  expect report.tool.serial == 42 and report.uses_left == 2
+  for i, expected in [6000, 6000, 8000, 6000] {
+    expect (report.stretches[i] - expected).abs() <= 200
+  }
+}
