@@ -1,0 +1,126 @@
+// A tool that fails is stopped, and its diagnosis says which part failed and how.
+
+import wrist { Diagnosis, Pose, Sensors, degree }
+import ../bench { Bench, Build, Specimen }
+import ../catalog { forceps }
+import ../diagnosis { DiskFault }
+import ../tool { Tool }
+import ./helpers { attached, ready }
+
+fn expect_stopped(edit bench: Bench, diagnosis: Diagnosis) {
+  expect bench.driver.status() == :failed(diagnosis)
+  for _ in 0..50 {
+    output = bench.tick(Pose { pitch: 20 * degree })
+    expect output.motion == :refused and not output.is_powered and output.transfer is none
+    for i, disk in bench.disks { expect output.targets[i] == disk.position }
+  }
+
+  expect bench.driver.status() == :failed(diagnosis)
+}
+
+fn expect_refused(specimen: Specimen, diagnosis: Diagnosis) {
+  var bench = attached(specimen)
+  _ = bench.start_up()
+  expect_stopped(edit bench, diagnosis)
+  expect bench.specimen.chip.memory == specimen.chip.memory
+}
+
+const bad_disks: List<(Build, DiskFault)> = [
+  (Build { misses: 99 }, :not_caught),
+  (Build { face_friction: 300 }, :only_friction),
+  (Build { pops_out_at: 150 }, :holds_only(:back)),
+  (Build { slack: 70 * degree }, :jammed),
+  (Build { cable_stiffness: 0 }, :cable_loose),
+  (Build { friction: 30 }, :cable_drags),
+  (Build { cable_stiffness: 10 }, :too_stretchy),
+  (Build { cable_stiffness: 50 }, :too_stiff),
+  (Build { face_friction: 500 }, :overloaded),
+  (Build { is_motor_stuck: true }, :motor_stalled),
+]
+
+test "one bad disk is named, and costs no use" {
+  (build, fault) = bad_disks[each(0..bad_disks.size)]
+  index = each(0..4)
+  var specimen = Specimen(forceps())
+  specimen.builds[index] = build
+  expect_refused(specimen, :disk(index, fault))
+}
+
+test "a bad memory is named" {
+  var specimen = Specimen(forceps())
+  specimen.chip.condition = :dead
+  expect_refused(specimen, :memory(:silent))
+  specimen.chip.condition = :noisy(9999)
+  expect_refused(specimen, :memory(:unsteady))
+  specimen.chip.condition = :write_protected
+  expect_refused(specimen, :memory(:ignores_writes))
+
+  specimen.chip.condition = :sound
+  specimen.chip.memory[40] ^= 1
+  expect_refused(specimen, :description(:bad_checksum))
+  specimen.chip.memory.fill(0xff)
+  expect_refused(specimen, :description(:unknown_format))
+
+  expect_refused(
+    Specimen(Tool { ..forceps(), flex: 700 }),
+    :description(:bad_setting(:cable_limits)),
+  )
+  expect_refused(Specimen(forceps(rated_uses: 0)), :used_up)
+}
+
+test "a cable that snaps, or a peg that comes out, stops the wrist within eleven ticks" {
+  var bench = ready()
+  index = each(0..4)
+  bench.disks[index].build = each(Build { cable_stiffness: 0 }, Build { pops_out_at: 10 })
+  _ = bench.tick()  // The peg comes out as the motor is next driven.
+  for _ in 0..11 { _ = bench.tick(Pose { yaw: 40 * degree }) }
+  expect_stopped(edit bench, :disk(index, :tension_lost))
+}
+
+test "a cable that snaps during the charge stops the session from beginning" {
+  var bench = attached()
+  while bench.driver.status() != :charging { _ = bench.tick() }
+  bench.disks[1].build.cable_stiffness = 0
+  _ = bench.start_up()
+  expect_stopped(edit bench, :disk(1, :tension_lost))
+}
+
+test "brief dips in a cable's load don't add up to a failure" {
+  var bench = ready()
+  for tick in 0..100 {
+    var sensors = bench.sense()
+    if tick % 11 > 0 { sensors.disks[0].torque = 0 }
+    expect bench.driver.tick(sensors, Pose {}).motion == :followed
+  }
+}
+
+test "an overload stops the wrist in the same tick" {
+  var bench = ready()
+  var sensors = bench.sense()
+  sensors.disks[3].torque = 400
+  expect bench.driver.tick(sensors, Pose {}).is_powered
+  sensors.disks[3].torque = each(401, -401, -32_768)
+  expect not bench.driver.tick(sensors, Pose {}).is_powered
+  expect_stopped(edit bench, :disk(3, :overloaded))
+}
+
+test "a motor that stalls in use is noticed" {
+  var bench = ready()
+  bench.disks[2].build.is_motor_stuck = true
+  for _ in 0..25 { _ = bench.tick(Pose { yaw: 40 * degree }) }
+  expect_stopped(edit bench, :disk(2, :motor_stalled))
+}
+
+test "a failure is forgotten once its tool is removed" {
+  var bench = attached(Specimen(forceps(rated_uses: 0)))
+  expect bench.start_up() == :failed(:used_up)
+  bench.remove()
+  bench.specimen = Specimen(forceps(serial: 2))
+  bench.attach()
+  expect bench.start_up() == :ready
+}
+
+test "a diagnosis reads as a sentence" {
+  expect "{Diagnosis.disk(2, :not_caught)}" == "disk 2: its peg never caught"
+  expect "{Diagnosis.memory(:silent)}" == "the tool's memory doesn't answer"
+}
