@@ -1,0 +1,122 @@
+// A tool's use count falls exactly once for each successful session.
+
+import wrist { Driver }
+import ../bench { Bench, Specimen }
+import ../catalog { forceps }
+import ../tally
+import ./helpers { attached }
+
+fn run_until_charging(edit bench: Bench) {
+  while bench.driver.status() is not (:charging | :ready | :failed(_)) { _ = bench.tick() }
+}
+
+test "a tool gives exactly its rated sessions" {
+  var bench = Bench(Driver(1), Specimen(forceps(rated_uses: 3)))
+  for left in [2, 1, 0] {
+    bench.attach()
+    expect bench.start_up() == :ready
+    for _ in 0..200 { expect bench.tick().transfer is none }
+    expect bench.specimen.uses_left() == left and bench.driver.report()?.uses_left == left
+    bench.remove()
+  }
+
+  bench.attach()
+  expect bench.start_up() == :failed(:used_up)
+}
+
+test "a tool that's removed before the charge is untouched" {
+  var bench = attached()
+  while bench.driver.status() != :charging {
+    expect bench.tick().transfer is not some(:write(_, _))
+  }
+
+  bench.remove(torn: 0)
+  expect bench.specimen.chip.memory == tally.new_memory(forceps())
+}
+
+test "a tool that's pulled out at any tick of the charge, and put back, loses one use" {
+  rated = each(1, 10)
+  var charging = attached(Specimen(forceps(rated_uses: rated)))
+  run_until_charging(edit charging)
+
+  tears: [u8?; 4] = [none, 0xff, tally.unused, tally.used]
+  while charging.driver.status() == :charging {
+    for torn in tears {
+      var bench = copy charging
+      bench.remove(torn)
+      bench.attach()
+      expect bench.start_up() == :ready
+      expect bench.specimen.uses_left() == rated - 1
+      expect bench.driver.report()?.uses_left == rated - 1
+    }
+
+    _ = charging.tick()
+  }
+}
+
+test "a driver's restart during the charge costs one use at most, and gives none away" {
+  var charging = attached()
+  run_until_charging(edit charging)
+  while charging.driver.status() == :charging {
+    var bench = copy charging
+    bench.remove(torn: 0xff)
+    left = bench.specimen.uses_left()
+    expect left == 9 or left == 10
+
+    bench.driver = Driver(1)
+    bench.attach()
+    expect bench.start_up() == :ready and bench.specimen.uses_left() == left - 1
+    _ = charging.tick()
+  }
+}
+
+type Which = Int where 0 <= it <= 1
+type ChargeTick = Int where 0 <= it <= 20
+
+// A tool is put on an arm, and pulled off so many ticks into its charge.
+data Visit { tool: Which, arm: Which, ticks: ChargeTick, torn: u8? }
+type Visits = List<Visit> where it.size <= 8
+
+// Returns whether the visit became a session.
+fn visit(edit bench: Bench, edit specimen: Specimen, ticks: Int, torn: u8?) -> Bool {
+  bench.specimen = specimen
+  bench.attach()
+  run_until_charging(edit bench)
+  var has_moved = false
+  for _ in 0..ticks { has_moved = bench.tick().motion != :refused or has_moved }
+  bench.remove(torn)
+  specimen = bench.specimen
+  has_moved
+}
+
+test "two tools that are passed between two arms lose a use for each session" (visits: Visits) {
+  set_time_limit(120s)
+  var tools = [Specimen(forceps(1, 12)), Specimen(forceps(2, 12))], sessions = [0, 0]
+  var arms = [Bench(Driver(1), tools[0]), Bench(Driver(2), tools[0])]
+  for step in visits {
+    if visit(edit arms[step.arm], edit tools[step.tool], step.ticks, step.torn) {
+      sessions[step.tool] += 1
+    }
+
+    // No session is free, and each arm owes the tool one at most.
+    expect 0 <= 12 - tools[step.tool].uses_left() - sessions[step.tool] <= 2
+  }
+
+  for tool in 0..2 {
+    for arm in 0..2 { expect visit(edit arms[arm], edit tools[tool], 100, none) }
+    expect tools[tool].uses_left() == 12 - sessions[tool] - 2
+  }
+}
+
+test "an arm doesn't take another arm's use for its own unconfirmed one" {
+  var tool = Specimen(forceps())
+  var first = Bench(Driver(1), tool), second = Bench(Driver(2), tool)
+
+  // The first arm signs the slot, and is cut off as it writes the mark.
+  expect not visit(edit first, edit tool, 11, none)
+  expect tool.chip.memory[tally.arm_address(0)] == 1 and tool.uses_left() == 10
+
+  expect visit(edit second, edit tool, 100, none)
+  expect visit(edit first, edit tool, 100, none)
+  expect tool.uses_left() == 8
+}
