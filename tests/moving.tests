@@ -1,0 +1,160 @@
+// The wrist moves only once it's ready, goes where it's asked, and survives any input.
+
+import wrist { Output, Pose, Sample, Sensors, degree }
+import ../bench { Bench, Build, Specimen }
+import ../catalog { forceps }
+import ../simulation/disk { Disk }
+import ./helpers { attached, ready }
+
+type AnyAngle = Int where 0 <= it < 360 * degree
+type AnyStart = Int where 0 <= it <= 120 * degree
+type Stiffness = Int where 13 <= it <= 36
+type Friction = Int where 0 <= it <= 16
+type Misses = Int where 0 <= it <= 2
+
+data SoundDisk {
+  hole: AnyAngle,
+  start: AnyStart,
+  stiffness: Stiffness,
+  friction: Friction,
+  misses: Misses,
+}
+
+fn sound_tool(disks: [SoundDisk; 4]) -> Specimen {
+  var specimen = Specimen(forceps())
+  for i, disk in disks {
+    specimen.builds[i] = Build {
+      hole: disk.hole,
+      start: disk.start,
+      cable_stiffness: disk.stiffness,
+      friction: disk.friction,
+      misses: disk.misses,
+    }
+  }
+
+  specimen
+}
+
+test "no request has any effect until every disk has been loaded both ways" (
+  disks: [SoundDisk; 4],
+  request: Pose,
+) {
+  var asked = attached(sound_tool(disks)), unasked = copy asked
+  var least = [0; 4], most = [0; 4]
+  loop {
+    sensors = asked.sense()
+    for i, sample in sensors.disks {
+      least[i] = min(least[i], Int(sample.torque))
+      most[i] = max(most[i], Int(sample.torque))
+    }
+
+    output = asked.driver.tick(sensors, request)
+    if output.motion != :refused { break }
+    expect asked.driver.status() is not :failed(_)
+    expect output == unasked.tick()
+    asked.apply(output)
+  }
+
+  expect least.all(torque => torque <= -220) and most.all(torque => torque >= 220)
+  expect asked.disks.all(disk => disk.is_caught and (disk.tension() - 100.0).abs() <= 3.0)
+}
+
+test "the cables' far ends go where the matrix says, whatever they stretch" (
+  disks: [SoundDisk; 4],
+) {
+  var bench = ready(sound_tool(disks))
+  for _ in 0..200 {
+    _ = bench.tick(Pose { pitch: 40 * degree, yaw: 35 * degree, grip: 10 * degree })
+  }
+
+  // Without the allowance for stretch, the first would be short by up to 2 degrees.
+  for i, expected in [70, -10, 0, -60] {
+    expect (bench.disks[i].cable_travel() - expected * degree).abs() <= degree / 4
+  }
+}
+
+test "no run of requests strains or slackens a sound tool" (
+  disks: [SoundDisk; 4],
+  requests: [Pose; 6],
+) {
+  var bench = ready(sound_tool(disks))
+  for request in requests {
+    for _ in 0..350 {
+      expect bench.tick(request).motion != :refused
+      expect bench.disks.all(disk => 60.0 <= disk.tension() <= 140.0)
+    }
+  }
+}
+
+test "a motor may start far from its encoder's zero" {
+  var bench = Bench(wrist.Driver(1), Specimen(forceps()))
+  bench.disks = [Disk(Build {}, each(-1, 1) * ((1 << 40) - 1000 * degree)); 4]
+  bench.attach()
+  expect bench.start_up() == :ready
+}
+
+// Wild readings soon stop the driver, so this also tries ones that are just within its limits.
+test "whatever the sensors say, no target jumps" (
+  ticks_in: u16,
+  garbage: List<(Sensors, Pose)>,
+  is_plausible: Bool,
+) {
+  var bench = attached(), last = bench.tick()
+  for _ in 0..Int(ticks_in) * 37 % 3500 { last = bench.tick() }
+  for (wild, request) in garbage {
+    sensors = if is_plausible { plausible(wild, last) } else { wild }
+    output = bench.driver.tick(sensors, request)
+    for i, target in output.targets {
+      if output.is_powered and last.is_powered {
+        expect (target - last.targets[i]).abs() <= degree / 2
+      } else {
+        expect target == sensors.disks[i].position
+      }
+    }
+
+    last = output
+  }
+}
+
+fn plausible(wild: Sensors, last: Output) -> Sensors {
+  var sensors = Sensors { ..wild, is_tool_present: true }
+  for i, sample in wild.disks {
+    position = last.targets[i] + sample.position % (10 * degree)
+    sensors.disks[i] = Sample { position, torque: sample.torque % 400 }
+  }
+
+  sensors
+}
+
+// The motors follow their targets here, so that the driver keeps going.
+test "whatever the torques are, start-up ends within 200 seconds" (
+  torques: List<[i8; 4]>,
+  hold: u8,
+) {
+  var bench = attached(), targets = bench.tick().targets
+  for tick in 0..200_000 {
+    var sensors = bench.sense()
+    pattern = if torques.is_empty() {
+      [i8(0); 4]
+    } else {
+      torques[tick / (1 + Int(hold)) % torques.size]
+    }
+
+    for i in 0..4 {
+      sensors.disks[i] = Sample { position: targets[i], torque: 3 * i16(pattern[i]) }
+    }
+
+    output = bench.driver.tick(sensors, Pose {})
+    if output.transfer is some(transfer) { bench.specimen.chip.start(transfer) }
+    if bench.driver.status() is :failed(_) | :ready { break }
+    targets = output.targets
+  }
+
+  expect bench.driver.status() is :failed(_) | :ready
+}
+
+test "friction just under the proof torque is the slowest case, and still ends" {
+  var bench = attached(Specimen(forceps(), [Build { face_friction: 215, misses: 99 }; 4]))
+  for _ in 0..200_000 { _ = bench.tick() }
+  expect bench.driver.status() is :failed(:disk(_, :not_caught))
+}
