@@ -27,9 +27,23 @@ pub type Mover {
   max_step: Step,
   pub readonly offsets: Offsets = [0; disk_count],
 }
+  claim is_within(@offsets, @limits)
+
+spec fn is_within(offsets: Offsets, limits: Limits) -> Bool {
+  every i in 0..disk_count { -limits[i].back <= offsets[i] <= limits[i].forward }
+}
+
+// Whether this mover has the tool's limits.
+pub spec fn Mover.is_for(self, tool: Tool) -> Bool {
+  @max_step == tool.max_step and every i in 0..disk_count {
+    @limits[i].back == tool.cables[i].max_pay_out and @limits[i].forward == tool.cables[i].max_pull
+  }
+}
 
 // Takes the stretch that was measured on each cable.
 pub fn Mover.new(tool: Tool, stretches: [Stretch; disk_count]) -> Mover {
+  claim result.is_for(tool) and result.offsets == [0, 0, 0, 0]
+
   var rows = [Row { pitch: 0, yaw: 0, grip: 0 }; disk_count]
   var limits = [Limit { back: 0, forward: 0 }; disk_count]
   for i, cable in tool.cables {
@@ -57,15 +71,21 @@ fn stretch_gain(tool: Tool, stretch: Stretch) -> Gain {
 
 // Takes one tick's step toward as much of the request as fits, and returns how much that is.
 pub fn Mover.follow(edit self, request: Pose) -> Fraction {
-  wanted = @couple(request)
-  fraction = fraction_within(wanted, @limits)
-  goal = scaled(wanted, fraction)
+  claim result.is_whole() == is_within(@couple(request), @limits)
+  claim every i in 0..disk_count {
+    goal = result.scale(@couple(request)[i])
+    min(old @offsets[i], goal) <= @offsets[i] <= max(old @offsets[i], goal)
+  }
+
+  claim every i in 0..disk_count { (@offsets[i] - old @offsets[i]).abs() <= @max_step }
+  claim identical(self, Mover { ..old self, offsets: @offsets })
+
+  (goal, fraction) = scale_back(@couple(request), @limits)
 
   // The step is scaled as a whole too, or the cables would fight each other on the way.
   var remaining: Offsets = [0; disk_count]
   for i in 0..disk_count { remaining[i] = goal[i] - @offsets[i] }
-  speed_limits = [Limit { back: @max_step, forward: @max_step }; disk_count]
-  step = scaled(remaining, fraction_within(remaining, speed_limits))
+  (step, _) = scale_back(remaining, [Limit { back: @max_step, forward: @max_step }; disk_count])
   for i in 0..disk_count { @offsets[i] += step[i] }
   fraction
 }
@@ -79,11 +99,72 @@ fn Mover.couple(self, pose: Pose) -> Offsets {
   offsets
 }
 
-// Returns the largest fraction, up to 1, that brings every offset within its limit.
-fn fraction_within(offsets: Offsets, limits: Limits) -> Fraction {
+// Scales all four offsets by the largest fraction, up to 1, that brings each within its limit.
+fn scale_back(offsets: Offsets, limits: Limits) -> (Offsets, Fraction) {
+  spec scaled = result.0
+  spec fraction = result.1
+
+  claim is_within(scaled, limits)
+  claim every i in 0..disk_count {
+    scaled[i] == offsets[i] * fraction.numerator / fraction.denominator
+  }
+
+  claim every i in 0..disk_count { min(offsets[i], 0) <= scaled[i] <= max(offsets[i], 0) }
+
+  // It scales only when it has to, and only until the tightest cable is at its limit.
+  claim fraction.is_whole() == is_within(offsets, limits)
+  claim fraction.is_whole() or any i in 0..disk_count {
+    (offsets[i] > 0 and scaled[i] == limits[i].forward)
+      or (offsets[i] < 0 and scaled[i] == -limits[i].back)
+  }
+
+  tightest = tightest_fraction(offsets, limits)
+  if tightest.is_whole() { return (offsets, tightest) }
+  var smaller = offsets
+  for i, offset in offsets {
+    invariant every done in 0..i { smaller[done] == tightest.scale(offsets[done]) }
+
+    smaller[i] = tightest.scale(offset)
+  }
+
+  prove every i in 0..disk_count { fits(offsets[i], limits[i].room_for(offsets[i]), tightest) }
+  prove is_within(smaller, limits) by {
+    scaling_fits(offsets[0], limits[0].room_for(offsets[0]), tightest)
+    scaling_fits(offsets[1], limits[1].room_for(offsets[1]), tightest)
+    scaling_fits(offsets[2], limits[2].room_for(offsets[2]), tightest)
+    scaling_fits(offsets[3], limits[3].room_for(offsets[3]), tightest)
+  }
+
+  (smaller, tightest)
+}
+
+spec fn fits(offset: Int, room: Int, fraction: Fraction) -> Bool {
+  offset.abs() * fraction.numerator <= room * fraction.denominator
+}
+
+proof fn scaling_fits(offset: Offset, room: Span, fraction: Fraction) {
+  require fits(offset, room, fraction)
+  claim fraction.scale(offset).abs() <= room
+}
+
+fn tightest_fraction(offsets: Offsets, limits: Limits) -> Fraction {
+  claim every i in 0..disk_count { fits(offsets[i], limits[i].room_for(offsets[i]), result) }
+  claim result.is_whole() or any i in 0..disk_count {
+    result.numerator == limits[i].room_for(offsets[i]) and result.denominator == offsets[i].abs()
+  }
+
   var tightest = Fraction { numerator: 1, denominator: 1 }
   for i, offset in offsets {
-    room = if offset < 0 { limits[i].back } else { limits[i].forward }
+    invariant every done in 0..i {
+      fits(offsets[done], limits[done].room_for(offsets[done]), tightest)
+    }
+
+    invariant tightest.is_whole() or any done in 0..i {
+      tightest.numerator == limits[done].room_for(offsets[done])
+        and tightest.denominator == offsets[done].abs()
+    }
+
+    room = limits[i].room_for(offset)
     if room * tightest.denominator < tightest.numerator * offset.abs() {
       tightest = Fraction { numerator: room, denominator: offset.abs() }
     }
@@ -92,13 +173,14 @@ fn fraction_within(offsets: Offsets, limits: Limits) -> Fraction {
   tightest
 }
 
-// Rounds toward 0, which is within every limit.
-fn scaled(offsets: Offsets, fraction: Fraction) -> Offsets {
-  if fraction.is_whole() { return offsets }
-  var smaller = offsets
-  for i, offset in offsets {
-    smaller[i] = offset * fraction.numerator / fraction.denominator
-  }
+fn Limit.room_for(self, offset: Offset) -> Span {
+  if offset < 0 { @back } else { @forward }
+}
 
-  smaller
+// This rounds toward 0, which is within every limit.
+fn Fraction.scale(self, offset: Offset) -> Offset {
+  claim min(offset, 0) <= result <= max(offset, 0)
+  claim if offset.abs() == @denominator { result.abs() == @numerator }
+
+  offset * @numerator / @denominator
 }

@@ -9,7 +9,7 @@ import ./ledger { Ledger }
 import ./motion { Fraction, Mover }
 import ./tally { Slot }
 import ./tension { Calibration, Tensioner, is_slack }
-import ./tool { Stretch, Tool, Uses }
+import ./tool { Tool, Uses }
 import ./units { Pose, Sample, Target, degree, disk_count }
 
 // This is five ticks' travel at the highest speed that a tool may ask for.
@@ -46,6 +46,7 @@ pub type Session {
   pub readonly uses_left: Uses,  // Once this session's has been charged.
   slot: Slot,
 }
+  claim if @stage is :charging(cables, _) | :ready(cables) { cables.mover.is_for(@tool) }
 
 pub fn Session.new(tool: Tool, slot: Slot, uses_left: Uses, samples: Samples) -> Session {
   Session { tool, targets: at_rest(samples), uses_left, slot }
@@ -89,6 +90,10 @@ pub fn Session.advance(edit self, samples: Samples, reply: Reply, edit ledger: L
 // Steps the targets toward a request, and returns how much of it fits. Returns none if it's
 // refused.
 pub fn Session.follow(edit self, request: Pose) -> Fraction? {
+  claim (result is not none) == (@stage is :ready(_))
+  claim if result is none { identical(self, old self) }
+  claim if @stage is :ready(cables) { are_within_limits(@targets, cables.calibrations, @tool) }
+
   if edit @stage is :ready(cables) {
     fraction = cables.mover.follow(request)
     for i in 0..disk_count {
@@ -101,6 +106,17 @@ pub fn Session.follow(edit self, request: Pose) -> Fraction? {
   none
 }
 
+pub spec fn are_within_limits(targets: Targets, calibrations: Calibrations, tool: Tool) -> Bool {
+  every i, cable in tool.cables {
+    -cable.max_pay_out <= targets[i] - calibrations[i].home <= cable.max_pull
+  }
+}
+
+// Targets that are this close to real positions have room to move without overflowing.
+spec fn are_near(targets: Targets, samples: Samples) -> Bool {
+  every i in 0..disk_count { (targets[i] - samples[i].position).abs() <= max_lag }
+}
+
 fn motor_fault(sample: Sample, target: Target, tool: Tool) -> DiskFault? {
   if Int(sample.torque).abs() > tool.torques.overload { return :overloaded }
   if (target - sample.position).abs() > max_lag { return :motor_stalled }
@@ -109,6 +125,8 @@ fn motor_fault(sample: Sample, target: Target, tool: Tool) -> DiskFault? {
 
 fn engage(edit probes: [Probe; disk_count], edit targets: Targets, samples: Samples, tool: Tool)
     fails Diagnosis {
+  proved require are_near(targets, samples)
+
   for i in 0..disk_count {
     targets[i] += probes[i].step(samples[i], tool) catch fault { fail :disk(i, fault) }
   }
@@ -125,6 +143,8 @@ fn tension(
   samples: Samples,
   tool: Tool,
 ) -> Calibrations? fails Diagnosis {
+  proved require are_near(targets, samples)
+
   for i in 0..disk_count {
     targets[i] += tensioners[i].step(samples[i], targets[i], tool) catch fault {
       fail :disk(i, fault)
@@ -136,12 +156,8 @@ fn tension(
 }
 
 fn Cables.new(tool: Tool, calibrations: Calibrations) -> Cables {
-  Cables { calibrations, mover: Mover(tool, stretches(calibrations)) }
-}
-
-pub fn stretches(calibrations: Calibrations) -> [Stretch; disk_count] {
   [a, b, c, d] = calibrations
-  [a.stretch, b.stretch, c.stretch, d.stretch]
+  Cables { calibrations, mover: Mover(tool, [a.stretch, b.stretch, c.stretch, d.stretch]) }
 }
 
 fn Cables.watch(edit self, samples: Samples, tool: Tool) fails Diagnosis {

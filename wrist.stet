@@ -5,17 +5,21 @@
 
 pub module
 
+must not panic
+
 import ./bus
 import ./diagnosis
 import ./ledger { Ledger }
 import ./motion
 import ./reader { Reader }
-import ./session { Session, at_rest, stretches }
+import ./session { Session, are_within_limits, at_rest }
 import ./tally
-import ./tool { Memory, Stretch, Tool, Uses, decode }
+import ./tension
+import ./tool { Memory, Tool, Uses, decode }
 import ./units { Target, disk_count }
 
 pub type Arm = tally.Arm
+pub type Calibration = tension.Calibration
 pub type Diagnosis = diagnosis.Diagnosis
 pub type Fraction = motion.Fraction
 pub type Pose = units.Pose
@@ -46,7 +50,7 @@ pub data Output {
 pub type Status = no_tool | reading | engaging | tensioning | charging | ready | failed(Diagnosis)
 
 // What the driver found out about a tool. The uses left don't include the present one.
-pub data Report { tool: Tool, uses_left: Uses, stretches: [Stretch; disk_count] }
+pub data Report { tool: Tool, uses_left: Uses, cables: [Calibration; disk_count] }
 
 type Phase = no_tool | reading(Reader) | powered(Session) | failed(Diagnosis)
 
@@ -73,15 +77,29 @@ pub fn Driver.status(self) -> Status {
 pub fn Driver.report(self) -> Report? {
   :powered(session) = @phase else return none
   :ready(cables) = session.stage else return none
-  Report {
-    tool: session.tool,
-    uses_left: session.uses_left,
-    stretches: stretches(cables.calibrations),
-  }
+  Report { tool: session.tool, uses_left: session.uses_left, cables: cables.calibrations }
 }
 
 // Once the driver is ready, the wrist moves toward the request at up to the tool's top speed.
 pub fn Driver.tick(edit self, sensors: Sensors, request: Pose) -> Output {
+  claim never allocates
+  claim terminates
+  claim (result.motion is not :refused) == (@status() is :ready)
+  claim if @status() is :ready {
+    @report() is some(report) and are_within_limits(result.targets, report.cables, report.tool)
+  }
+
+  // The motors go limp in the very tick of a failure or a removal, and a failure lasts until then.
+  claim if not sensors.is_tool_present { @status() is :no_tool }
+  claim if @status() is :no_tool | :failed(_) { not result.is_powered and result.transfer is none }
+  claim if (old self).status() is :failed(_) and sensors.is_tool_present {
+    @status() == (old self).status()
+  }
+
+  claim if (old self).report() is some(report) and result.is_powered {
+    every sample in sensors.disks { Int(sample.torque).abs() <= report.tool.torques.overload }
+  }
+
   transfer = @advance(sensors) catch diagnosis {
     @phase = :failed(diagnosis)
     none

@@ -47,6 +47,6 @@ test "a ready driver reports the tool, its uses and each cable's stretch" {
   report = bench.driver.report() else panic("the driver is ready")
   expect report.tool.serial == 42 and report.uses_left == 2
   for i, expected in [6000, 6000, 8000, 6000] {
-    expect (report.stretches[i] - expected).abs() <= 200
+    expect (report.cables[i].stretch - expected).abs() <= 200
   }
 }

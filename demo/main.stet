@@ -30,10 +30,8 @@ fn run_until(edit bench: Bench, goal: Status) {
   }
 
   if bench.driver.report() is some(report) {
-    [a, b, c, d] = report.stretches
-    Console.print(
-      "  {report.uses_left} uses left; the cables stretch {degrees([a, b, c, d])} degrees"
-    )
+    stretches = degrees(report.cables.map(cable => Int(cable.stretch)))
+    Console.print("  {report.uses_left} uses left; the cables stretch {stretches} degrees")
   }
 }
 
