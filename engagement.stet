@@ -6,6 +6,7 @@
 // pushing against it as it retreats, whereas friction changes sides.
 
 import ./diagnosis { DiskFault }
+import ./evidence { Evidence }
 import ./tool { Load, Tool }
 import ./units { Direction, Nudge, Position, Sample, degree, full_turn }
 
@@ -42,8 +43,29 @@ pub fn Probe.new() -> Probe { Probe {} }
 
 pub fn Probe.is_engaged(self) -> Bool { @stage is :engaged }
 
+// Whether the evidence bears out all that this probe believes so far.
+pub spec fn Probe.is_backed_by(self, evidence: Evidence, proof: Int) -> Bool {
+  if @back_finding is :held(_) and not evidence.holds_back(proof) { return false }
+  match @stage {
+    :sweeping(_) => true
+    :engaged => evidence.holds_both_ways(proof)
+    :easing(retreat) => match @direction {
+      :back =>
+        evidence.least_torque <= -proof and evidence.last_position < retreat.peak + easing_distance
+      :forward =>
+        evidence.most_torque >= proof and evidence.last_position > retreat.peak - easing_distance
+    }
+  }
+}
+
 // Takes one tick's sample, and returns how far to move the motor's target.
 pub fn Probe.step(edit self, sample: Sample, tool: Tool) -> Nudge fails DiskFault {
+  claim every evidence: Evidence {
+    if succeeds and (old self).is_backed_by(evidence, tool.torques.proof) {
+      @is_backed_by(evidence.after(sample), tool.torques.proof)
+    }
+  }
+
   sign = @direction.sign
   load = sign * sample.torque
   proof = tool.torques.proof

@@ -5,12 +5,13 @@ import ./bus { Reply, Transfer }
 import ./charge { Charge }
 import ./diagnosis { Diagnosis, DiskFault }
 import ./engagement { Probe }
+import ./evidence { Evidence }
 import ./ledger { Ledger }
 import ./motion { Fraction, Mover }
 import ./tally { Slot }
 import ./tension { Calibration, Tensioner, is_slack }
 import ./tool { Tool, Uses }
-import ./units { Pose, Sample, Target, degree, disk_count }
+import ./units { DiskIndex, Pose, Sample, Target, degree, disk_count }
 
 // This is five ticks' travel at the highest speed that a tool may ask for.
 const max_lag = 10 * degree
@@ -57,9 +58,23 @@ pub fn at_rest(samples: Samples) -> Targets {
   [samples[0].position, samples[1].position, samples[2].position, samples[3].position]
 }
 
+// Whether one disk's evidence bears out how far the session has come.
+pub spec fn Session.is_backed_by(self, disk: DiskIndex, evidence: Evidence) -> Bool {
+  match @stage {
+    :engaging(probes) => probes[disk].is_backed_by(evidence, @tool.torques.proof)
+    else => evidence.holds_both_ways(@tool.torques.proof)
+  }
+}
+
 // Does all of a tick's work that doesn't depend on the request, and returns the transfer to start.
 pub fn Session.advance(edit self, samples: Samples, reply: Reply, edit ledger: Ledger) -> Transfer?
     fails Diagnosis {
+  claim every disk: DiskIndex, evidence: Evidence {
+    if succeeds and (old self).is_backed_by(disk, evidence) {
+      @is_backed_by(disk, evidence.after(samples[disk]))
+    }
+  }
+
   for i, sample in samples {
     if motor_fault(sample, @targets[i], @tool) is some(fault) { fail :disk(i, fault) }
   }
@@ -127,7 +142,22 @@ fn engage(edit probes: [Probe; disk_count], edit targets: Targets, samples: Samp
     fails Diagnosis {
   proved require are_near(targets, samples)
 
+  claim every disk: DiskIndex, evidence: Evidence {
+    if succeeds and (old probes)[disk].is_backed_by(evidence, tool.torques.proof) {
+      probes[disk].is_backed_by(evidence.after(samples[disk]), tool.torques.proof)
+    }
+  }
+
   for i in 0..disk_count {
+    invariant every later in i..disk_count { identical(probes[later], (old probes)[later]) }
+    invariant every disk in 0..i {
+      every evidence: Evidence {
+        if (old probes)[disk].is_backed_by(evidence, tool.torques.proof) {
+          probes[disk].is_backed_by(evidence.after(samples[disk]), tool.torques.proof)
+        }
+      }
+    }
+
     targets[i] += probes[i].step(samples[i], tool) catch fault { fail :disk(i, fault) }
   }
 }

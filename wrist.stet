@@ -9,6 +9,7 @@ must not panic
 
 import ./bus
 import ./diagnosis
+import ./evidence { Evidence }
 import ./ledger { Ledger }
 import ./motion
 import ./reader { Reader }
@@ -16,7 +17,7 @@ import ./session { Session, are_within_limits, at_rest }
 import ./tally
 import ./tension
 import ./tool { Memory, Tool, Uses, decode }
-import ./units { Target, disk_count }
+import ./units { DiskIndex, Target, disk_count }
 
 pub type Arm = tally.Arm
 pub type Calibration = tension.Calibration
@@ -143,4 +144,9 @@ fn admit(memory: Memory, ledger: Ledger, sensors: Sensors) -> Session fails Diag
   var once_charged = copy memory
   once_charged[tally.mark_address(slot)] = tally.used
   Session(tool, slot, tally.uses_left(once_charged, tool.rated_uses), sensors.disks)
+}
+
+// This is for the proofs in proved.stet.
+internal spec fn Driver.is_backed_by(self, disk: DiskIndex, evidence: Evidence) -> Bool {
+  if @phase is :powered(session) { session.is_backed_by(disk, evidence) } else { true }
 }
