@@ -5,6 +5,7 @@ import ./bus { Reply, Transfer }
 import ./diagnosis { MemoryFault }
 import ./link { Link }
 import ./tally { Arm, Slot, arm_address, mark_address, used }
+import ./tool { Memory }
 
 const max_writes = 3
 
@@ -19,16 +20,36 @@ pub type Charge {
   writes: Int = 0,
   link: Link = Link(),
 } where 0 <= writes <= max_writes
+  claim @link.in_flight is none or @link.in_flight == @next_transfer()
 
 pub fn Charge.new(slot: Slot, arm: Arm) -> Charge { Charge { slot, arm } }
 
 pub fn Charge.is_confirmed(self) -> Bool { @stage is :confirmed }
 
+pub spec fn Charge.is_signed(self) -> Bool { @stage is not :signing }
+
+// Whether the memory, and the transfer that the host has under way, are as this charge believes.
+pub spec fn Charge.agrees_with(self, memory: Memory, under_way: Transfer?, arm: Arm) -> Bool {
+  @arm == arm
+    and @link.in_flight == under_way
+    and (not @is_signed() or memory[arm_address(@slot)] == arm)
+    and (@stage is not :confirmed or memory[mark_address(@slot)] == used)
+}
+
 // Takes one tick's reply, and returns the transfer to start.
 pub fn Charge.step(edit self, reply: Reply) -> Transfer? fails MemoryFault {
+  claim @slot == old @slot
+  claim if succeeds and result is some(:write(address, byte)) {
+    address == arm_address(@slot) or (address == mark_address(@slot) and byte == used)
+  }
+
   if @link.receive(reply) is some(byte) { @accept(byte) }
+  @link.send(try @next_transfer())
+}
+
+fn Charge.next_transfer(self) -> Transfer? {
   (address, byte) = try @wanted()
-  @link.send(if @is_writing { :write(address, byte) } else { :read(address) })
+  if @is_writing { :write(address, byte) } else { :read(address) }
 }
 
 // Returns the address that this stage is about, and the byte that it has to hold.
@@ -41,6 +62,8 @@ fn Charge.wanted(self) -> (u8, u8)? {
 }
 
 fn Charge.accept(edit self, byte: u8) fails MemoryFault {
+  proved require @link.in_flight is none
+
   (_, wanted) = @wanted() else return
   if @is_writing {
     @is_writing = false

@@ -6,7 +6,7 @@ import ./diagnosis { MemoryFault }
 // An EEPROM's write takes up to about 10 ms, and it refuses transfers meanwhile.
 const patience_ticks = 100
 
-pub type Link { in_flight: Transfer? = none, quiet_ticks: Int = 0 }
+pub type Link { pub readonly in_flight: Transfer? = none, quiet_ticks: Int = 0 }
   where 0 <= quiet_ticks <= patience_ticks
 
 pub fn Link.new() -> Link { Link {} }

@@ -1,6 +1,12 @@
 // Rules about whole runs of the driver. Nothing calls these functions: they're here to be proved.
 
+import ./bus { Reply, Transfer }
+import ./charge { Charge }
 import ./evidence { Evidence }
+import ./tally {
+  Slot, arm_address, differ_only_in, is_unused, mark_address, one_slot_is_one_use, uses_left,
+}
+import ./tool { Memory, Uses }
 import ./units { DiskIndex, Pose }
 import ./wrist { Arm, Driver, Sensors }
 
@@ -54,4 +60,61 @@ pub fn refused_request_is_ignored(
     first_output.motion is not :refused
       or (first_output == second_output and identical(first, second))
   )
+}
+
+// What a memory does in one tick. A write that breaks off may leave any byte.
+pub type Event = wait | finish | break_off(u8)
+
+// Runs a charge until the events end, as they do when a tool is pulled out. Returns whether it was
+// confirmed. The slot is either unused, or left over from a charge that wasn't confirmed.
+pub fn charge_spends_one_use(
+  edit memory: Memory,
+  rated: Uses,
+  slot: Slot,
+  arm: Arm,
+  events: [Event],
+) -> Bool {
+  require slot < rated
+
+  spec was_unused = is_unused(old memory, slot)
+  spec before = uses_left(old memory, rated)
+
+  claim differ_only_in(old memory, memory, slot)
+  claim if was_unused { before - 1 <= uses_left(memory, rated) <= before }
+  claim if result { uses_left(memory, rated) == before - Int(was_unused) }
+
+  // A use that's gone says which arm took it, so that arm can take it up again.
+  claim if uses_left(memory, rated) < before { memory[arm_address(slot)] == arm }
+
+  var charge = Charge(slot, arm), under_way: Transfer? = none, is_confirmed = false
+  for event in events {
+    invariant charge.slot == slot and charge.agrees_with(memory, under_way, arm)
+    invariant is_confirmed == charge.is_confirmed()
+    invariant differ_only_in(old memory, memory, slot)
+    invariant charge.is_signed() or memory[mark_address(slot)] == (old memory)[mark_address(slot)]
+
+    reply = serve(edit memory, edit under_way, event)
+    transfer = charge.step(reply) catch _ { break }
+    if transfer is not none { under_way = copy transfer }
+    is_confirmed = charge.is_confirmed()
+  }
+
+  proof one_slot_is_one_use(old memory, memory, slot, rated)
+  is_confirmed
+}
+
+fn serve(edit memory: Memory, edit under_way: Transfer?, event: Event) -> Reply {
+  if event is :wait { return :pending }
+  match (under_way.take() else return :pending, event) {
+    (:read(address), :finish) => :read(memory[address])
+    (:read(_), _) => :failed
+    (:write(address, _), :break_off(torn)) => {
+      memory[address] = torn
+      :failed
+    }
+    (:write(address, byte), _) => {
+      memory[address] = byte
+      :written
+    }
+  }
 }

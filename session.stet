@@ -48,6 +48,7 @@ pub type Session {
   slot: Slot,
 }
   claim if @stage is :charging(cables, _) | :ready(cables) { cables.mover.is_for(@tool) }
+  claim if @stage is :charging(_, charge) { not charge.is_confirmed() }
 
 pub fn Session.new(tool: Tool, slot: Slot, uses_left: Uses, samples: Samples) -> Session {
   Session { tool, targets: at_rest(samples), uses_left, slot }

@@ -31,10 +31,37 @@ pub fn new_memory(tool: Tool) -> Memory {
 pub fn is_unused(memory: Memory, slot: Slot) -> Bool { memory[mark_address(slot)] == unused }
 
 pub fn uses_left(memory: Memory, rated_uses: Uses) -> Uses {
+  claim result == unused_below(memory, rated_uses)
+
   var count = 0
   for slot in 0..rated_uses {
+    invariant count == unused_below(memory, slot)
+
     if is_unused(memory, slot) { count += 1 }
   }
 
   count
+}
+
+spec fn unused_below(memory: Memory, end: Uses) -> Int {
+  if end == 0 {
+    0
+  } else {
+    unused_below(memory, end - 1) + Int(is_unused(memory, end - 1))
+  }
+}
+
+internal spec fn differ_only_in(a: Memory, b: Memory, slot: Slot) -> Bool {
+  every at in 0..a.size {
+    at == arm_address(slot) or at == mark_address(slot) or a[at] == b[at]
+  }
+}
+
+// Whatever is left in one slot, the count changes only by that slot's use.
+internal proof fn one_slot_is_one_use(before: Memory, after: Memory, slot: Slot, end: Uses) {
+  require differ_only_in(before, after, slot)
+  claim unused_below(before, end) - unused_below(after, end)
+    == if slot < end { Int(is_unused(before, slot)) - Int(is_unused(after, slot)) } else { 0 }
+
+  if end > 0 { one_slot_is_one_use(before, after, slot, end - 1) }
 }

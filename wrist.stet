@@ -90,6 +90,12 @@ pub fn Driver.tick(edit self, sensors: Sensors, request: Pose) -> Output {
     @report() is some(report) and are_within_limits(result.targets, report.cables, report.tool)
   }
 
+  // The memory is only written while charging, and a session only begins with its mark read back.
+  claim if result.transfer is some(:write(_, _)) { @status() is :charging }
+  claim if @status() is :ready and (old self).status() is not :ready {
+    (old self).status() is :charging and sensors.reply == :read(tally.used)
+  }
+
   // The motors go limp in the very tick of a failure or a removal, and a failure lasts until then.
   claim if not sensors.is_tool_present { @status() is :no_tool }
   claim if @status() is :no_tool | :failed(_) { not result.is_powered and result.transfer is none }
@@ -104,6 +110,18 @@ pub fn Driver.tick(edit self, sensors: Sensors, request: Pose) -> Output {
   transfer = @advance(sensors) catch diagnosis {
     @phase = :failed(diagnosis)
     none
+  }
+
+  @answer(request, sensors, transfer)
+}
+
+fn Driver.answer(edit self, request: Pose, sensors: Sensors, transfer: Transfer?) -> Output {
+  claim (result.motion is not :refused) == ((old self).status() is :ready)
+  claim result.transfer == transfer and result.is_powered == (@phase is :powered(_))
+  claim if result.motion is :refused {
+    identical(self, old self)
+      and result.targets
+        == if @phase is :powered(session) { session.targets } else { at_rest(sensors.disks) }
   }
 
   if edit @phase is :powered(session) {
