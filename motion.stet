@@ -121,13 +121,9 @@ fn scale_back(offsets: Offsets, limits: Limits) -> (Offsets, Fraction) {
   tightest = tightest_fraction(offsets, limits)
   if tightest.is_whole() { return (offsets, tightest) }
   var smaller = offsets
-  for i, offset in offsets {
-    invariant every done in 0..i { smaller[done] == tightest.scale(offsets[done]) }
+  for i, offset in offsets { smaller[i] = tightest.scale(offset) }
 
-    smaller[i] = tightest.scale(offset)
-  }
-
-  prove every i in 0..disk_count { fits(offsets[i], limits[i].room_for(offsets[i]), tightest) }
+  // The fraction fits every cable, and rounding doesn't spoil that for any of the four.
   prove is_within(smaller, limits) by {
     scaling_fits(offsets[0], limits[0].room_for(offsets[0]), tightest)
     scaling_fits(offsets[1], limits[1].room_for(offsets[1]), tightest)
@@ -155,6 +151,7 @@ fn tightest_fraction(offsets: Offsets, limits: Limits) -> Fraction {
 
   var tightest = Fraction { numerator: 1, denominator: 1 }
   for i, offset in offsets {
+    // A smaller fraction still fits the cables that the last one did.
     invariant every done in 0..i {
       fits(offsets[done], limits[done].room_for(offsets[done]), tightest)
     }

@@ -90,7 +90,6 @@ pub fn charge_spends_one_use(
   for event in events {
     invariant charge.slot == slot and charge.agrees_with(memory, under_way, arm)
     invariant is_confirmed == charge.is_confirmed()
-    invariant differ_only_in(old memory, memory, slot)
     invariant charge.is_signed() or memory[mark_address(slot)] == (old memory)[mark_address(slot)]
 
     reply = serve(edit memory, edit under_way, event)

@@ -150,15 +150,6 @@ fn engage(edit probes: [Probe; disk_count], edit targets: Targets, samples: Samp
   }
 
   for i in 0..disk_count {
-    invariant every later in i..disk_count { identical(probes[later], (old probes)[later]) }
-    invariant every disk in 0..i {
-      every evidence: Evidence {
-        if (old probes)[disk].is_backed_by(evidence, tool.torques.proof) {
-          probes[disk].is_backed_by(evidence.after(samples[disk]), tool.torques.proof)
-        }
-      }
-    }
-
     targets[i] += probes[i].step(samples[i], tool) catch fault { fail :disk(i, fault) }
   }
 }

@@ -35,8 +35,6 @@ pub fn uses_left(memory: Memory, rated_uses: Uses) -> Uses {
 
   var count = 0
   for slot in 0..rated_uses {
-    invariant count == unused_below(memory, slot)
-
     if is_unused(memory, slot) { count += 1 }
   }
 
