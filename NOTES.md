@@ -15,3 +15,16 @@ SPEC.md is a brief, so these were decided without the owner.
 4. A tool's use count falls exactly once for each successful session, even if I pull the tool out during the write.
 5. A tool that fails is stopped at once, and I'm told which part failed and how.
 6. Every tick gives me four targets, whatever the sensors or the tool's memory say.
+
+## Other rules
+- Every time and speed assumes 1,000 ticks a second.
+- A tool's memory has 256 bytes, which hold up to 64 uses. tool.stet and tally.stet give the layout.
+- The memory is read until two passes agree, five times at most. It fails after 100 ticks with no successful transfer, or three writes of one byte that don't read back.
+- A tool with no uses left, or whose description is damaged or contradicts itself, is refused before any motor is powered.
+- A disk gets three rounds of a sweep back and a sweep forward, and both have to hold in one round. The travel between them has to be in the tool's range. The diagnosis is that of the last round.
+- A cable is refused if its stretch is outside the tool's range, or its friction is over a fifth of its pretension.
+- If several disks are bad, only the first to fail is named.
+- Whenever the motors are powered, one that's over the tool's overload torque, or more than 10 degrees from its target, stops the tool.
+- Once the cables are tensioned, one that's under a quarter of its pretension for 11 ticks in a row stops the tool.
+- A request is scaled back toward the straight wrist, grip included. The wrist moves to it in a straight line, with no disk faster than the tool allows.
+- A driver remembers unconfirmed uses for 16 tools. A seventeenth displaces the oldest, whose tool may then lose that use.

@@ -109,6 +109,9 @@ pub fn Session.follow(edit self, request: Pose) -> Fraction? {
   claim (result is not none) == (@stage is :ready(_))
   claim if result is none { identical(self, old self) }
   claim if @stage is :ready(cables) { are_within_limits(@targets, cables.calibrations, @tool) }
+  claim if @stage is :ready(cables) {
+    every i, offset in cables.mover.offsets { @targets[i] == cables.calibrations[i].home + offset }
+  }
 
   if edit @stage is :ready(cables) {
     fraction = cables.mover.follow(request)
