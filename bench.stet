@@ -9,6 +9,10 @@ import ./tool { Memory, Tool, Uses }
 import ./units { Pose, disk_count }
 import ./wrist { Driver, Output, Sensors, Status }
 
+pub type Strength = disk.Strength
+
+pub type Angle = disk.Angle
+
 pub type Condition = chip.Condition
 
 pub type Face = disk.Face

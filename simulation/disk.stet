@@ -10,31 +10,36 @@ const stop_stiffness = 60  // In mN·m for each degree, like every stiffness her
 // Friction takes this much movement to build up, so over a short distance it feels like a spring.
 const presliding = degree / 20
 
+pub type Angle = Int where -full_turn <= it <= full_turn
+
+// A torque in mN·m, or a stiffness, up to what a sensor could report.
+pub type Strength = Int where 0 <= it <= 32_767
+
 // What an uncaught peg meets as it slides over the tool's disk. Angles are from where it starts.
 pub type Face =
   | smooth
   | rough(Patch)
-  | bump(Int)  // It pushes back from either side, as a real stop does.
+  | bump(Angle)  // It pushes back from either side, as a real stop does.
 
-pub data Patch { from: Int, width: Int, friction: Int }
+pub data Patch { from: Angle, width: Angle, friction: Strength }
 
 // The defaults are for a sound disk of the catalog's forceps.
 pub data Build {
-  hole: Int = 90 * degree,    // How far ahead of the peg its hole starts.
-  start: Int = 60 * degree,   // How far from its back stop the tool's disk starts.
-  slack: Int = 120 * degree,  // From the back stop to where the cable goes taut.
-  cable_stiffness: Int = 20,  // A broken cable has 0.
-  friction: Int = 8,          // The tool's own, once the peg has caught.
-  face_friction: Int = 15,    // Until then.
+  hole: Angle = 90 * degree,       // How far ahead of the peg its hole starts.
+  start: Angle = 60 * degree,      // How far from its back stop the tool's disk starts.
+  slack: Angle = 120 * degree,     // From the back stop to where the cable goes taut.
+  cable_stiffness: Strength = 20,  // A broken cable has 0.
+  friction: Strength = 8,          // The tool's own, once the peg has caught.
+  face_friction: Strength = 15,    // Until then.
   face: Face = :smooth,
-  misses: Int = 0,           // How many times the peg passes its hole before it drops in.
-  pops_out_at: Int? = none,  // The cable's load at which a worn peg lets go.
-  noise: Size = 2,           // The torque sensor's largest error.
+  misses: Size = 0,               // How many times the peg passes its hole before it drops in.
+  pops_out_at: Strength? = none,  // The cable's load at which a worn peg lets go.
+  noise: Strength = 2,            // The torque sensor's largest error.
   is_motor_stuck: Bool = false,
 }
 
 // Once it's out of its cannula, the wrist yields to a cable like a weak spring.
-data FreeWrist { pretension: Int, flex: Int }
+data FreeWrist { pretension: Strength, flex: Strength }
 
 pub type Disk {
   pub build: Build,  // Change this to break something in the middle of a session.
@@ -127,7 +132,7 @@ pub fn Disk.tension(self) -> F64 {
 }
 
 // Takes the wrist out of its cannula. Its flex is in µN·m for each degree.
-pub fn Disk.free_wrist(edit self, pretension: Int, flex: Int) {
+pub fn Disk.free_wrist(edit self, pretension: Strength, flex: Strength) {
   @wrist = FreeWrist { pretension, flex }
 }
 
