@@ -1,13 +1,18 @@
-// Spends one slot of a tool's tally. Each byte is read first, and written only until it reads back
-// right, so charging the same slot again finishes an interrupted charge and spends nothing more.
+// Spends one slot of a tool's tally. Charging the same slot again finishes an interrupted charge,
+// and spends nothing more.
+//
+// Contacts bounce, so a byte is only believed once two reads in a row agree. The arm is only
+// written if it's wrong, since tearing the one on a spent slot would lose that use. The mark is
+// always written, so that no false reading can skip it.
 
 import ./bus { Reply, Transfer }
 import ./diagnosis { MemoryFault }
+import ./eeprom { Eeprom }
 import ./link { Link }
 import ./tally { Arm, Slot, arm_address, mark_address, used }
-import ./tool { Memory }
 
 const max_writes = 3
+const max_reads = 5
 
 // The arm comes first, so that a mark that's torn or unconfirmed already says whose it is.
 type Stage = signing | marking | confirmed
@@ -18,8 +23,10 @@ pub type Charge {
   stage: Stage = :signing,
   is_writing: Bool = false,
   writes: Int = 0,
+  last_read: u8? = none,  // This is waiting for a second read to agree with it.
+  reads: Int = 0,
   link: Link = Link(),
-} where 0 <= writes <= max_writes
+} where 0 <= writes <= max_writes and 0 <= reads < max_reads
   claim @link.in_flight is none or @link.in_flight == @next_transfer()
 
 pub fn Charge.new(slot: Slot, arm: Arm) -> Charge { Charge { slot, arm } }
@@ -28,12 +35,15 @@ pub fn Charge.is_confirmed(self) -> Bool { @stage is :confirmed }
 
 pub spec fn Charge.is_signed(self) -> Bool { @stage is not :signing }
 
-// Whether the memory, and the transfer that the host has under way, are as this charge believes.
-pub spec fn Charge.agrees_with(self, memory: Memory, under_way: Transfer?, arm: Arm) -> Bool {
+// Whether the memory, and the transfer that it has under way, are as this charge believes.
+pub spec fn Charge.agrees_with(self, eeprom: Eeprom, arm: Arm) -> Bool {
   @arm == arm
-    and @link.in_flight == under_way
-    and (not @is_signed() or memory[arm_address(@slot)] == arm)
-    and (@stage is not :confirmed or memory[mark_address(@slot)] == used)
+    and @link.in_flight == eeprom.under_way
+    and (not @is_signed() or eeprom.bytes[arm_address(@slot)] == arm)
+    and (@stage is not :confirmed or eeprom.bytes[mark_address(@slot)] == used)
+    and if @last_read is some(byte) and @wanted() is some((address, _)) {
+      not @is_writing and eeprom.bears_out(address, byte)
+    }
 }
 
 // Takes one tick's reply, and returns the transfer to start.
@@ -67,13 +77,27 @@ fn Charge.accept(edit self, byte: u8) fails MemoryFault {
   (_, wanted) = @wanted() else return
   if @is_writing {
     @is_writing = false
-  } else if byte == wanted {
-    @stage = if @stage is :signing { :marking } else { :confirmed }
-    @writes = 0
-  } else if @writes == max_writes {
-    fail :ignores_writes
-  } else {
+    return
+  }
+
+  if @last_read != byte {
+    if @reads + 1 == max_reads { fail :unsteady }
+    @last_read = byte
+    @reads += 1
+    return
+  }
+
+  @last_read = none
+  @reads = 0
+  if byte != wanted {
+    if @writes == max_writes { fail :ignores_writes }
     @is_writing = true
     @writes += 1
+  } else if @stage is :signing {
+    @stage = :marking
+    @is_writing = true
+    @writes = 1
+  } else {
+    @stage = :confirmed
   }
 }

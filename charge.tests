@@ -51,3 +51,11 @@ test "a write that's acknowledged but not kept isn't a charge" {
   chip.memory[132] = each(0, 7)
   expect run_charge(edit chip) fails :ignores_writes
 }
+
+test "three garbled reads are outlasted, and a memory that keeps changing is given up on" {
+  var chip = new_chip(:noisy(3))
+  expect run_charge(edit chip)
+  chip = new_chip(:noisy(4))
+  expect run_charge(edit chip) fails :unsteady
+  expect chip.memory == new_memory(forceps())
+}

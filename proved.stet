@@ -1,12 +1,13 @@
 // Rules about whole runs of the driver. Nothing calls these functions: they're here to be proved.
 
-import ./bus { Reply, Transfer }
+import ./bus { Reply }
 import ./charge { Charge }
+import ./eeprom { Eeprom }
 import ./evidence { Evidence }
 import ./tally {
   Slot, arm_address, differ_only_in, is_unused, mark_address, one_slot_is_one_use, uses_left,
 }
-import ./tool { Memory, Uses }
+import ./tool { Uses }
 import ./units { DiskIndex, Pose }
 import ./wrist { Arm, Driver, Sensors }
 
@@ -62,58 +63,43 @@ pub fn refused_request_is_ignored(
   )
 }
 
-// What a memory does in one tick. A write that breaks off may leave any byte.
-pub type Event = wait | finish | break_off(u8)
+// What a memory tries to do in one tick. See Eeprom.serve.
+pub data Event { reply: Reply, written: u8 }
 
 // Runs a charge until the events end, as they do when a tool is pulled out. Returns whether it was
 // confirmed. The slot is either unused, or left over from a charge that wasn't confirmed.
 pub fn charge_spends_one_use(
-  edit memory: Memory,
+  edit eeprom: Eeprom,
   rated: Uses,
   slot: Slot,
   arm: Arm,
   events: [Event],
 ) -> Bool {
-  require slot < rated
+  require slot < rated and eeprom.under_way is none
 
-  spec was_unused = is_unused(old memory, slot)
-  spec before = uses_left(old memory, rated)
+  spec start = old eeprom.bytes
+  spec was_unused = is_unused(start, slot)
+  spec before = uses_left(start, rated)
 
-  claim differ_only_in(old memory, memory, slot)
-  claim if was_unused { before - 1 <= uses_left(memory, rated) <= before }
-  claim if result { uses_left(memory, rated) == before - Int(was_unused) }
+  claim differ_only_in(start, eeprom.bytes, slot)
+  claim if was_unused { before - 1 <= uses_left(eeprom.bytes, rated) <= before }
+  claim if result { uses_left(eeprom.bytes, rated) == before - Int(was_unused) }
 
   // A use that's gone says which arm took it, so that arm can take it up again.
-  claim if uses_left(memory, rated) < before { memory[arm_address(slot)] == arm }
+  claim if uses_left(eeprom.bytes, rated) < before { eeprom.bytes[arm_address(slot)] == arm }
 
-  var charge = Charge(slot, arm), under_way: Transfer? = none, is_confirmed = false
+  var charge = Charge(slot, arm), is_confirmed = false
   for event in events {
-    invariant charge.slot == slot and charge.agrees_with(memory, under_way, arm)
+    invariant charge.slot == slot and charge.agrees_with(eeprom, arm)
     invariant is_confirmed == charge.is_confirmed()
-    invariant charge.is_signed() or memory[mark_address(slot)] == (old memory)[mark_address(slot)]
+    invariant charge.is_signed() or eeprom.bytes[mark_address(slot)] == start[mark_address(slot)]
 
-    reply = serve(edit memory, edit under_way, event)
+    reply = eeprom.serve(event.reply, event.written)
     transfer = charge.step(reply) catch _ { break }
-    if transfer is not none { under_way = copy transfer }
+    if transfer is not none { eeprom.under_way = copy transfer }
     is_confirmed = charge.is_confirmed()
   }
 
-  proof one_slot_is_one_use(old memory, memory, slot, rated)
+  proof one_slot_is_one_use(start, eeprom.bytes, slot, rated)
   is_confirmed
-}
-
-fn serve(edit memory: Memory, edit under_way: Transfer?, event: Event) -> Reply {
-  if event is :wait { return :pending }
-  match (under_way.take() else return :pending, event) {
-    (:read(address), :finish) => :read(memory[address])
-    (:read(_), _) => :failed
-    (:write(address, _), :break_off(torn)) => {
-      memory[address] = torn
-      :failed
-    }
-    (:write(address, byte), _) => {
-      memory[address] = byte
-      :written
-    }
-  }
 }

@@ -1,6 +1,6 @@
 // A tool's use count falls exactly once for each successful session.
 
-import wrist { Driver }
+import wrist { Driver, Pose }
 import ../bench { Bench, Specimen }
 import ../catalog { forceps }
 import ../tally
@@ -119,4 +119,56 @@ test "an arm doesn't take another arm's use for its own unconfirmed one" {
   expect visit(edit second, edit tool, 100, none)
   expect visit(edit first, edit tool, 100, none)
   expect tool.uses_left() == 8
+}
+
+// Runs a charge to its end, with some of its reads replaced by one byte. They're counted from 0.
+fn charge_with_misreads(edit bench: Bench, reads: [Int], byte: u8) {
+  var read = 0
+  while bench.driver.status() == :charging {
+    var sensors = bench.sense()
+    if sensors.reply is :read(_) {
+      if reads.has(read) { sensors.reply = :read(byte) }
+      read += 1
+    }
+
+    bench.apply(bench.driver.tick(sensors, Pose {}))
+  }
+}
+
+fn charging_bench() -> Bench {
+  var bench = attached()
+  run_until_charging(edit bench)
+  bench
+}
+
+test "whichever read of the charge is garbled, to whatever byte, the session costs one use" {
+  charging = charging_bench()
+  for read in 0..8 {
+    for byte in 0..256 {
+      var bench = copy charging
+      charge_with_misreads(edit bench, [read], u8(byte))
+      expect bench.driver.report()?.uses_left == 9 and bench.specimen.uses_left() == 9
+      expect bench.specimen.chip.memory[tally.arm_address(0)] == 1
+    }
+  }
+}
+
+test "a garbled read doesn't hide a mark that wasn't kept" {
+  var charging = charging_bench()
+  charging.specimen.chip.memory[tally.arm_address(0)] = 1
+  charging.specimen.chip.condition = :write_protected
+  for read in 0..10 {
+    var bench = copy charging
+    charge_with_misreads(edit bench, [read], tally.used)
+    expect bench.driver.status() == :failed(:memory(:ignores_writes))
+  }
+}
+
+test "a mark that's misread as used twice running is still written" {
+  charging = charging_bench()
+  for read in 0..8 {
+    var bench = copy charging
+    charge_with_misreads(edit bench, [read, read + 1], tally.used)
+    expect bench.driver.status() == :ready and bench.specimen.uses_left() == 9
+  }
 }
