@@ -3,7 +3,7 @@
 ## Open questions
 SPEC.md is a brief, so these were decided without the owner.
 
-1. **What if a tool is pulled out as its use is written, and never comes back to that driver?** The write may have landed with nobody left to confirm it, and nothing kept on the tool alone can settle that. So the driver remembers the unconfirmed use, and the tool's next session on that driver takes it up in place of a new one. If the driver is restarted first, the tool may lose that one use. It never gets a free session.
+1. **What if a tool is pulled out or fails as its use is written, and never comes back to that driver?** Once the write of the mark has started (about 7 ticks before the session on the bench), it can't be called back. If the tool is then pulled out, or a cable, a motor or the memory fails, the count may fall with no session. Nothing kept on the tool alone can settle that, and a failed tool isn't written to. So the driver remembers the unconfirmed use, and the tool's next session on that driver takes it up in place of a new one. If there's no such session, or the driver is restarted first, the tool loses that one use. It never gets a free session.
 2. **When is a session successful?** When the tool has passed every check and the driver first accepts motion. A tool that fails later has still been used.
 3. **What kind of wrist is it?** One cable on each disk, and three angles: pitch, yaw and grip. A cannula is taken to hold the wrist straight until the driver is ready.
 4. **What should the motors do after a failure?** They go limp, since holding would keep up an overload, or let three cables drag the wrist when the fourth has broken. A tool that's gripping lets go.
@@ -25,6 +25,6 @@ SPEC.md is a brief, so these were decided without the owner.
 - A cable is refused if its stretch is outside the tool's range, or its friction is over a fifth of its pretension.
 - If several disks are bad, only the first to fail is named.
 - Whenever the motors are powered, one that's over the tool's overload torque, or more than 10 degrees from its target, stops the tool.
-- Once the cables are tensioned, one that's under a quarter of its pretension for 11 ticks in a row stops the tool.
+- A cable that's under a quarter of its pretension stops the tool: at once while the use is being charged, and after 11 ticks in a row once the driver is ready.
 - A request is scaled back toward the straight wrist, grip included. The wrist moves to it in a straight line, with no disk faster than the tool allows.
 - A driver remembers unconfirmed uses for 16 tools. A seventeenth displaces the oldest, whose tool may then lose that use.

@@ -91,7 +91,12 @@ pub fn Session.advance(edit self, samples: Samples, reply: Reply, edit ledger: L
       @stage = :charging(Cables(@tool, calibrations), Charge(@slot, ledger.arm))
     }
     :charging(cables, charge) => {
-      cables.watch(samples, @tool)
+      // The wrist is still, so a dip isn't excused. Waiting one out could spend a broken tool's
+      // use.
+      for i, sample in samples {
+        if is_slack(sample, @tool.torques) { fail :disk(i, :tension_lost) }
+      }
+
       transfer = charge.step(reply) catch fault { fail :memory(fault) }
       if not charge.is_confirmed() { return transfer }
       ledger.close(@tool.serial)

@@ -4,6 +4,7 @@ import wrist { Diagnosis, Pose, Sensors, degree }
 import ../bench { Bench, Build, Specimen }
 import ../catalog { forceps }
 import ../diagnosis { DiskFault }
+import ../tally { mark_address, used }
 import ../tool { Tool }
 import ./helpers { attached, ready }
 
@@ -77,12 +78,26 @@ test "a cable that snaps, or a peg that comes out, stops the wrist within eleven
   expect_stopped(edit bench, :disk(index, :tension_lost))
 }
 
-test "a cable that snaps during the charge stops the session from beginning" {
-  var bench = attached()
-  while bench.driver.status() != :charging { _ = bench.tick() }
-  bench.disks[1].build.cable_stiffness = 0
-  _ = bench.start_up()
-  expect_stopped(edit bench, :disk(1, :tension_lost))
+test "a cable that snaps during the charge stops the tool at once, and costs it no use" {
+  index = each(0..4)
+  var charging = attached(), is_marking = false
+  while charging.driver.status() != :charging { _ = charging.tick() }
+  while charging.driver.status() == :charging {
+    var bench = copy charging
+    bench.disks[index].build.cable_stiffness = 0
+    _ = bench.tick()
+    expect_stopped(edit bench, :disk(index, :tension_lost))
+
+    // A write can't be called back. The driver owes that use, and the next session takes it up.
+    expect bench.specimen.uses_left() == if is_marking { 9 } else { 10 }
+    bench.remove()
+    bench.attach()
+    expect bench.start_up() == :ready and bench.specimen.uses_left() == 9
+
+    if charging.tick().transfer == :write(mark_address(0), used) { is_marking = true }
+  }
+
+  expect is_marking
 }
 
 test "brief dips in a cable's load don't add up to a failure" {
