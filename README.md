@@ -42,7 +42,8 @@ These hold for any sensor readings and any requests.
 - A tick never panics, allocates or loops forever.
 - No request is accepted until each disk has carried the tool's proof torque in both directions, and in each has still been pushed by a quarter of it as the motor retreated. Friction, which opposes the motion, can't do that. A refused request changes nothing.
 - Once the driver is ready, every target is within its cable's limits, measured from the home that tensioning found. An oversized request has all four disks' offsets scaled by one fraction, just until the tightest is at its limit, and any other isn't scaled.
-- The motors go limp in the tick of a removal, a diagnosed failure, or an overload in use. A failure lasts until the tool is removed.
+- The motors go limp in the tick of a removal or a failure, and a failure lasts until the tool is removed.
+- At every stage, an overloaded or stalled motor stops the tool in that tick, and the diagnosis names a motor that has the fault. No write starts, and no session begins, while a cable is slack. A session ends once a cable has been slack for 11 ticks in a row, and nothing ends it but these faults or a removal.
 - The memory is written only while a use is being charged, and a session begins only as the mark of a spent use is read back. A charge changes one slot of the tally. Wherever it's cut off, and whatever byte a torn write leaves, a fresh slot costs one use or none, and exactly one if it's confirmed. Finishing a slot that was already spent costs nothing more. These counts assume only that the memory never gives the same wrong byte twice running from one address.
 
 ## What's only tested

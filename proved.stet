@@ -1,15 +1,19 @@
 // Rules about whole runs of the driver. Nothing calls these functions: they're here to be proved.
 
+part laws/stopping
+
 import ./bus { Reply }
 import ./charge { Charge }
 import ./eeprom { Eeprom }
 import ./evidence { Evidence }
+import ./session { Samples, Targets }
+import ./symptoms { is_overloaded, is_stalled, is_under_a_quarter, shows }
 import ./tally {
   Slot, arm_address, differ_only_in, is_unused, mark_address, one_slot_is_one_use, uses_left,
 }
-import ./tool { Uses }
-import ./units { DiskIndex, Pose }
-import ./wrist { Arm, Driver, Sensors }
+import ./tool { Tool, Uses }
+import ./units { DiskIndex, Pose, Sample, Target, degree, disk_count }
+import ./wrist { Arm, Driver, Output, Sensors }
 
 pub data Tick { sensors: Sensors, request: Pose }
 

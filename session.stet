@@ -8,6 +8,7 @@ import ./engagement { Probe }
 import ./evidence { Evidence }
 import ./ledger { Ledger }
 import ./motion { Fraction, Mover }
+import ./symptoms { shows }
 import ./tally { Slot }
 import ./tension { Calibration, Tensioner, is_slack }
 import ./tool { Tool, Uses }
@@ -48,10 +49,15 @@ pub type Session {
   slot: Slot,
 }
   claim if @stage is :charging(cables, _) | :ready(cables) { cables.mover.is_for(@tool) }
-  claim if @stage is :charging(_, charge) { not charge.is_confirmed() }
+  claim if @stage is :charging(cables, charge) {
+    not charge.is_confirmed() and cables.slack_ticks == [0, 0, 0, 0]
+  }
 
-pub fn Session.new(tool: Tool, slot: Slot, uses_left: Uses, samples: Samples) -> Session {
-  Session { tool, targets: at_rest(samples), uses_left, slot }
+pub fn Session.new(tool: Tool, slot: Slot, uses_left: Uses, samples: Samples) -> Session
+    fails Diagnosis {
+  targets = at_rest(samples)
+  check_motors(samples, targets, tool)
+  Session { tool, targets, uses_left, slot }
 }
 
 // Returns targets that leave the motors where they are.
@@ -67,6 +73,10 @@ pub spec fn Session.is_backed_by(self, disk: DiskIndex, evidence: Evidence) -> B
   }
 }
 
+pub spec fn Session.slack_ticks(self, disk: DiskIndex) -> Int {
+  if @stage is :ready(cables) { cables.slack_ticks[disk] } else { 0 }
+}
+
 // Does all of a tick's work that doesn't depend on the request, and returns the transfer to start.
 pub fn Session.advance(edit self, samples: Samples, reply: Reply, edit ledger: Ledger) -> Transfer?
     fails Diagnosis {
@@ -76,10 +86,26 @@ pub fn Session.advance(edit self, samples: Samples, reply: Reply, edit ledger: L
     }
   }
 
-  for i, sample in samples {
-    if motor_fault(sample, @targets[i], @tool) is some(fault) { fail :disk(i, fault) }
+  claim if succeeds {
+    every disk: DiskIndex {
+      is_counted = (old self).stage is :ready(_) and is_slack(samples[disk], @tool.torques)
+      @slack_ticks(disk) == if is_counted { (old self).slack_ticks(disk) + 1 } else { 0 }
+    }
   }
 
+  claim if (old self).stage is :ready(_) { @stage is :ready(_) and @targets == old @targets }
+  claim if fails diagnosis and (old self).stage is :ready(_) {
+    diagnosis is :disk(i, fault)
+      and if fault is :tension_lost {
+        is_slack(samples[i], @tool.torques) and (old self).slack_ticks(i) == max_slack_ticks
+      } else {
+        shows(fault, samples[i], @targets[i], @tool)
+      }
+  }
+
+  claim if succeeds and result is not none { @stage is :charging(_, _) }
+
+  check_motors(samples, @targets, @tool)
   match edit @stage {
     :engaging(probes) => {
       engage(edit probes, edit @targets, samples, @tool)
@@ -113,6 +139,7 @@ pub fn Session.advance(edit self, samples: Samples, reply: Reply, edit ledger: L
 pub fn Session.follow(edit self, request: Pose) -> Fraction? {
   claim (result is not none) == (@stage is :ready(_))
   claim if result is none { identical(self, old self) }
+  claim every disk: DiskIndex { @slack_ticks(disk) == (old self).slack_ticks(disk) }
   claim if @stage is :ready(cables) { are_within_limits(@targets, cables.calibrations, @tool) }
   claim if @stage is :ready(cables) {
     every i, offset in cables.mover.offsets { @targets[i] == cables.calibrations[i].home + offset }
@@ -141,10 +168,11 @@ spec fn are_near(targets: Targets, samples: Samples) -> Bool {
   every i in 0..disk_count { (targets[i] - samples[i].position).abs() <= max_lag }
 }
 
-fn motor_fault(sample: Sample, target: Target, tool: Tool) -> DiskFault? {
-  if Int(sample.torque).abs() > tool.torques.overload { return :overloaded }
-  if (target - sample.position).abs() > max_lag { return :motor_stalled }
-  none
+fn check_motors(samples: Samples, targets: Targets, tool: Tool) fails Diagnosis {
+  for i, sample in samples {
+    if Int(sample.torque).abs() > tool.torques.overload { fail :disk(i, :overloaded) }
+    if (targets[i] - sample.position).abs() > max_lag { fail :disk(i, :motor_stalled) }
+  }
 }
 
 fn engage(edit probes: [Probe; disk_count], edit targets: Targets, samples: Samples, tool: Tool)
@@ -191,6 +219,18 @@ fn Cables.new(tool: Tool, calibrations: Calibrations) -> Cables {
 }
 
 fn Cables.watch(edit self, samples: Samples, tool: Tool) fails Diagnosis {
+  claim if succeeds {
+    every i, sample in samples {
+      @slack_ticks[i] == if is_slack(sample, tool.torques) { (old @slack_ticks)[i] + 1 } else { 0 }
+    }
+  }
+
+  claim if fails diagnosis {
+    diagnosis is :disk(i, :tension_lost)
+      and is_slack(samples[i], tool.torques)
+      and (old @slack_ticks)[i] == max_slack_ticks
+  }
+
   for i, sample in samples {
     if not is_slack(sample, tool.torques) {
       @slack_ticks[i] = 0

@@ -164,7 +164,11 @@ fn admit(memory: Memory, ledger: Ledger, sensors: Sensors) -> Session fails Diag
   Session(tool, slot, tally.uses_left(once_charged, tool.rated_uses), sensors.disks)
 }
 
-// This is for the proofs in proved.stet.
+// These are for the proofs in proved.stet.
+internal spec fn Driver.session(self) -> Session? {
+  if @phase is :powered(session) { session } else { none }
+}
+
 internal spec fn Driver.is_backed_by(self, disk: DiskIndex, evidence: Evidence) -> Bool {
   if @phase is :powered(session) { session.is_backed_by(disk, evidence) } else { true }
 }

@@ -119,6 +119,24 @@ test "an overload stops the wrist in the same tick" {
   expect_stopped(edit bench, :disk(3, :overloaded))
 }
 
+test "an overload stops the motors at any tick of start-up, even the first that's powered" {
+  index = each(0..4)
+  var bench = attached()
+  while bench.driver.status() != :ready {
+    sensors = bench.sense()
+    var overloaded = copy bench.driver, readings = copy sensors
+    readings.disks[index].torque = 401
+    expect not overloaded.tick(readings, Pose {}).is_powered
+
+    output = bench.driver.tick(sensors, Pose {})
+    if output.is_powered {
+      expect overloaded.status() == :failed(:disk(index, :overloaded))
+    }
+
+    bench.apply(output)
+  }
+}
+
 test "a motor that stalls in use is noticed" {
   var bench = ready()
   bench.disks[2].build.is_motor_stuck = true

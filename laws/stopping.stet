@@ -1,0 +1,79 @@
+// An overload, a stalled motor or a slack cable stops the tool, and is named truly.
+
+part of proved
+
+// No motor is powered in a tick in which any is overloaded, at whatever stage.
+pub fn overload_is_never_powered(edit driver: Driver, tick: Tick) -> Output {
+  claim if result.is_powered {
+    driver.session() is some(session)
+      and every sample in tick.sensors.disks { not is_overloaded(sample, session.tool) }
+  }
+
+  driver.tick(tick.sensors, tick.request)
+}
+
+// A motor that's overloaded, or far from the target that the last tick gave it, stops the tool in
+// that tick. The diagnosis names a motor that has the fault.
+pub fn motor_fault_is_named(edit driver: Driver, first: Tick, second: Tick, disk: DiskIndex) {
+  last = driver.tick(first.sensors, first.request)
+  if not last.is_powered or not second.sensors.is_tool_present { return }
+  spec session = driver.session()
+  output = driver.tick(second.sensors, second.request)
+
+  spec samples = second.sensors.disks
+  holds(
+    proof_only(
+      session is some(powered)
+        and if is_overloaded(samples[disk], powered.tool)
+            or is_stalled(samples[disk], last.targets[disk]) {
+              not output.is_powered
+                and driver.status() is :failed(:disk(blamed, fault))
+                and shows(fault, samples[blamed], last.targets[blamed], powered.tool)
+            }
+    )
+  )
+}
+
+// No write is started, and no session begins, in a tick in which a cable is slack.
+pub fn slack_cable_stops_the_charge(edit driver: Driver, tick: Tick) -> Output {
+  claim if result.transfer is some(:write(_, _))
+      or (result.motion is not :refused and (old driver).status() is not :ready) {
+    driver.session() is some(session)
+      and every sample in tick.sensors.disks { not is_under_a_quarter(sample, session.tool) }
+  }
+
+  driver.tick(tick.sensors, tick.request)
+}
+
+// A session ends as soon as a cable has been slack for 11 ticks in a row. It only ends by that, a
+// motor's fault or a removal.
+pub fn session_lasts_until_a_fault(arm: Arm, ticks: [Tick], disk: DiskIndex) {
+  var driver = Driver(arm), last: Targets = [0; disk_count]
+  spec var slack_ticks = 0
+  for tick in ticks {
+    invariant if driver.session() is some(session) {
+      session.targets == last and session.slack_ticks(disk) == slack_ticks
+    }
+
+    samples = tick.sensors.disks
+    report = driver.report()
+    output = driver.tick(tick.sensors, tick.request)
+    spec is_slack = report is some(ready) and is_under_a_quarter(samples[disk], ready.tool)
+    spec slack_ticks = if is_slack { slack_ticks + 1 } else { 0 }
+
+    holds(
+      proof_only(
+        if report is some(ready) and tick.sensors.is_tool_present {
+          match driver.status() {
+            :ready => slack_ticks < 11
+            :failed(:disk(blamed, :tension_lost)) => blamed != disk or slack_ticks == 11
+            :failed(:disk(blamed, fault)) => shows(fault, samples[blamed], last[blamed], ready.tool)
+            else => false
+          }
+        }
+      )
+    )
+
+    last = output.targets
+  }
+}

@@ -1,0 +1,27 @@
+// The faults that stop a tool, as NOTES.md gives them. Only proofs use this. It shares no constant
+// or helper with the driver, so that one slip can't change both.
+
+import ./diagnosis { DiskFault }
+import ./tool { Tool }
+import ./units { Sample, Target, degree }
+
+pub spec fn is_under_a_quarter(sample: Sample, tool: Tool) -> Bool {
+  4 * sample.torque < tool.torques.pretension
+}
+
+pub spec fn is_overloaded(sample: Sample, tool: Tool) -> Bool {
+  sample.torque > tool.torques.overload or sample.torque < -tool.torques.overload
+}
+
+pub spec fn is_stalled(sample: Sample, target: Target) -> Bool {
+  (sample.position - target).abs() > 10 * degree
+}
+
+// Whether a motor shows the fault that it's blamed for.
+pub spec fn shows(fault: DiskFault, sample: Sample, target: Target, tool: Tool) -> Bool {
+  match fault {
+    :overloaded => is_overloaded(sample, tool)
+    :motor_stalled => is_stalled(sample, target)
+    else => false
+  }
+}
