@@ -6,7 +6,7 @@
 // pushing against it as it retreats, whereas friction changes sides.
 
 import ./diagnosis { DiskFault }
-import ./evidence { Evidence }
+import ./evidence { Frame, Round, frame_of, has_left_stop, is_pushed }
 import ./tool { Load, Tool }
 import ./units { Direction, Nudge, Position, Sample, degree, full_turn }
 
@@ -43,26 +43,42 @@ pub fn Probe.new() -> Probe { Probe {} }
 
 pub fn Probe.is_engaged(self) -> Bool { @stage is :engaged }
 
-// Whether the evidence bears out all that this probe believes so far.
-pub spec fn Probe.is_backed_by(self, evidence: Evidence, proof: Int) -> Bool {
-  if @back_finding is :held(_) and not evidence.holds_back(proof) { return false }
-  match @stage {
-    :sweeping(_) => true
-    :engaged => evidence.holds_both_ways(proof)
-    :easing(retreat) => match @direction {
-      :back =>
-        evidence.least_torque <= -proof and evidence.last_position < retreat.peak + easing_distance
-      :forward =>
-        evidence.most_torque >= proof and evidence.last_position > retreat.peak - easing_distance
-    }
+// Whether the trace bears out all that this probe believes, at the ticks that `round` has so far.
+pub spec fn Probe.is_backed_by(self, trace: [Frame], round: Round, tool: Tool) -> Bool {
+  last = trace.size - 1
+  match (@stage, @direction, @back_finding) {
+    (:engaged, _, _) => round.is_in(trace, tool)
+    (:easing(retreat), :back, _) if retreat.has_held =>
+      is_pushed(trace, -1, round.stop, last, tool) and trace[round.stop].position == retreat.peak
+    (:sweeping(_), :forward, :held(stop)) => has_left_stop(
+      trace, round.stop, round.off_stop, trace.size, tool,
+    ) and trace[round.stop].position == stop
+    (:easing(retreat), :forward, :held(stop)) if retreat.has_held => has_left_stop(
+      trace, round.stop, round.off_stop, round.taut, tool,
+    )
+      and trace[round.stop].position == stop
+      and is_pushed(trace, 1, round.taut, last, tool)
+      and trace[round.taut].position == retreat.peak
+    else => true
+  }
+}
+
+// Notes `now` as the latest tick of this probe's stage. A stage's last is the one that counts.
+pub spec fn Probe.note(self, round: Round, now: Int) -> Round {
+  match (@stage, @direction) {
+    (:sweeping(_), :back) => Round { ..round, stop: now }
+    (:easing(_), :back) => Round { ..round, off_stop: now }
+    (:sweeping(_), :forward) => Round { ..round, taut: now }
+    (:easing(_), :forward) => Round { ..round, off_taut: now }
+    (:engaged, _) => round
   }
 }
 
 // Takes one tick's sample, and returns how far to move the motor's target.
 pub fn Probe.step(edit self, sample: Sample, tool: Tool) -> Nudge fails DiskFault {
-  claim every evidence: Evidence {
-    if succeeds and (old self).is_backed_by(evidence, tool.torques.proof) {
-      @is_backed_by(evidence.after(sample), tool.torques.proof)
+  claim every trace: [Frame], round: Round {
+    if succeeds and (old self).is_backed_by(trace, round, tool) {
+      @is_backed_by(trace + [frame_of(sample, result)], (old self).note(round, trace.size), tool)
     }
   }
 

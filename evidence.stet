@@ -1,45 +1,43 @@
-// What an onlooker with the same sensors would have seen of one disk. Only proofs use this, to say
-// what "proved engagement" means without looking at how the driver goes about it.
+// What one disk has to have shown before the wrist may move. Only proofs use this. It's stated on
+// a trace of what an onlooker would have seen, and shares no constant or helper with the driver.
 
-import ./units { Position, Sample }
+import ./tool { Tool }
+import ./units { Position, Sample, degree }
 
-pub data Evidence {
-  last_position: Position = 0,
-  most_torque: i16 = 0,
-  least_torque: i16 = 0,
+// One tick of one motor: what its sensors said, and how far the driver then moved its target.
+pub spec data Frame { position: Position, torque: i16, step: Int }
 
-  // Friction opposes the motion, so it can't move either of these from 0.
-  most_while_turning_back: i16 = 0,
-  least_while_turning_forward: i16 = 0,
+pub spec fn frame_of(sample: Sample, step: Int) -> Frame {
+  Frame { position: sample.position, torque: sample.torque, step }
 }
 
-pub spec fn Evidence.after(self, sample: Sample) -> Evidence {
-  Evidence {
-    last_position: sample.position,
-    most_torque: max(@most_torque, sample.torque),
-    least_torque: min(@least_torque, sample.torque),
-    most_while_turning_back: if sample.position < @last_position {
-      max(@most_while_turning_back, sample.torque)
-    } else {
-      @most_while_turning_back
-    },
-    least_while_turning_forward: if sample.position > @last_position {
-      min(@least_while_turning_forward, sample.torque)
-    } else {
-      @least_while_turning_forward
-    },
-  }
+// The motor met the proof torque at tick `peak`, and was pushed against by a quarter of that at
+// every tick up to `end`. The sign is 1 for a forward torque, and -1 for one that's back.
+pub spec fn is_pushed(trace: [Frame], sign: Int, peak: Int, end: Int, tool: Tool) -> Bool {
+  0 <= peak <= end < trace.size
+    and sign * trace[peak].torque >= tool.torques.proof
+    and every at in peak..=end { 4 * sign * trace[at].torque >= tool.torques.proof }
 }
 
-// The disk has carried the proof torque, and a quarter of it pushed the motor back as it retreated.
-pub spec fn Evidence.holds_forward(self, proof: Int) -> Bool {
-  @most_torque >= proof and 4 * @most_while_turning_back >= proof
+// The push lasted through a retreat of half a degree.
+pub spec fn is_held(trace: [Frame], sign: Int, peak: Int, end: Int, tool: Tool) -> Bool {
+  is_pushed(trace, sign, peak, end, tool)
+    and sign * (trace[peak].position - trace[end].position) >= degree / 2
 }
 
-pub spec fn Evidence.holds_back(self, proof: Int) -> Bool {
-  @least_torque <= -proof and 4 * @least_while_turning_forward <= -proof
+// The disk held at its back stop, and the motor was then not sent back until tick `end`.
+pub spec fn has_left_stop(trace: [Frame], stop: Int, off_stop: Int, end: Int, tool: Tool) -> Bool {
+  is_held(trace, -1, stop, off_stop, tool)
+    and off_stop < end <= trace.size
+    and every at in off_stop..end { trace[at].step >= 0 }
 }
 
-pub spec fn Evidence.holds_both_ways(self, proof: Int) -> Bool {
-  @holds_back(proof) and @holds_forward(proof)
+// The ticks at which a disk met its back stop and its taut cable, and had retreated from each.
+pub spec data Round { stop: Int, off_stop: Int, taut: Int, off_taut: Int }
+
+// The disk held both ways, with one forward sweep between, as long as the tool's travel.
+pub spec fn Round.is_in(self, trace: [Frame], tool: Tool) -> Bool {
+  has_left_stop(trace, @stop, @off_stop, @taut, tool)
+    and is_held(trace, 1, @taut, @off_taut, tool)
+    and tool.min_travel <= trace[@taut].position - trace[@stop].position <= tool.max_travel
 }

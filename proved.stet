@@ -1,49 +1,21 @@
 // Rules about whole runs of the driver. Nothing calls these functions: they're here to be proved.
 
-part laws/stopping
+part laws/starting, laws/stopping
 
 import ./bus { Reply }
 import ./charge { Charge }
 import ./eeprom { Eeprom }
-import ./evidence { Evidence }
+import ./evidence { Frame, Round, frame_of, is_held, is_pushed }
 import ./session { Samples, Targets }
 import ./symptoms { is_overloaded, is_stalled, is_under_a_quarter, shows }
 import ./tally {
   Slot, arm_address, differ_only_in, is_unused, mark_address, one_slot_is_one_use, uses_left,
 }
 import ./tool { Tool, Uses }
-import ./units { DiskIndex, Pose, Sample, Target, degree, disk_count }
+import ./units { Direction, DiskIndex, Pose, degree, disk_count }
 import ./wrist { Arm, Driver, Output, Sensors }
 
 pub data Tick { sensors: Sensors, request: Pose }
-
-// Whatever a new driver is given, it accepts no request until each disk of the tool that's now
-// attached has held both ways.
-pub fn moves_only_when_engaged(arm: Arm, ticks: [Tick], disk: DiskIndex) {
-  var driver = Driver(arm)
-  spec var evidence = Evidence {}
-  for tick in ticks {
-    invariant driver.is_backed_by(disk, evidence)
-
-    output = driver.tick(tick.sensors, tick.request)
-    sample = tick.sensors.disks[disk]
-
-    // Only what's seen since the motors were last limp counts, so no other tool's evidence does.
-    spec evidence = if output.is_powered {
-      evidence.after(sample)
-    } else {
-      Evidence { last_position: sample.position }
-    }
-
-    holds(
-      proof_only(
-        if output.motion is not :refused {
-          driver.report() is some(report) and evidence.holds_both_ways(report.tool.torques.proof)
-        }
-      )
-    )
-  }
-}
 
 fn holds(fact: ProofOnly<Bool>) {
   proved require fact

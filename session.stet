@@ -5,7 +5,7 @@ import ./bus { Reply, Transfer }
 import ./charge { Charge }
 import ./diagnosis { Diagnosis, DiskFault }
 import ./engagement { Probe }
-import ./evidence { Evidence }
+import ./evidence { Frame, Round, frame_of }
 import ./ledger { Ledger }
 import ./motion { Fraction, Mover }
 import ./symptoms { shows }
@@ -65,12 +65,16 @@ pub fn at_rest(samples: Samples) -> Targets {
   [samples[0].position, samples[1].position, samples[2].position, samples[3].position]
 }
 
-// Whether one disk's evidence bears out how far the session has come.
-pub spec fn Session.is_backed_by(self, disk: DiskIndex, evidence: Evidence) -> Bool {
+// Whether one disk's trace bears out how far the session has come.
+pub spec fn Session.is_backed_by(self, disk: DiskIndex, trace: [Frame], round: Round) -> Bool {
   match @stage {
-    :engaging(probes) => probes[disk].is_backed_by(evidence, @tool.torques.proof)
-    else => evidence.holds_both_ways(@tool.torques.proof)
+    :engaging(probes) => probes[disk].is_backed_by(trace, round, @tool)
+    else => round.is_in(trace, @tool)
   }
+}
+
+pub spec fn Session.note(self, disk: DiskIndex, round: Round, now: Int) -> Round {
+  if @stage is :engaging(probes) { probes[disk].note(round, now) } else { round }
 }
 
 pub spec fn Session.slack_ticks(self, disk: DiskIndex) -> Int {
@@ -80,9 +84,10 @@ pub spec fn Session.slack_ticks(self, disk: DiskIndex) -> Int {
 // Does all of a tick's work that doesn't depend on the request, and returns the transfer to start.
 pub fn Session.advance(edit self, samples: Samples, reply: Reply, edit ledger: Ledger) -> Transfer?
     fails Diagnosis {
-  claim every disk: DiskIndex, evidence: Evidence {
-    if succeeds and (old self).is_backed_by(disk, evidence) {
-      @is_backed_by(disk, evidence.after(samples[disk]))
+  claim every disk: DiskIndex, trace: [Frame], round: Round {
+    if succeeds and (old self).is_backed_by(disk, trace, round) {
+      frame = frame_of(samples[disk], @targets[disk] - (old @targets)[disk])
+      @is_backed_by(disk, trace + [frame], (old self).note(disk, round, trace.size))
     }
   }
 
@@ -179,9 +184,11 @@ fn engage(edit probes: [Probe; disk_count], edit targets: Targets, samples: Samp
     fails Diagnosis {
   proved require are_near(targets, samples)
 
-  claim every disk: DiskIndex, evidence: Evidence {
-    if succeeds and (old probes)[disk].is_backed_by(evidence, tool.torques.proof) {
-      probes[disk].is_backed_by(evidence.after(samples[disk]), tool.torques.proof)
+  claim every disk: DiskIndex, trace: [Frame], round: Round {
+    probe = (old probes)[disk]
+    if succeeds and probe.is_backed_by(trace, round, tool) {
+      frame = frame_of(samples[disk], targets[disk] - (old targets)[disk])
+      probes[disk].is_backed_by(trace + [frame], probe.note(round, trace.size), tool)
     }
   }
 

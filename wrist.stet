@@ -9,7 +9,6 @@ must not panic
 
 import ./bus
 import ./diagnosis
-import ./evidence { Evidence }
 import ./ledger { Ledger }
 import ./motion
 import ./reader { Reader }
@@ -17,7 +16,7 @@ import ./session { Session, are_within_limits, at_rest }
 import ./tally
 import ./tension
 import ./tool { Memory, Tool, Uses, decode }
-import ./units { DiskIndex, Target, disk_count }
+import ./units { Target, disk_count }
 
 pub type Arm = tally.Arm
 pub type Calibration = tension.Calibration
@@ -164,11 +163,7 @@ fn admit(memory: Memory, ledger: Ledger, sensors: Sensors) -> Session fails Diag
   Session(tool, slot, tally.uses_left(once_charged, tool.rated_uses), sensors.disks)
 }
 
-// These are for the proofs in proved.stet.
+// This is for the proofs in proved.stet.
 internal spec fn Driver.session(self) -> Session? {
   if @phase is :powered(session) { session } else { none }
-}
-
-internal spec fn Driver.is_backed_by(self, disk: DiskIndex, evidence: Evidence) -> Bool {
-  if @phase is :powered(session) { session.is_backed_by(disk, evidence) } else { true }
 }

@@ -47,6 +47,12 @@ test "one bad disk is named, and costs no use" {
   expect_refused(specimen, :disk(index, fault))
 }
 
+// As this friction changes sides, it briefly pushes against the motor's retreat, as a stop would.
+test "friction over the proof torque on pegs that never catch isn't engagement" {
+  builds = [Build { face_friction: 300, misses: 99 }; 4]
+  expect_refused(Specimen(forceps(), builds), :disk(0, :only_friction))
+}
+
 test "a bad memory is named" {
   var specimen = Specimen(forceps())
   specimen.chip.condition = :dead

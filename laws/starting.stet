@@ -1,0 +1,77 @@
+// No request counts until every disk has proved engagement, and friction can't prove it.
+
+part of proved
+
+// Whatever a new driver is given, it accepts no request until each disk of the tool that's now
+// attached has held both ways in one round.
+pub fn moves_only_when_engaged(arm: Arm, ticks: [Tick], disk: DiskIndex) {
+  var driver = Driver(arm), last_target = 0
+  spec var trace: [Frame] = []
+  spec var round = Round { stop: 0, off_stop: 0, taut: 0, off_taut: 0 }
+  for tick in ticks {
+    invariant if driver.session() is some(session) {
+      session.targets[disk] == last_target and session.is_backed_by(disk, trace, round)
+    }
+
+    spec round = if driver.session() is some(session) {
+      session.note(disk, round, trace.size)
+    } else {
+      round
+    }
+
+    output = driver.tick(tick.sensors, tick.request)
+
+    // Only what's seen since the motors were last limp counts, so no other tool's evidence does.
+    spec frame = frame_of(tick.sensors.disks[disk], output.targets[disk] - last_target)
+    spec trace = if output.is_powered { trace + [frame] } else { [] }
+    last_target = output.targets[disk]
+
+    holds(
+      proof_only(
+        if output.motion is not :refused {
+          driver.report() is some(report) and round.is_in(trace, report.tool)
+        }
+      )
+    )
+  }
+}
+
+// Friction acts on the side that its shear is on. That follows the motor's travel, and is at its
+// most after `presliding`. The friction may be of any size at each tick, and so may any noise
+// that's under a quarter of the proof torque.
+spec fn is_friction(trace: [Frame], shears: [Int], presliding: Int, tool: Tool) -> Bool {
+  shears.size == trace.size
+    and (every at, frame in trace {
+      -presliding <= shears[at] <= presliding
+        and (4 * frame.torque < tool.torques.proof or shears[at] > 0)
+        and (4 * frame.torque > -tool.torques.proof or shears[at] < 0)
+    })
+    and every at in 1..trace.size {
+      travel = trace[at].position - trace[at - 1].position
+      shears[at] == max(-presliding, min(shears[at - 1] + travel, presliding))
+    }
+}
+
+// However the motor moves, friction that builds up within half a degree holds in neither direction.
+pub proof fn friction_never_holds(
+  trace: [Frame],
+  shears: [Int],
+  presliding: Int,
+  direction: Direction,
+  peak: Int,
+  end: Int,
+  tool: Tool,
+) {
+  require presliding <= degree / 2 and is_friction(trace, shears, presliding, tool)
+  claim not is_held(trace, direction.sign, peak, end, tool)
+
+  // While the push lasts, the shear falls by at least as much as the motor retreats.
+  claim if is_pushed(trace, direction.sign, peak, end, tool) {
+    direction.sign * (shears[peak] - shears[end])
+      >= direction.sign * (trace[peak].position - trace[end].position)
+  }
+
+  if 0 <= peak < end {
+    friction_never_holds(trace, shears, presliding, direction, peak, end - 1, tool)
+  }
+}
