@@ -41,6 +41,7 @@ On the bench, a tool is ready about 3.5 s after it's attached. A tick then avera
 These hold for any sensor readings and any requests.
 - A tick never panics, allocates or loops forever.
 - No request is accepted until each disk has held at its back stop and then, one forward sweep later, at its taut cable, with the tool's travel between them. To hold is to carry the tool's proof torque, and then a quarter of it at every tick of a half-degree retreat. A refused request changes nothing.
+- Nor is one accepted until each cable has then been let down to half of its pretension, pulled up to the proof torque and released to the pretension. The stretch and the home that are reported come from those readings, and the stretch is in the tool's range.
 - Friction can't hold, however large it is, provided that it changes sides as the simulator's does, builds up within half a degree, and the sensor's noise is under a quarter of the proof torque.
 - Once the driver is ready, every target is within its cable's limits, measured from the home that tensioning found. An oversized request has all four disks' offsets scaled by one fraction, just until the tightest is at its limit, and any other isn't scaled.
 - The motors go limp in the tick of a removal or a failure, and a failure lasts until the tool is removed.

@@ -1,6 +1,7 @@
 // What one disk has to have shown before the wrist may move. Only proofs use this. It's stated on
 // a trace of what an onlooker would have seen, and shares no constant or helper with the driver.
 
+import ./tension { Calibration }
 import ./tool { Tool }
 import ./units { Position, Sample, degree }
 
@@ -33,7 +34,7 @@ pub spec fn has_left_stop(trace: [Frame], stop: Int, off_stop: Int, end: Int, to
 }
 
 // The ticks at which a disk met its back stop and its taut cable, and had retreated from each.
-pub spec data Round { stop: Int, off_stop: Int, taut: Int, off_taut: Int }
+pub spec data Round { stop: Int = 0, off_stop: Int = 0, taut: Int = 0, off_taut: Int = 0 }
 
 // The disk held both ways, with one forward sweep between, as long as the tool's travel.
 pub spec fn Round.is_in(self, trace: [Frame], tool: Tool) -> Bool {
@@ -41,3 +42,51 @@ pub spec fn Round.is_in(self, trace: [Frame], tool: Tool) -> Bool {
     and is_held(trace, 1, @taut, @off_taut, tool)
     and tool.min_travel <= trace[@taut].position - trace[@stop].position <= tool.max_travel
 }
+
+// The torque was under a level at every tick between `start` and `end`.
+pub spec fn stays_under(trace: [Frame], start: Int, end: Int, level: Int) -> Bool {
+  0 <= start < end <= trace.size and every at in start + 1..end { trace[at].torque < level }
+}
+
+pub spec fn stays_over(trace: [Frame], start: Int, end: Int, level: Int) -> Bool {
+  0 <= start < end <= trace.size and every at in start + 1..end { trace[at].torque > level }
+}
+
+// Tick `end` is the first after `start` at which the torque had risen to a level.
+pub spec fn rises_to(trace: [Frame], start: Int, end: Int, level: Int) -> Bool {
+  stays_under(trace, start, end, level) and end < trace.size and trace[end].torque >= level
+}
+
+spec fn falls_to(trace: [Frame], start: Int, end: Int, level: Int) -> Bool {
+  stays_over(trace, start, end, level) and end < trace.size and trace[end].torque <= level
+}
+
+// The ticks at which a cable was slack, rose to the pretension and then to the proof torque, and
+// fell to the pretension again.
+pub spec data Pull { slack: Int = 0, taut: Int = 0, peak: Int = 0, released: Int = 0 }
+
+// The cable was let down to half of its pretension, after the round in which its disk engaged.
+pub spec fn Pull.starts_slack(self, trace: [Frame], round: Round, tool: Tool) -> Bool {
+  0 <= round.off_taut < @slack < trace.size and 2 * trace[@slack].torque <= tool.torques.pretension
+}
+
+// The cable was tensioned, its stretch is in the tool's range, and the calibration is what it
+// showed.
+pub spec fn Pull.is_in(
+  self,
+  trace: [Frame],
+  round: Round,
+  calibration: Calibration,
+  tool: Tool,
+) -> Bool {
+  @starts_slack(trace, round, tool)
+    and rises_to(trace, @slack, @taut, tool.torques.pretension)
+    and rises_to(trace, @taut, @peak, tool.torques.proof)
+    and falls_to(trace, @peak, @released, tool.torques.pretension)
+    and calibration.home == (trace[@taut].position + trace[@released].position) / 2
+    and calibration.stretch == trace[@peak].position - trace[@taut].position
+    and tool.min_stretch <= calibration.stretch <= tool.max_stretch
+}
+
+// Where in a trace to look for all that a disk has shown so far.
+pub spec data Milestones { round: Round, pull: Pull }

@@ -5,7 +5,7 @@ part laws/starting, laws/stopping
 import ./bus { Reply }
 import ./charge { Charge }
 import ./eeprom { Eeprom }
-import ./evidence { Frame, Round, frame_of, is_held, is_pushed }
+import ./evidence { Frame, Milestones, Pull, Round, frame_of, is_held, is_pushed }
 import ./session { Samples, Targets }
 import ./symptoms { is_overloaded, is_stalled, is_under_a_quarter, shows }
 import ./tally {

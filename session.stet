@@ -5,7 +5,7 @@ import ./bus { Reply, Transfer }
 import ./charge { Charge }
 import ./diagnosis { Diagnosis, DiskFault }
 import ./engagement { Probe }
-import ./evidence { Frame, Round, frame_of }
+import ./evidence { Frame, Milestones, Pull, Round, frame_of }
 import ./ledger { Ledger }
 import ./motion { Fraction, Mover }
 import ./symptoms { shows }
@@ -66,15 +66,23 @@ pub fn at_rest(samples: Samples) -> Targets {
 }
 
 // Whether one disk's trace bears out how far the session has come.
-pub spec fn Session.is_backed_by(self, disk: DiskIndex, trace: [Frame], round: Round) -> Bool {
+pub spec fn Session.is_backed_by(self, disk: DiskIndex, trace: [Frame], seen: Milestones) -> Bool {
+  is_engaged = seen.round.is_in(trace, @tool)
   match @stage {
-    :engaging(probes) => probes[disk].is_backed_by(trace, round, @tool)
-    else => round.is_in(trace, @tool)
+    :engaging(probes) => probes[disk].is_backed_by(trace, seen.round, @tool)
+    :tensioning(tensioners) =>
+      is_engaged and tensioners[disk].is_backed_by(trace, seen.round, seen.pull, @tool)
+    :charging(cables, _) | :ready(cables) =>
+      is_engaged and seen.pull.is_in(trace, seen.round, cables.calibrations[disk], @tool)
   }
 }
 
-pub spec fn Session.note(self, disk: DiskIndex, round: Round, now: Int) -> Round {
-  if @stage is :engaging(probes) { probes[disk].note(round, now) } else { round }
+pub spec fn Session.note(self, disk: DiskIndex, seen: Milestones, now: Int) -> Milestones {
+  match @stage {
+    :engaging(probes) => Milestones { ..seen, round: probes[disk].note(seen.round, now) }
+    :tensioning(tensioners) => Milestones { ..seen, pull: tensioners[disk].note(seen.pull, now) }
+    :charging(_, _) | :ready(_) => seen
+  }
 }
 
 pub spec fn Session.slack_ticks(self, disk: DiskIndex) -> Int {
@@ -84,10 +92,12 @@ pub spec fn Session.slack_ticks(self, disk: DiskIndex) -> Int {
 // Does all of a tick's work that doesn't depend on the request, and returns the transfer to start.
 pub fn Session.advance(edit self, samples: Samples, reply: Reply, edit ledger: Ledger) -> Transfer?
     fails Diagnosis {
-  claim every disk: DiskIndex, trace: [Frame], round: Round {
-    if succeeds and (old self).is_backed_by(disk, trace, round) {
-      frame = frame_of(samples[disk], @targets[disk] - (old @targets)[disk])
-      @is_backed_by(disk, trace + [frame], (old self).note(disk, round, trace.size))
+  claim every disk: DiskIndex, trace: [Frame], seen: Milestones, step: Int {
+    // Once the session is ready, `follow` takes the step.
+    is_taken = @stage is :ready(_) or step == @targets[disk] - (old @targets)[disk]
+    if succeeds and is_taken and (old self).is_backed_by(disk, trace, seen) {
+      noted = (old self).note(disk, seen, trace.size)
+      @is_backed_by(disk, trace + [frame_of(samples[disk], step)], noted)
     }
   }
 
@@ -144,6 +154,10 @@ pub fn Session.advance(edit self, samples: Samples, reply: Reply, edit ledger: L
 pub fn Session.follow(edit self, request: Pose) -> Fraction? {
   claim (result is not none) == (@stage is :ready(_))
   claim if result is none { identical(self, old self) }
+  claim every disk: DiskIndex, trace: [Frame], seen: Milestones {
+    @is_backed_by(disk, trace, seen) == (old self).is_backed_by(disk, trace, seen)
+  }
+
   claim every disk: DiskIndex { @slack_ticks(disk) == (old self).slack_ticks(disk) }
   claim if @stage is :ready(cables) { are_within_limits(@targets, cables.calibrations, @tool) }
   claim if @stage is :ready(cables) {
@@ -209,6 +223,14 @@ fn tension(
   tool: Tool,
 ) -> Calibrations? fails Diagnosis {
   proved require are_near(targets, samples)
+
+  claim every disk: DiskIndex, trace: [Frame], round: Round, pull: Pull {
+    tensioner = (old tensioners)[disk]
+    if succeeds and tensioner.is_backed_by(trace, round, pull, tool) {
+      frame = frame_of(samples[disk], targets[disk] - (old targets)[disk])
+      tensioners[disk].is_backed_by(trace + [frame], round, tensioner.note(pull, trace.size), tool)
+    }
+  }
 
   for i in 0..disk_count {
     targets[i] += tensioners[i].step(samples[i], targets[i], tool) catch fault {

@@ -6,6 +6,7 @@
 // home position, which is midway between the two meetings with the pretension.
 
 import ./diagnosis { DiskFault }
+import ./evidence { Frame, Pull, Round, frame_of, rises_to, stays_over, stays_under }
 import ./tool { Stretch, Tool, Torques }
 import ./units { Nudge, Position, Sample, Target, degree }
 
@@ -37,9 +38,55 @@ pub fn Tensioner.calibration(self) -> Calibration? {
   if @stage is :tensioned(calibration) { calibration } else { none }
 }
 
+// Whether the trace bears out all that this tensioner believes, at the ticks that `pull` has so
+// far.
+pub spec fn Tensioner.is_backed_by(
+  self,
+  trace: [Frame],
+  round: Round,
+  pull: Pull,
+  tool: Tool,
+) -> Bool {
+  pretension = tool.torques.pretension
+  proof = tool.torques.proof
+  was_slack = pull.starts_slack(trace, round, tool)
+  was_taut = was_slack and rises_to(trace, pull.slack, pull.taut, pretension)
+  match @stage {
+    :slackening => 0 <= round.off_taut < trace.size
+    :taking_up => was_slack and stays_under(trace, pull.slack, trace.size, pretension)
+    :stretching(taut) => was_taut
+      and trace[pull.taut].position == taut
+      and stays_under(trace, pull.taut, trace.size, proof)
+    :releasing(rise) => was_taut
+      and trace[pull.taut].position == rise.taut
+      and rises_to(trace, pull.taut, pull.peak, proof)
+      and trace[pull.peak].position == rise.peak
+      and stays_over(trace, pull.peak, trace.size, pretension)
+    :homing(calibration) | :tensioned(calibration) => pull.is_in(trace, round, calibration, tool)
+  }
+}
+
+// Notes `now` as the latest tick of this tensioner's stage. A stage's last is the one that counts.
+pub spec fn Tensioner.note(self, pull: Pull, now: Int) -> Pull {
+  match @stage {
+    :slackening => Pull { ..pull, slack: now }
+    :taking_up => Pull { ..pull, taut: now }
+    :stretching(_) => Pull { ..pull, peak: now }
+    :releasing(_) => Pull { ..pull, released: now }
+    :homing(_) | :tensioned(_) => pull
+  }
+}
+
 // Takes one tick's sample and the motor's present target, and returns how far to move that.
 pub fn Tensioner.step(edit self, sample: Sample, target: Target, tool: Tool) -> Nudge
     fails DiskFault {
+  claim every trace: [Frame], round: Round, pull: Pull {
+    if succeeds and (old self).is_backed_by(trace, round, pull, tool) {
+      noted = (old self).note(pull, trace.size)
+      @is_backed_by(trace + [frame_of(sample, result)], round, noted, tool)
+    }
+  }
+
   if target < @start - tool.max_travel { fail :stays_loaded }
   if target > @start + tool.max_stretch + overrun { fail :tension_lost }
 

@@ -1,24 +1,21 @@
-// No request counts until every disk has proved engagement, and friction can't prove it.
+// No request counts until every disk has proved engagement and every cable is tensioned, and
+// friction can't prove engagement.
 
 part of proved
 
 // Whatever a new driver is given, it accepts no request until each disk of the tool that's now
-// attached has held both ways in one round.
-pub fn moves_only_when_engaged(arm: Arm, ticks: [Tick], disk: DiskIndex) {
+// attached has held both ways in one round, and has then had its cable tensioned and measured.
+pub fn moves_only_when_engaged_and_tensioned(arm: Arm, ticks: [Tick], disk: DiskIndex) {
   var driver = Driver(arm), last_target = 0
   spec var trace: [Frame] = []
-  spec var round = Round { stop: 0, off_stop: 0, taut: 0, off_taut: 0 }
+  spec var seen = Milestones { round: Round {}, pull: Pull {} }
   for tick in ticks {
     invariant if driver.session() is some(session) {
-      session.targets[disk] == last_target and session.is_backed_by(disk, trace, round)
+      session.targets[disk] == last_target and session.is_backed_by(disk, trace, seen)
     }
 
-    spec round = if driver.session() is some(session) {
-      session.note(disk, round, trace.size)
-    } else {
-      round
-    }
-
+    // The driver only says where to look in the trace. What's there is the onlooker's own record.
+    spec seen = driver.session()?.note(disk, seen, trace.size) else seen
     output = driver.tick(tick.sensors, tick.request)
 
     // Only what's seen since the motors were last limp counts, so no other tool's evidence does.
@@ -29,7 +26,9 @@ pub fn moves_only_when_engaged(arm: Arm, ticks: [Tick], disk: DiskIndex) {
     holds(
       proof_only(
         if output.motion is not :refused {
-          driver.report() is some(report) and round.is_in(trace, report.tool)
+          driver.report() is some(report)
+            and seen.round.is_in(trace, report.tool)
+            and seen.pull.is_in(trace, seen.round, report.cables[disk], report.tool)
         }
       )
     )
