@@ -43,7 +43,8 @@ These hold for any sensor readings and any requests.
 - No request is accepted until each disk has held at its back stop and then, one forward sweep later, at its taut cable, with the tool's travel between them. To hold is to carry the tool's proof torque, and then a quarter of it at every tick of a half-degree retreat. A refused request changes nothing.
 - Nor is one accepted until each cable has then been let down to half of its pretension, pulled up to the proof torque and released to the pretension. The stretch and the home that are reported come from those readings, and the stretch is in the tool's range.
 - Friction can't hold, however large it is, provided that it changes sides as the simulator's does, builds up within half a degree, and the sensor's noise is under a quarter of the proof torque.
-- Once the driver is ready, every target is within its cable's limits, measured from the home that tensioning found. An oversized request has all four disks' offsets scaled by one fraction, just until the tightest is at its limit, and any other isn't scaled.
+- Once the driver is ready, every target is within its cable's limits, measured from the home that tensioning found. The request goes through the tool's matrix, with the measured stretch allowed for. If it's too large, all four offsets are scaled by the largest fraction that fits, which is the one that the tick returns.
+- The targets start from home, and go to that goal in a straight line. The disk with the furthest to go moves at the tool's top speed, and the others in proportion, so the targets do arrive.
 - The motors go limp in the tick of a removal or a failure, and a failure lasts until the tool is removed.
 - At every stage, an overloaded or stalled motor stops the tool in that tick, and the diagnosis names a motor that has the fault. No write starts, and no session begins, while a cable is slack. A session ends once a cable has been slack for 11 ticks in a row, and nothing ends it but these faults or a removal.
 - The memory is written only while a use is being charged, and a session begins only as the mark of a spent use is read back. A charge changes one slot of the tally. Wherever it's cut off, and whatever byte a torn write leaves, a fresh slot costs one use or none, and exactly one if it's confirmed. Finishing a slot that was already spent costs nothing more. These counts assume only that the memory never gives the same wrong byte twice running from one address.
@@ -51,5 +52,5 @@ These hold for any sensor readings and any requests.
 ## What's only tested
 - That a tool which is put back is charged to the same slot, which makes the count fall exactly once for each session. The tests pull it out at every tick of the charge, and pass tools between two arms. NOTES.md has the case in which a use can be lost.
 - That sound tools do engage, that each fault gets the right diagnosis, and that tension and stretch are measured well. These were tried on the simulated bench alone, and never on hardware.
-- The coupling matrix and its allowance for stretch, against a plain version in floats, and that the wrist gets to its goal within the tool's speed limit.
+- The coupling matrix and its allowance for stretch, against a plain version in floats.
 - Reading and decoding the tool's memory.

@@ -1,8 +1,9 @@
 // Turns wrist angles into disk offsets, which are measured from where each disk holds the wrist
 // straight. This runs at every tick of a session, and only divides when something has to be scaled.
 
+import ./course { furthest, is_largest_fit, step_of, weight }
 import ./tool { Span, Step, Stretch, Tool, coupling_one }
-import ./units { Pose, degree, disk_count }
+import ./units { DiskIndex, Pose, degree, disk_count }
 
 const weight_one = 1 << 16
 
@@ -40,9 +41,18 @@ pub spec fn Mover.is_for(self, tool: Tool) -> Bool {
   }
 }
 
+// Whether one row is that of the tool's matrix, for a cable with this stretch.
+pub spec fn Mover.has_row(self, disk: DiskIndex, stretch: Stretch, tool: Tool) -> Bool {
+  cable = tool.cables[disk]
+  @rows[disk].pitch == weight(cable.pitch, stretch, tool)
+    and @rows[disk].yaw == weight(cable.yaw, stretch, tool)
+    and @rows[disk].grip == weight(cable.grip, stretch, tool)
+}
+
 // Takes the stretch that was measured on each cable.
 pub fn Mover.new(tool: Tool, stretches: [Stretch; disk_count]) -> Mover {
   claim result.is_for(tool) and result.offsets == [0, 0, 0, 0]
+  claim every i, stretch in stretches { result.has_row(i, stretch, tool) }
 
   var rows = [Row { pitch: 0, yaw: 0, grip: 0 }; disk_count]
   var limits = [Limit { back: 0, forward: 0 }; disk_count]
@@ -77,17 +87,56 @@ pub fn Mover.follow(edit self, request: Pose) -> Fraction {
     min(old @offsets[i], goal) <= @offsets[i] <= max(old @offsets[i], goal)
   }
 
+  claim every tool: Tool {
+    if @is_for(tool) {
+      is_largest_fit(result.numerator, result.denominator, @couple(request), tool)
+    }
+  }
+
+  claim every i in 0..disk_count {
+    left = (old self).left_to_go(request, result)
+    @offsets[i] - old @offsets[i] == step_of(left[i], furthest(left), @max_step)
+  }
+
   claim every i in 0..disk_count { (@offsets[i] - old @offsets[i]).abs() <= @max_step }
   claim identical(self, Mover { ..old self, offsets: @offsets })
 
   (goal, fraction) = scale_back(@couple(request), @limits)
 
-  // The step is scaled as a whole too, or the cables would fight each other on the way.
   var remaining: Offsets = [0; disk_count]
   for i in 0..disk_count { remaining[i] = goal[i] - @offsets[i] }
-  (step, _) = scale_back(remaining, [Limit { back: @max_step, forward: @max_step }; disk_count])
+  step = first_step(remaining, @max_step)
   for i in 0..disk_count { @offsets[i] += step[i] }
   fraction
+}
+
+// The step is scaled as a whole too, or the cables would fight each other on the way.
+fn first_step(remaining: Offsets, max_step: Step) -> Offsets {
+  claim every i, step in result { step == step_of(remaining[i], furthest(remaining), max_step) }
+  claim every i, step in result {
+    step.abs() <= max_step and min(remaining[i], 0) <= step <= max(remaining[i], 0)
+  }
+
+  (step, fraction) =
+    scale_back(remaining, [Limit { back: max_step, forward: max_step }; disk_count])
+  prove if fraction.is_whole() { step == remaining and furthest(remaining) <= max_step }
+  prove if not fraction.is_whole() { fraction.numerator == max_step }
+  prove if not fraction.is_whole() {
+    every i in 0..disk_count { remaining[i].abs() <= fraction.denominator }
+  }
+
+  prove if not fraction.is_whole() { fraction.denominator == furthest(remaining) }
+  step
+}
+
+spec fn Mover.left_to_go(self, request: Pose, part: Fraction) -> [Int] {
+  asked = @couple(request)
+  [
+    part.scale(asked[0]) - @offsets[0],
+    part.scale(asked[1]) - @offsets[1],
+    part.scale(asked[2]) - @offsets[2],
+    part.scale(asked[3]) - @offsets[3],
+  ]
 }
 
 fn Mover.couple(self, pose: Pose) -> Offsets {
@@ -118,6 +167,8 @@ fn scale_back(offsets: Offsets, limits: Limits) -> (Offsets, Fraction) {
       or (offsets[i] < 0 and scaled[i] == -limits[i].back)
   }
 
+  claim is_tightest(fraction, offsets, limits)
+
   tightest = tightest_fraction(offsets, limits)
   if tightest.is_whole() { return (offsets, tightest) }
   var smaller = offsets
@@ -138,16 +189,22 @@ spec fn fits(offset: Int, room: Int, fraction: Fraction) -> Bool {
   offset.abs() * fraction.numerator <= room * fraction.denominator
 }
 
+spec fn is_tightest(fraction: Fraction, offsets: Offsets, limits: Limits) -> Bool {
+  (every i in 0..disk_count { fits(offsets[i], limits[i].room_for(offsets[i]), fraction) })
+    and (fraction == Fraction { numerator: 1, denominator: 1 }
+      or not fraction.is_whole() and any i in 0..disk_count {
+        fraction.numerator == limits[i].room_for(offsets[i])
+          and fraction.denominator == offsets[i].abs()
+      })
+}
+
 proof fn scaling_fits(offset: Offset, room: Span, fraction: Fraction) {
   require fits(offset, room, fraction)
   claim fraction.scale(offset).abs() <= room
 }
 
 fn tightest_fraction(offsets: Offsets, limits: Limits) -> Fraction {
-  claim every i in 0..disk_count { fits(offsets[i], limits[i].room_for(offsets[i]), result) }
-  claim result.is_whole() or any i in 0..disk_count {
-    result.numerator == limits[i].room_for(offsets[i]) and result.denominator == offsets[i].abs()
-  }
+  claim is_tightest(result, offsets, limits)
 
   var tightest = Fraction { numerator: 1, denominator: 1 }
   for i, offset in offsets {
@@ -156,6 +213,7 @@ fn tightest_fraction(offsets: Offsets, limits: Limits) -> Fraction {
       fits(offsets[done], limits[done].room_for(offsets[done]), tightest)
     }
 
+    invariant if tightest.is_whole() { tightest.denominator == 1 }
     invariant tightest.is_whole() or any done in 0..i {
       tightest.numerator == limits[done].room_for(offsets[done])
         and tightest.denominator == offsets[done].abs()

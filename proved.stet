@@ -1,19 +1,20 @@
 // Rules about whole runs of the driver. Nothing calls these functions: they're here to be proved.
 
-part laws/starting, laws/stopping
+part laws/moving, laws/starting, laws/stopping
 
 import ./bus { Reply }
 import ./charge { Charge }
+import ./course { asked_offsets, furthest, follows, remaining, step_of }
 import ./eeprom { Eeprom }
 import ./evidence { Frame, Milestones, Pull, Round, frame_of, is_held, is_pushed }
-import ./session { Samples, Targets }
+import ./session { Calibrations, Targets }
 import ./symptoms { is_overloaded, is_stalled, is_under_a_quarter, shows }
 import ./tally {
   Slot, arm_address, differ_only_in, is_unused, mark_address, one_slot_is_one_use, uses_left,
 }
 import ./tool { Tool, Uses }
 import ./units { Direction, DiskIndex, Pose, degree, disk_count }
-import ./wrist { Arm, Driver, Output, Sensors }
+import ./wrist { Arm, Driver, Fraction, Output, Sensors }
 
 pub data Tick { sensors: Sensors, request: Pose }
 

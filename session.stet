@@ -3,6 +3,7 @@
 
 import ./bus { Reply, Transfer }
 import ./charge { Charge }
+import ./course { follows }
 import ./diagnosis { Diagnosis, DiskFault }
 import ./engagement { Probe }
 import ./evidence { Frame, Milestones, Pull, Round, frame_of }
@@ -48,9 +49,23 @@ pub type Session {
   pub readonly uses_left: Uses,  // Once this session's has been charged.
   slot: Slot,
 }
-  claim if @stage is :charging(cables, _) | :ready(cables) { cables.mover.is_for(@tool) }
+  claim if @stage is :tensioning(tensioners) {
+    every i, tensioner in tensioners {
+      if tensioner.calibration() is some(calibration) { @targets[i] == calibration.home }
+    }
+  }
+
+  claim if @stage is :charging(cables, _) | :ready(cables) {
+    cables.mover.is_for(@tool) and every i, calibration in cables.calibrations {
+      cables.mover.has_row(i, calibration.stretch, @tool)
+        and @targets[i] == calibration.home + cables.mover.offsets[i]
+    }
+  }
+
   claim if @stage is :charging(cables, charge) {
-    not charge.is_confirmed() and cables.slack_ticks == [0, 0, 0, 0]
+    not charge.is_confirmed()
+      and cables.slack_ticks == [0, 0, 0, 0]
+      and cables.mover.offsets == [0, 0, 0, 0]
   }
 
 pub fn Session.new(tool: Tool, slot: Slot, uses_left: Uses, samples: Samples) -> Session
@@ -85,6 +100,10 @@ pub spec fn Session.note(self, disk: DiskIndex, seen: Milestones, now: Int) -> M
   }
 }
 
+pub spec fn Session.calibrations(self) -> Calibrations? {
+  if @stage is :charging(cables, _) | :ready(cables) { cables.calibrations } else { none }
+}
+
 pub spec fn Session.slack_ticks(self, disk: DiskIndex) -> Int {
   if @stage is :ready(cables) { cables.slack_ticks[disk] } else { 0 }
 }
@@ -108,7 +127,11 @@ pub fn Session.advance(edit self, samples: Samples, reply: Reply, edit ledger: L
     }
   }
 
-  claim if (old self).stage is :ready(_) { @stage is :ready(_) and @targets == old @targets }
+  claim if (old self).stage is :ready(_) { @stage is :ready(_) }
+  claim if @stage is :ready(_) {
+    @targets == old @targets and @calibrations() == (old self).calibrations()
+  }
+
   claim if fails diagnosis and (old self).stage is :ready(_) {
     diagnosis is :disk(i, fault)
       and if fault is :tension_lost {
@@ -154,14 +177,15 @@ pub fn Session.advance(edit self, samples: Samples, reply: Reply, edit ledger: L
 pub fn Session.follow(edit self, request: Pose) -> Fraction? {
   claim (result is not none) == (@stage is :ready(_))
   claim if result is none { identical(self, old self) }
+  claim @calibrations() == (old self).calibrations()
   claim every disk: DiskIndex, trace: [Frame], seen: Milestones {
     @is_backed_by(disk, trace, seen) == (old self).is_backed_by(disk, trace, seen)
   }
 
   claim every disk: DiskIndex { @slack_ticks(disk) == (old self).slack_ticks(disk) }
   claim if @stage is :ready(cables) { are_within_limits(@targets, cables.calibrations, @tool) }
-  claim if @stage is :ready(cables) {
-    every i, offset in cables.mover.offsets { @targets[i] == cables.calibrations[i].home + offset }
+  claim if @stage is :ready(cables) and result is some(part) {
+    follows(request, part, old @targets, @targets, cables.calibrations, @tool)
   }
 
   if edit @stage is :ready(cables) {

@@ -8,6 +8,7 @@ pub module
 must not panic
 
 import ./bus
+import ./course { follows }
 import ./diagnosis
 import ./ledger { Ledger }
 import ./motion
@@ -38,6 +39,15 @@ pub data Sensors {
 
 // What became of a tick's request.
 pub type Motion = refused | followed | scaled_back(Fraction)
+
+// How much of the request was taken, or none if it was refused.
+internal spec fn Motion.part(self) -> Fraction? {
+  match self {
+    :refused => none
+    :followed => Fraction { numerator: 1, denominator: 1 }
+    :scaled_back(part) => part
+  }
+}
 
 pub data Output {
   targets: [Target; disk_count],
@@ -89,6 +99,15 @@ pub fn Driver.tick(edit self, sensors: Sensors, request: Pose) -> Output {
     @report() is some(report) and are_within_limits(result.targets, report.cables, report.tool)
   }
 
+  // The targets go on from those of the last tick, toward as much of the request as fits.
+  claim if result.is_powered { @session()?.targets == result.targets }
+  claim if result.motion is :scaled_back(part) { part.numerator < part.denominator }
+  claim if result.motion.part() is some(part) {
+    @report() is some(report)
+      and (old self).session() is some(last)
+      and follows(request, part, last.targets, result.targets, report.cables, report.tool)
+  }
+
   // The memory is only written while charging, and a session only begins with its mark read back.
   claim if result.transfer is some(:write(_, _)) { @status() is :charging }
   claim if @status() is :ready and (old self).status() is not :ready {
@@ -121,6 +140,12 @@ fn Driver.answer(edit self, request: Pose, sensors: Sensors, transfer: Transfer?
     identical(self, old self)
       and result.targets
         == if @phase is :powered(session) { session.targets } else { at_rest(sensors.disks) }
+  }
+
+  claim if result.motion.part() is some(part) {
+    @report() is some(report)
+      and (old self).session() is some(last)
+      and follows(request, part, last.targets, result.targets, report.cables, report.tool)
   }
 
   if edit @phase is :powered(session) {

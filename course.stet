@@ -1,0 +1,94 @@
+// Where a request should send the disks, and by what path. Only proofs use this. It shares no
+// constant or helper with motion.stet, so that one slip can't change both.
+
+import ./motion { Fraction }
+import ./session { Calibrations, Targets }
+import ./tool { Stretch, Tool }
+import ./units { DiskIndex, Pose, disk_count }
+
+// One entry of the coupling matrix with its cable's stretch allowed for, in 65,536ths.
+pub spec fn weight(coupling: i16, stretch: Stretch, tool: Tool) -> Int {
+  measured_over = tool.torques.proof - tool.torques.pretension
+  coupling * (65_536 + 65_536 * tool.flex * stretch / (measured_over * 1_000_000)) / 4096
+}
+
+// How far from home a request asks one disk to go.
+spec fn asked_offset(request: Pose, disk: DiskIndex, stretch: Stretch, tool: Tool) -> Int {
+  cable = tool.cables[disk]
+  pitch = weight(cable.pitch, stretch, tool) * request.pitch
+  yaw = weight(cable.yaw, stretch, tool) * request.yaw
+  grip = weight(cable.grip, stretch, tool) * request.grip
+  (pitch + yaw + grip) / 65_536
+}
+
+pub spec fn asked_offsets(request: Pose, cables: Calibrations, tool: Tool) -> [Int] {
+  [
+    asked_offset(request, 0, cables[0].stretch, tool),
+    asked_offset(request, 1, cables[1].stretch, tool),
+    asked_offset(request, 2, cables[2].stretch, tool),
+    asked_offset(request, 3, cables[3].stretch, tool),
+  ]
+}
+
+// Whether a fraction is the largest that brings all four offsets within the tool's limits, or 1/1
+// if they're within them already.
+pub spec fn is_largest_fit(numerator: Int, denominator: Int, offsets: [Int], tool: Tool) -> Bool {
+  offsets.size == disk_count
+    and 0 <= numerator <= denominator
+    and (every i, cable in tool.cables {
+      -cable.max_pay_out * denominator <= offsets[i] * numerator <= cable.max_pull * denominator
+    })
+    and (if numerator == denominator { denominator == 1 })
+    and (numerator == denominator or any i, cable in tool.cables {
+      (offsets[i] > 0 and offsets[i] * numerator == cable.max_pull * denominator)
+        or (offsets[i] < 0 and offsets[i] * numerator == -cable.max_pay_out * denominator)
+    })
+}
+
+// How far each target is from its goal, which is a fraction of the asked offset away from home.
+pub spec fn remaining(
+  targets: Targets,
+  asked: [Int],
+  part: Fraction,
+  cables: Calibrations,
+) -> [Int] {
+  require asked.size == disk_count
+
+  [
+    cables[0].home + asked[0] * part.numerator / part.denominator - targets[0],
+    cables[1].home + asked[1] * part.numerator / part.denominator - targets[1],
+    cables[2].home + asked[2] * part.numerator / part.denominator - targets[2],
+    cables[3].home + asked[3] * part.numerator / part.denominator - targets[3],
+  ]
+}
+
+// How far the disk that has the furthest to go is from its goal.
+pub spec fn furthest(remaining: [Int]) -> Int {
+  require remaining.size == disk_count
+
+  max(max(remaining[0].abs(), remaining[1].abs()), max(remaining[2].abs(), remaining[3].abs()))
+}
+
+// One tick of a straight line: the furthest disk goes at the top speed, and the rest in proportion.
+pub spec fn step_of(remaining: Int, furthest: Int, max_step: Int) -> Int {
+  if furthest <= max(max_step, 0) { remaining } else { remaining * max_step / furthest }
+}
+
+// One tick of a session. The fraction is as much of the request as fits, and the targets have taken
+// one step along the straight line to it.
+pub spec fn follows(
+  request: Pose,
+  part: Fraction,
+  from: Targets,
+  to: Targets,
+  cables: Calibrations,
+  tool: Tool,
+) -> Bool {
+  opaque
+
+  asked = asked_offsets(request, cables, tool)
+  left = remaining(from, asked, part, cables)
+  is_largest_fit(part.numerator, part.denominator, asked, tool) and every i in 0..disk_count {
+    to[i] - from[i] == step_of(left[i], furthest(left), tool.max_step)
+  }
+}
