@@ -14,27 +14,33 @@ pub data Eeprom {
   misreads: [u8?; memory_size] = [none; memory_size],
 }
 
-// Lets one tick pass, in which the memory tries to give this reply. Returns the one that it does
-// give. If that ends a write, the address is left holding `written`.
-pub fn Eeprom.serve(edit self, reply: Reply, written: u8) -> Reply {
-  if reply is :pending { return reply }
-  match (@under_way.take(), reply) {
-    (some(:read(address)), :read(byte)) => return :read(@read(address, byte))
-    (some(:write(address, _)), _) => @bytes[address] = written
+// What a memory tries to do in one tick. If that ends a write, the address is left with `written`.
+pub data Event { reply: Reply, written: u8 }
+
+// Returns the reply that the driver gets.
+pub fn Eeprom.reply(self, event: Event) -> Reply {
+  match (@under_way, event.reply) {
+    (some(:read(address)), :read(byte)) if byte == @misreads[address] => :read(@bytes[address])
+    else => event.reply
+  }
+}
+
+// Returns the memory once it has replied, and the host has started the driver's next transfer.
+pub fn Eeprom.after(self, event: Event, next: Transfer?) -> Eeprom {
+  var eeprom = copy self
+  match (@under_way, @reply(event)) {
+    (some(:read(address)), :read(byte)) => eeprom.misreads[address] = if byte == @bytes[address] {
+      none
+    } else {
+      byte
+    }
+    (some(:write(address, _)), :read(_) | :written | :failed) =>
+      eeprom.bytes[address] = event.written
     else => {}
   }
 
-  reply
-}
-
-fn Eeprom.read(edit self, address: u8, byte: u8) -> u8 {
-  if byte == @bytes[address] or byte == @misreads[address] {
-    @misreads[address] = none
-    return @bytes[address]
-  }
-
-  @misreads[address] = byte
-  byte
+  if next is not none or event.reply is not :pending { eeprom.under_way = next }
+  eeprom
 }
 
 // Whether a byte can be believed if the next read of its address gives it again.

@@ -2,10 +2,9 @@
 
 part laws/moving, laws/starting, laws/stopping
 
-import ./bus { Reply }
 import ./charge { Charge }
 import ./course { asked_offsets, furthest, follows, remaining, step_of }
-import ./eeprom { Eeprom }
+import ./eeprom { Eeprom, Event }
 import ./evidence { Frame, Milestones, Pull, Round, frame_of, is_held, is_pushed }
 import ./session { Calibrations, Targets }
 import ./symptoms { is_overloaded, is_stalled, is_under_a_quarter, shows }
@@ -40,9 +39,6 @@ pub fn refused_request_is_ignored(
   )
 }
 
-// What a memory tries to do in one tick. See Eeprom.serve.
-pub data Event { reply: Reply, written: u8 }
-
 // Runs a charge until the events end, as they do when a tool is pulled out. Returns whether it was
 // confirmed. The slot is either unused, or left over from a charge that wasn't confirmed.
 pub fn charge_spends_one_use(
@@ -71,9 +67,12 @@ pub fn charge_spends_one_use(
     invariant is_confirmed == charge.is_confirmed()
     invariant charge.is_signed() or eeprom.bytes[mark_address(slot)] == start[mark_address(slot)]
 
-    reply = eeprom.serve(event.reply, event.written)
-    transfer = charge.step(reply) catch _ { break }
-    if transfer is not none { eeprom.under_way = copy transfer }
+    transfer = charge.step(eeprom.reply(event)) catch _ {
+      eeprom = eeprom.after(event, none)
+      break
+    }
+
+    eeprom = eeprom.after(event, transfer)
     is_confirmed = charge.is_confirmed()
   }
 

@@ -3,6 +3,7 @@
 
 import ./bus { Reply, Transfer }
 import ./diagnosis { MemoryFault }
+import ./eeprom { Eeprom, Event }
 import ./link { Link }
 import ./tool { Memory, memory_size }
 
@@ -19,8 +20,34 @@ pub type Reader {
 
 pub fn Reader.new() -> Reader { Reader {} }
 
+// Whether the memory, and the transfer that it has under way, are as an unfinished reader believes.
+pub spec fn Reader.agrees_with(self, eeprom: Eeprom) -> Bool {
+  not @is_done
+    and @link.in_flight == eeprom.under_way
+    and (eeprom.under_way is none or eeprom.under_way == :read(@address))
+    and (@pass > 1 or @has_changed)
+    and every at, byte in @memory {
+      (if at < @address or @pass > 1 { eeprom.bears_out(u8(at), byte) })
+        and if at < @address and not @has_changed { eeprom.bytes[at] == byte }
+    }
+}
+
 // Takes one tick's reply, and returns the transfer to start.
 pub fn Reader.step(edit self, reply: Reply) -> Transfer? fails MemoryFault {
+  claim if succeeds { result is none | some(:read(_)) }
+
+  // However the reads are garbled, a reader that's done has the memory's true bytes.
+  claim every eeprom: Eeprom, event: Event {
+    if succeeds and (old self).agrees_with(eeprom) and reply == eeprom.reply(event) {
+      after = eeprom.after(event, result)
+      if @is_done {
+        @memory == eeprom.bytes and after.under_way is none
+      } else {
+        @agrees_with(after)
+      }
+    }
+  }
+
   if @link.receive(reply) is some(byte) { @accept(byte) }
   if @is_done { none } else { @link.send(:read(@address)) }
 }
