@@ -15,11 +15,45 @@ data Entry { serial: u32, slot: Slot }
 
 // The newest entry is first.
 pub type Ledger { pub readonly arm: Arm, entries: [Entry?; capacity] = [none; capacity] }
+  // No tool has two entries.
+  claim every i, a in @entries {
+    every j, b in @entries { i == j or a is none or a?.serial != b?.serial }
+  }
 
 pub fn Ledger.new(arm: Arm) -> Ledger { Ledger { arm } }
 
+// Whether this arm spent one of the tool's uses on a session that never began.
+pub spec fn Ledger.owes(self, tool: Tool, memory: Memory) -> Bool {
+  @unconfirmed_slot(tool.serial) is some(slot)
+    and slot < tool.rated_uses
+    and not is_unused(memory, slot)
+    and memory[arm_address(slot)] == @arm
+}
+
+// Whether there's an entry for sixteen tools other than this one.
+pub spec fn Ledger.is_full_without(self, serial: u32) -> Bool {
+  @entries.size == 16
+    and every place in @entries { place is some(entry) and entry.serial != serial }
+}
+
+// Whether the other tools' entries are as they were, apart from any that had to make room.
+pub spec fn Ledger.keeps_others(self, before: Ledger, serial: u32) -> Bool {
+  @arm == before.arm and every other: u32 {
+    other == serial
+      or @unconfirmed_slot(other) == before.unconfirmed_slot(other)
+      or (@unconfirmed_slot(other) is none and before.is_full_without(serial))
+  }
+}
+
 // Returns the slot that this tool's next session should be charged to, or none if it's used up.
 pub fn Ledger.choose_slot(self, tool: Tool, memory: Memory) -> Slot? {
+  claim match result {
+    some(slot) if @owes(tool, memory) => slot == @unconfirmed_slot(tool.serial)
+    some(slot) => slot < tool.rated_uses and is_unused(memory, slot)
+    none => not @owes(tool, memory)
+      and every slot in 0..tool.rated_uses { not is_unused(memory, slot) }
+  }
+
   // If the slot is still unused, or another arm has taken it since, nothing is owed.
   if @unconfirmed_slot(tool.serial) is some(slot) and slot < tool.rated_uses {
     if not is_unused(memory, slot) and memory[arm_address(slot)] == @arm { return slot }
@@ -32,7 +66,12 @@ pub fn Ledger.choose_slot(self, tool: Tool, memory: Memory) -> Slot? {
   none
 }
 
-fn Ledger.unconfirmed_slot(self, serial: u32) -> Slot? {
+pub fn Ledger.unconfirmed_slot(self, serial: u32) -> Slot? {
+  claim match result {
+    some(slot) => @entries.has(Entry { serial, slot })
+    none => every place in @entries { place?.serial != serial }
+  }
+
   for place in @entries {
     if place is some(entry) and entry.serial == serial { return entry.slot }
   }
@@ -42,6 +81,8 @@ fn Ledger.unconfirmed_slot(self, serial: u32) -> Slot? {
 
 // Call this before the charge's first write.
 pub fn Ledger.open(edit self, serial: u32, slot: Slot) {
+  claim @unconfirmed_slot(serial) == slot and @keeps_others(old self, serial)
+
   @close(serial)
   free = @entries.find_where(place => place is none) else capacity - 1
   for at in reverse 0..free { @entries[at + 1] = @entries[at] }
@@ -50,6 +91,15 @@ pub fn Ledger.open(edit self, serial: u32, slot: Slot) {
 
 // Call this as the session begins.
 pub fn Ledger.close(edit self, serial: u32) {
+  claim @unconfirmed_slot(serial) is none and @arm == old @arm
+  claim every other: u32 {
+    other == serial or @unconfirmed_slot(other) == (old self).unconfirmed_slot(other)
+  }
+
+  claim every at, place in old @entries {
+    @entries[at] == if place?.serial == serial { none } else { place }
+  }
+
   for edit place in @entries {
     if place is some(entry) and entry.serial == serial { place = none }
   }
