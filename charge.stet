@@ -7,9 +7,9 @@
 
 import ./bus { Reply, Transfer }
 import ./diagnosis { MemoryFault }
-import ./eeprom { Eeprom }
+import ./eeprom { Eeprom, Event }
 import ./link { Link }
-import ./tally { Arm, Slot, arm_address, mark_address, used }
+import ./tally { Arm, Slot, arm_address, is_free_or_signed, is_unused, mark_address, used }
 
 const max_writes = 3
 const max_reads = 5
@@ -46,11 +46,25 @@ pub spec fn Charge.agrees_with(self, eeprom: Eeprom, arm: Arm) -> Bool {
     }
 }
 
+// Whether a use that this charge spends, or takes up, is sure to bear its arm's number.
+pub spec fn Charge.keeps_signature(self, eeprom: Eeprom) -> Bool {
+  is_free_or_signed(eeprom.bytes, @slot, @arm)
+    and (@is_signed() or not @is_writing or is_unused(eeprom.bytes, @slot))
+}
+
 // Takes one tick's reply, and returns the transfer to start.
 pub fn Charge.step(edit self, reply: Reply) -> Transfer? fails MemoryFault {
   claim @slot == old @slot
   claim if succeeds and result is some(:write(address, byte)) {
     address == arm_address(@slot) or (address == mark_address(@slot) and byte == used)
+  }
+
+  claim every eeprom: Eeprom, event: Event, arm: Arm {
+    was_right = (old self).agrees_with(eeprom, arm) and (old self).keeps_signature(eeprom)
+    if succeeds and was_right and reply == eeprom.reply(event) {
+      after = eeprom.after(event, result)
+      @agrees_with(after, arm) and @keeps_signature(after)
+    }
   }
 
   if @link.receive(reply) is some(byte) { @accept(byte) }

@@ -1,17 +1,19 @@
 // Rules about whole runs of the driver. Nothing calls these functions: they're here to be proved.
 
-part laws/moving, laws/starting, laws/stopping
+part laws/counting, laws/moving, laws/starting, laws/stopping
 
 import ./charge { Charge }
 import ./course { asked_offsets, furthest, follows, remaining, step_of }
 import ./eeprom { Eeprom, Event }
 import ./evidence { Frame, Milestones, Pull, Round, frame_of, is_held, is_pushed }
-import ./session { Calibrations, Targets }
+import ./ledger { Ledger }
+import ./session { Calibrations, Samples, Targets }
+import ./stay { Stay, described }
 import ./symptoms { is_overloaded, is_stalled, is_under_a_quarter, shows }
 import ./tally {
   Slot, arm_address, differ_only_in, is_unused, mark_address, one_slot_is_one_use, uses_left,
 }
-import ./tool { Tool, Uses }
+import ./tool { Memory, Tool, Uses }
 import ./units { Direction, DiskIndex, Pose, degree, disk_count }
 import ./wrist { Arm, Driver, Fraction, Output, Sensors }
 

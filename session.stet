@@ -5,10 +5,12 @@ import ./bus { Reply, Transfer }
 import ./charge { Charge }
 import ./course { follows }
 import ./diagnosis { Diagnosis, DiskFault }
+import ./eeprom { Eeprom, Event }
 import ./engagement { Probe }
 import ./evidence { Frame, Milestones, Pull, Round, frame_of }
 import ./ledger { Ledger }
 import ./motion { Fraction, Mover }
+import ./stay { Stay, described }
 import ./symptoms { shows }
 import ./tally { Slot }
 import ./tension { Calibration, Tensioner, is_slack }
@@ -47,7 +49,7 @@ pub type Session {
   pub readonly targets: Targets,
   pub readonly stage: Stage = :engaging([Probe(); disk_count]),
   pub readonly uses_left: Uses,  // Once this session's has been charged.
-  slot: Slot,
+  pub readonly slot: Slot,
 }
   claim if @stage is :tensioning(tensioners) {
     every i, tensioner in tensioners {
@@ -100,6 +102,22 @@ pub spec fn Session.note(self, disk: DiskIndex, seen: Milestones, now: Int) -> M
   }
 }
 
+// Whether the memory and the ledger are as this session believes.
+pub spec fn Session.agrees_with(self, eeprom: Eeprom, ledger: Ledger, stay: Stay) -> Bool {
+  described(stay.memory) == @tool
+    and stay.slot() == @slot
+    and @uses_left == stay.uses_once_charged(@tool, @slot)
+    and match @stage {
+      :engaging(_) | :tensioning(_) =>
+        stay.is_untouched(eeprom, ledger) and eeprom.under_way is none
+      :charging(_, charge) => stay.is_open(eeprom, ledger, @tool, @slot)
+        and charge.slot == @slot
+        and charge.agrees_with(eeprom, ledger.arm)
+        and charge.keeps_signature(eeprom)
+      :ready(_) => stay.is_closed(eeprom, ledger, @tool, @slot)
+    }
+}
+
 pub spec fn Session.calibrations(self) -> Calibrations? {
   if @stage is :charging(cables, _) | :ready(cables) { cables.calibrations } else { none }
 }
@@ -142,6 +160,14 @@ pub fn Session.advance(edit self, samples: Samples, reply: Reply, edit ledger: L
   }
 
   claim if succeeds and result is not none { @stage is :charging(_, _) }
+  claim if fails { identical(ledger, old ledger) }
+  claim every eeprom: Eeprom, event: Event, stay: Stay {
+    if succeeds
+        and (old self).agrees_with(eeprom, old ledger, stay)
+        and reply == eeprom.reply(event) {
+      @agrees_with(eeprom.after(event, result), ledger, stay)
+    }
+  }
 
   check_motors(samples, @targets, @tool)
   match edit @stage {
@@ -180,6 +206,10 @@ pub fn Session.follow(edit self, request: Pose) -> Fraction? {
   claim @calibrations() == (old self).calibrations()
   claim every disk: DiskIndex, trace: [Frame], seen: Milestones {
     @is_backed_by(disk, trace, seen) == (old self).is_backed_by(disk, trace, seen)
+  }
+
+  claim every eeprom: Eeprom, ledger: Ledger, stay: Stay {
+    @agrees_with(eeprom, ledger, stay) == (old self).agrees_with(eeprom, ledger, stay)
   }
 
   claim every disk: DiskIndex { @slack_ticks(disk) == (old self).slack_ticks(disk) }

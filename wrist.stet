@@ -10,10 +10,12 @@ must not panic
 import ./bus
 import ./course { follows }
 import ./diagnosis
+import ./eeprom { Eeprom, Event }
 import ./ledger { Ledger }
 import ./motion
 import ./reader { Reader }
 import ./session { Session, are_within_limits, at_rest }
+import ./stay { Stay }
 import ./tally
 import ./tension
 import ./tool { Memory, Tool, Uses, decode }
@@ -125,6 +127,16 @@ pub fn Driver.tick(edit self, sensors: Sensors, request: Pose) -> Output {
     every sample in sensors.disks { Int(sample.torque).abs() <= report.tool.torques.overload }
   }
 
+  // The use count stays accounted for. laws/counting.stet says what follows from that.
+  claim if not sensors.is_tool_present { identical(@ledger, old @ledger) }
+  claim every eeprom: Eeprom, event: Event, stay: Stay, has_moved: Bool {
+    is_from_memory = sensors.is_tool_present and sensors.reply == eeprom.reply(event)
+    if is_from_memory and (old self).agrees_with(eeprom, stay, has_moved) {
+      after = eeprom.after(event, result.transfer)
+      @agrees_with(after, stay, has_moved or result.motion is not :refused)
+    }
+  }
+
   transfer = @advance(sensors) catch diagnosis {
     @phase = :failed(diagnosis)
     none
@@ -181,14 +193,33 @@ fn Driver.advance(edit self, sensors: Sensors) -> Transfer? fails Diagnosis {
 }
 
 fn admit(memory: Memory, ledger: Ledger, sensors: Sensors) -> Session fails Diagnosis {
+  claim if succeeds {
+    result.uses_left == Stay { memory, ledger }.uses_once_charged(result.tool, result.slot)
+  }
+
   tool = decode(memory) catch reason { fail :description(reason) }
   slot = ledger.choose_slot(tool, memory) else fail :used_up
   var once_charged = copy memory
   once_charged[tally.mark_address(slot)] = tally.used
+  proof tally.one_slot_is_one_use(memory, once_charged, slot, tool.rated_uses)
   Session(tool, slot, tally.uses_left(once_charged, tool.rated_uses), sensors.disks)
 }
 
-// This is for the proofs in proved.stet.
+// These are for the proofs in proved.stet.
 internal spec fn Driver.session(self) -> Session? {
   if @phase is :powered(session) { session } else { none }
+}
+
+internal spec fn Driver.ledger(self) -> Ledger { @ledger }
+
+// Whether the memory and the ledger are as this driver believes, in the middle of a tool's stay.
+internal spec fn Driver.agrees_with(self, eeprom: Eeprom, stay: Stay, has_moved: Bool) -> Bool {
+  match @phase {
+    :no_tool => not has_moved and stay.is_untouched(eeprom, @ledger) and eeprom.under_way is none
+    :reading(reader) =>
+      not has_moved and stay.is_untouched(eeprom, @ledger) and reader.agrees_with(eeprom)
+    :powered(session) =>
+      has_moved == (session.stage is :ready(_)) and session.agrees_with(eeprom, @ledger, stay)
+    :failed(_) => stay.is_accounted(eeprom, @ledger, has_moved)
+  }
 }

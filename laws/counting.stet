@@ -1,0 +1,110 @@
+// A tool's use count falls exactly once for each session, however its stay on an arm ends.
+
+part of proved
+
+// One tick in which a tool is attached. Its memory makes the reply.
+pub data AttachedTick { disks: Samples, request: Pose, event: Event }
+
+// One stay of a tool on an arm. A write that's under way as it's pulled out leaves `torn`.
+pub data Visit { ticks: List<AttachedTick>, torn: u8, last: Tick }
+
+// The uses that a tool can still have on this arm: those in its tally, and any that it's owed.
+spec fn credit(driver: Driver, tool: Tool, memory: Memory) -> Int {
+  uses_left(memory, tool.rated_uses) + Int(driver.ledger().owes(tool, memory))
+}
+
+// Whenever a tool fails or is pulled out, and whatever the sensors say, its credit falls by one if
+// there was a session, and otherwise not at all. Returns whether there was.
+pub fn visit_spends_one_use(edit driver: Driver, edit eeprom: Eeprom, visit: Visit) -> Bool {
+  require driver.status() is :no_tool and eeprom.under_way is none
+
+  spec start = old eeprom.bytes
+  spec before = (old driver).ledger()
+
+  claim driver.status() is :no_tool
+    and eeprom.under_way is none
+    and driver.ledger().arm == before.arm
+  claim described(eeprom.bytes) == described(start)
+  claim if described(start) is some(tool) {
+    credit(driver, tool, eeprom.bytes) == credit(old driver, tool, start) - Int(result)
+  }
+
+  // After a session, the tally itself is right.
+  claim if result {
+    described(start) is some(tool) and not driver.ledger().owes(tool, eeprom.bytes)
+  }
+
+  // What other arms owe this tool stays as it was, and so does what this arm owes other tools.
+  claim if described(start) is some(tool) {
+    driver.ledger().keeps_others(before, tool.serial) and every other: Ledger {
+      other.arm == before.arm or other.owes(tool, eeprom.bytes) == other.owes(tool, start)
+    }
+  }
+
+  claim if described(start) is none { eeprom.bytes == start and identical(driver.ledger(), before) }
+
+  has_moved = run_visit(edit driver, edit eeprom, visit)
+  proof stay_is_one_use(Stay { memory: start, ledger: before }, eeprom, driver.ledger(), has_moved)
+  has_moved
+}
+
+proof fn stay_is_one_use(stay: Stay, eeprom: Eeprom, ledger: Ledger, has_moved: Bool) {
+  require stay.is_accounted(eeprom, ledger, has_moved)
+  claim described(eeprom.bytes) == described(stay.memory)
+  claim if described(stay.memory) is some(tool) {
+    uses_left(eeprom.bytes, tool.rated_uses) + Int(ledger.owes(tool, eeprom.bytes)) + Int(has_moved)
+      == uses_left(stay.memory, tool.rated_uses) + Int(stay.ledger.owes(tool, stay.memory))
+  }
+
+  if described(stay.memory) is some(tool) and stay.slot() is some(slot) {
+    one_slot_is_one_use(stay.memory, eeprom.bytes, slot, tool.rated_uses)
+    tally_leaves_description(stay.memory, eeprom.bytes, slot)
+  }
+}
+
+proof fn tally_leaves_description(before: Memory, after: Memory, slot: Slot) {
+  require differ_only_in(before, after, slot)
+  claim described(after) == described(before)
+
+  prove after[..92] == before[..92]
+}
+
+// Runs a driver from the tick in which a tool is attached to the one in which it's removed. Returns
+// whether there was a session, which is to say that a request was accepted.
+fn run_visit(edit driver: Driver, edit eeprom: Eeprom, visit: Visit) -> Bool {
+  proved require driver.status() is :no_tool and eeprom.under_way is none
+
+  spec stay = Stay { memory: old eeprom.bytes, ledger: (old driver).ledger() }
+
+  claim driver.status() is :no_tool and eeprom.under_way is none
+  claim stay.is_accounted(eeprom, driver.ledger(), result)
+
+  var has_moved = false
+  for tick in visit.ticks {
+    invariant driver.agrees_with(eeprom, stay, has_moved)
+
+    reply = eeprom.reply(tick.event)
+    output = driver.tick(Sensors { is_tool_present: true, disks: tick.disks, reply }, tick.request)
+    eeprom = eeprom.after(tick.event, output.transfer)
+    if output.motion is not :refused { has_moved = true }
+
+    // A report is of the tool that the memory describes, and gives its true count.
+    proof if driver.report() is some(report) and stay.slot() is some(slot) {
+      one_slot_is_one_use(stay.memory, eeprom.bytes, slot, report.tool.rated_uses)
+    }
+
+    holds(
+      proof_only(
+        if driver.report() is some(report) {
+          described(stay.memory) == report.tool
+            and report.uses_left == uses_left(eeprom.bytes, report.tool.rated_uses)
+        }
+      )
+    )
+  }
+
+  prove stay.is_accounted(eeprom, driver.ledger(), has_moved)
+  eeprom = eeprom.after(Event { reply: :failed, written: visit.torn }, none)
+  _ = driver.tick(Sensors { ..visit.last.sensors, is_tool_present: false }, visit.last.request)
+  has_moved
+}
