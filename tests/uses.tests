@@ -1,6 +1,6 @@
 // A tool's use count falls exactly once for each successful session.
 
-import wrist { Driver, Pose }
+import wrist { Driver, Pose, degree }
 import ../bench { Bench, Specimen }
 import ../catalog { forceps }
 import ../tally
@@ -170,5 +170,36 @@ test "a mark that's misread as used twice running is still written" {
     var bench = copy charging
     charge_with_misreads(edit bench, [read, read + 1], tally.used)
     expect bench.driver.status() == :ready and bench.specimen.uses_left() == 9
+  }
+}
+
+type Fault = overload | stall | slack | silence
+
+test "a tool that fails at any tick of the charge, and is put back, loses one use" {
+  fault = each(Fault.all)
+  var charging = attached(Specimen(forceps(rated_uses: 1)))
+  run_until_charging(edit charging)
+  while charging.driver.status() == :charging {
+    var bench = copy charging
+    while bench.driver.status() == :charging {
+      var sensors = bench.sense()
+      match fault {
+        :overload => sensors.disks[2].torque = 401
+        :stall => sensors.disks[2].position += 11 * degree
+        :slack => sensors.disks[2].torque = 24
+        :silence => sensors.reply = :pending
+      }
+
+      bench.apply(bench.driver.tick(sensors, Pose {}))
+    }
+
+    expect bench.driver.status() is :failed(_)
+    bench.remove(torn: 0xff)
+    bench.attach()
+    expect bench.start_up() == :ready and bench.specimen.uses_left() == 0
+    bench.remove()
+    bench.attach()
+    expect bench.start_up() == :failed(:used_up)
+    _ = charging.tick()
   }
 }
