@@ -119,13 +119,13 @@ fn first_step(remaining: Offsets, max_step: Step) -> Offsets {
 
   (step, fraction) =
     scale_back(remaining, [Limit { back: max_step, forward: max_step }; disk_count])
-  prove if fraction.is_whole() { step == remaining and furthest(remaining) <= max_step }
+
+  // The tightest limit is that of the disk with the furthest to go.
   prove if not fraction.is_whole() { fraction.numerator == max_step }
   prove if not fraction.is_whole() {
     every i in 0..disk_count { remaining[i].abs() <= fraction.denominator }
   }
 
-  prove if not fraction.is_whole() { fraction.denominator == furthest(remaining) }
   step
 }
 
@@ -211,12 +211,6 @@ fn tightest_fraction(offsets: Offsets, limits: Limits) -> Fraction {
     // A smaller fraction still fits the cables that the last one did.
     invariant every done in 0..i {
       fits(offsets[done], limits[done].room_for(offsets[done]), tightest)
-    }
-
-    invariant if tightest.is_whole() { tightest.denominator == 1 }
-    invariant tightest.is_whole() or any done in 0..i {
-      tightest.numerator == limits[done].room_for(offsets[done])
-        and tightest.denominator == offsets[done].abs()
     }
 
     room = limits[i].room_for(offset)

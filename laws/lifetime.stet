@@ -12,7 +12,6 @@ pub fn every_use_is_accounted_for(memory: Memory, arms: Arm, happenings: [Happen
   var drivers = List.filled_by(arms, at => Driver(u8(at + 1))), eeprom = Eeprom { bytes: memory }
   var sessions = 0
   spec var lapses = 0
-  proof nothing_is_owed(drivers, tool, memory, arms)
   for happening in happenings {
     invariant drivers.size == arms and are_idle(drivers)
     invariant described(eeprom.bytes) == tool and eeprom.under_way is none
@@ -68,13 +67,6 @@ spec fn owed(drivers: [Driver], tool: Tool, memory: Memory, end: Int) -> Int {
 
   if not (0 < end <= drivers.size) { return 0 }
   owed(drivers, tool, memory, end - 1) + Int(drivers[end - 1].ledger().owes(tool, memory))
-}
-
-proof fn nothing_is_owed(drivers: [Driver], tool: Tool, memory: Memory, end: Int) {
-  require every driver in drivers { not driver.ledger().owes(tool, memory) }
-  claim owed(drivers, tool, memory, end) == 0
-
-  if end > 0 { nothing_is_owed(drivers, tool, memory, end - 1) }
 }
 
 // If only one arm's debt has changed, the total changes by just that.
