@@ -47,3 +47,8 @@ pub fn Eeprom.after(self, event: Event, next: Transfer?) -> Eeprom {
 pub spec fn Eeprom.bears_out(self, address: u8, byte: u8) -> Bool {
   @bytes[address] == byte or @misreads[address] == byte
 }
+
+// Whether the driver's next transfer waits for the last one to end.
+pub spec fn Eeprom.can_start(self, event: Event, next: Transfer?) -> Bool {
+  next is none or @under_way is none or event.reply is not :pending
+}

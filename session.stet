@@ -11,8 +11,8 @@ import ./evidence { Frame, Milestones, Pull, Round, frame_of }
 import ./ledger { Ledger }
 import ./motion { Fraction, Mover }
 import ./stay { Stay, described }
-import ./symptoms { shows }
-import ./tally { Slot }
+import ./symptoms { is_overloaded, is_under_a_quarter, shows }
+import ./tally { Slot, used }
 import ./tension { Calibration, Tensioner, is_slack }
 import ./tool { Tool, Uses }
 import ./units { DiskIndex, Pose, Sample, Target, degree, disk_count }
@@ -129,6 +129,7 @@ pub spec fn Session.slack_ticks(self, disk: DiskIndex) -> Int {
 // Does all of a tick's work that doesn't depend on the request, and returns the transfer to start.
 pub fn Session.advance(edit self, samples: Samples, reply: Reply, edit ledger: Ledger) -> Transfer?
     fails Diagnosis {
+  // The disks' traces go on bearing out the session.
   claim every disk: DiskIndex, trace: [Frame], seen: Milestones, step: Int {
     // Once the session is ready, `follow` takes the step.
     is_taken = @stage is :ready(_) or step == @targets[disk] - (old @targets)[disk]
@@ -136,6 +137,15 @@ pub fn Session.advance(edit self, samples: Samples, reply: Reply, edit ledger: L
       noted = (old self).note(disk, seen, trace.size)
       @is_backed_by(disk, trace + [frame_of(samples[disk], step)], noted)
     }
+  }
+
+  // Faults are watched for, and nothing else stops a session that's ready.
+  claim if succeeds {
+    every sample in samples { not is_overloaded(sample, @tool) }
+  }
+
+  claim if succeeds and (old self).stage is :charging(_, _) {
+    every sample in samples { not is_under_a_quarter(sample, @tool) }
   }
 
   claim if succeeds {
@@ -159,13 +169,21 @@ pub fn Session.advance(edit self, samples: Samples, reply: Reply, edit ledger: L
       }
   }
 
-  claim if succeeds and result is not none { @stage is :charging(_, _) }
+  // Only the charge uses the memory, and the count stays accounted for.
+  claim if succeeds and result is not none {
+    @stage is :charging(_, _) and (old self).stage is :charging(_, _)
+  }
+
+  claim if @stage is :ready(_) and (old self).stage is not :ready(_) {
+    (old self).stage is :charging(_, _) and reply == :read(used)
+  }
+
   claim if fails { identical(ledger, old ledger) }
   claim every eeprom: Eeprom, event: Event, stay: Stay {
     if succeeds
         and (old self).agrees_with(eeprom, old ledger, stay)
         and reply == eeprom.reply(event) {
-      @agrees_with(eeprom.after(event, result), ledger, stay)
+      @agrees_with(eeprom.after(event, result), ledger, stay) and eeprom.can_start(event, result)
     }
   }
 
@@ -181,8 +199,7 @@ pub fn Session.advance(edit self, samples: Samples, reply: Reply, edit ledger: L
       @stage = :charging(Cables(@tool, calibrations), Charge(@slot, ledger.arm))
     }
     :charging(cables, charge) => {
-      // The wrist is still, so a dip isn't excused. Waiting one out could spend a broken tool's
-      // use.
+      // The wrist is still, so a dip isn't excused. Waiting one out could cost a broken tool a use.
       for i, sample in samples {
         if is_slack(sample, @tool.torques) { fail :disk(i, :tension_lost) }
       }

@@ -134,6 +134,7 @@ pub fn Driver.tick(edit self, sensors: Sensors, request: Pose) -> Output {
     if is_from_memory and (old self).agrees_with(eeprom, stay, has_moved) {
       after = eeprom.after(event, result.transfer)
       @agrees_with(after, stay, has_moved or result.motion is not :refused)
+        and eeprom.can_start(event, result.transfer)
     }
   }
 

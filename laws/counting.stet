@@ -85,6 +85,11 @@ fn run_visit(edit driver: Driver, edit eeprom: Eeprom, visit: Visit) -> Bool {
 
     reply = eeprom.reply(tick.event)
     output = driver.tick(Sensors { is_tool_present: true, disks: tick.disks, reply }, tick.request)
+
+    // One transfer is under way at a time, and a tool that's unreadable or used up isn't powered.
+    holds(proof_only(eeprom.can_start(tick.event, output.transfer)))
+    holds(proof_only(not output.is_powered or stay.slot() is not none))
+
     eeprom = eeprom.after(tick.event, output.transfer)
     if output.motion is not :refused { has_moved = true }
 
