@@ -3,10 +3,11 @@
 ## Open questions
 SPEC.md is a brief, so these were decided without the owner.
 
-1. **What if a tool is pulled out or fails as its use is written, and never comes back to that driver?** Once the write of the mark has started (about 7 ticks before the session on the bench), it can't be called back. If the tool is then pulled out, or a cable, a motor or the memory fails, the count may fall with no session. Nothing kept on the tool alone can settle that, and a failed tool isn't written to. So the driver remembers the unconfirmed use, and the tool's next session on that driver takes it up in place of a new one. If there's no such session, or the driver is restarted first, the tool loses that one use. It never gets a free session.
+1. **What if a tool is pulled out or fails as its use is written, and never comes back to that driver?** Once the write of the mark has started (about 7 ticks before the session on the bench), it can't be called back. If the tool is then pulled out, or a cable, a motor or the memory fails, the count may fall with no session. Nothing kept on the tool alone can settle that, and a failed tool isn't written to. So the driver remembers the unconfirmed use, and the tool's next session on that driver takes it up in place of a new one. If there's no such session, or the driver is restarted first, the tool loses that one use. It never gets a free session, unless its memory repeats a wrong byte (see 5).
 2. **When is a session successful?** When the tool has passed every check and the driver first accepts motion. A tool that fails later has still been used.
 3. **What kind of wrist is it?** One cable on each disk, and three angles: pitch, yaw and grip. A cannula is taken to hold the wrist straight until the driver is ready.
 4. **What should the motors do after a failure?** They go limp, since holding would keep up an overload, or let three cables drag the wrist when the fourth has broken. A tool that's gripping lets go.
+5. **How far can the memory's replies be trusted?** Contacts bounce, so any one read may be wrong, but two in a row from one address that agree are believed. The mark is always written, so even a repeated misreading of it only gives a free session if that write is lost too.
 
 ## Rules that must always hold
 1. My requests move nothing until every disk has proved engagement in both directions, and every cable is tensioned.
@@ -27,4 +28,4 @@ SPEC.md is a brief, so these were decided without the owner.
 - Whenever the motors are powered, one that's over the tool's overload torque, or more than 10 degrees from its target, stops the tool.
 - A cable that's under a quarter of its pretension stops the tool: at once while the use is being charged, and after 11 ticks in a row once the driver is ready.
 - A request is scaled back toward the straight wrist, grip included. The wrist moves to it in a straight line, with no disk faster than the tool allows.
-- A driver remembers unconfirmed uses for 16 tools. A seventeenth displaces the oldest, whose tool may then lose that use.
+- A driver remembers unconfirmed uses for 16 tools. Once it has 16, charging any other tool displaces the oldest, whose tool may then lose that use.

@@ -38,19 +38,38 @@ With your own motors, keep one `Driver` for each arm, each with its own number, 
 On the bench, a tool is ready about 3.5 s after it's attached. A tick then averages 35 to 55 ns on an x86-64 server. To time it on yours: `stet build timing/main.stet -o tmp/timing && tmp/timing`.
 
 ## What's proved
-These hold for any sensor readings and any requests.
-- A tick never panics, allocates or loops forever.
-- No request is accepted until each disk has held at its back stop and then, one forward sweep later, at its taut cable, with the tool's travel between them. To hold is to carry the tool's proof torque, and then a quarter of it at every tick of a half-degree retreat. A refused request changes nothing.
-- Nor is one accepted until each cable has then been let down to half of its pretension, pulled up to the proof torque and released to the pretension. The stretch and the home that are reported come from those readings, and the stretch is in the tool's range.
-- Friction can't hold, however large it is, provided that it changes sides as the simulator's does, builds up within half a degree, and the sensor's noise is under a quarter of the proof torque.
-- Once the driver is ready, every target is within its cable's limits, measured from the home that tensioning found. The request goes through the tool's matrix, with the measured stretch allowed for. If it's too large, all four offsets are scaled by the largest fraction that fits, which is the one that the tick returns.
-- The targets start from home, and go to that goal in a straight line. The disk with the furthest to go moves at the tool's top speed, and the others in proportion, so the targets do arrive.
+These hold of `Driver.tick`, for any sensor readings and any requests. They're about what the sensors say, and not about the tool behind them. The claims are on `tick` itself, in proved.stet and in laws/.
+
+**Every tick**
+- It never panics, allocates or loops forever.
+
+**Starting up** (laws/starting.stet, evidence.stet)
+- No request is accepted until each disk has held at its back stop and then, one forward sweep later, at its taut cable, with the tool's travel between them. To hold is to carry the tool's proof torque, and then a quarter of it at every tick of a half-degree retreat.
+- Friction can't hold, however large it is. That assumes that it changes sides as the simulator's does, building up within half a degree, and that the sensor's noise is under a quarter of the proof torque.
+- Nor is a request accepted until each cable has then been let down to half of its pretension, pulled up to the proof torque and released to the pretension. The stretch and the home that are reported come from those readings, and the stretch is in the tool's range.
+- A refused request changes nothing.
+
+**Moving** (laws/moving.stet, course.stet)
+- Once the driver is ready, every target is within its cable's limits, measured from its home.
+- A request goes through the tool's matrix, with the measured stretch allowed for. If it's too large, all four offsets are scaled by the largest fraction that fits, and the tick returns that fraction. Any other request isn't scaled.
+- The targets start from home, and go to that goal in a straight line, up to rounding. The disk with the furthest to go moves at the tool's top speed, and the others in proportion, so the targets do arrive.
+
+**Stopping** (laws/stopping.stet, symptoms.stet)
 - The motors go limp in the tick of a removal or a failure, and a failure lasts until the tool is removed.
-- At every stage, an overloaded or stalled motor stops the tool in that tick, and the diagnosis names a motor that has the fault. No write starts, and no session begins, while a cable is slack. A session ends once a cable has been slack for 11 ticks in a row, and nothing ends it but these faults or a removal.
-- The memory is written only while a use is being charged, and a session begins only as the mark of a spent use is read back. A charge changes one slot of the tally. Wherever it's cut off, and whatever byte a torn write leaves, a fresh slot costs one use or none, and exactly one if it's confirmed. Finishing a slot that was already spent costs nothing more. These counts assume only that the memory never gives the same wrong byte twice running from one address.
+- Whenever the motors are powered, an overloaded or stalled one stops the tool in that tick, and the diagnosis names a motor that has the fault.
+- No write starts, and no session begins, while a cable is slack. A session ends once a cable has been slack for 11 ticks in a row, and that cable is named.
+- Nothing ends a session but those three faults, or a removal.
+
+**Counting uses** (laws/counting.stet, laws/lifetime.stet)
+- Each time a tool is attached, its uses, counting one that the arm owes it, fall by exactly one if a request is accepted, and otherwise not at all. That holds whenever it fails or is pulled out. After a session the arm owes it nothing, and `report()` gives the true count.
+- No session is ever free, over a tool's whole life, with any number of arms, other tools and restarts. Every use that's gone was a session or is still owed, except that one can be lost each time a driver restarts, or another tool comes to a driver that already remembers 16.
+- The memory is written only while a use is being charged, and only in one slot of the tally. A tool that's used up, or whose description is refused, is never powered.
+
+The count's proofs assume that arms have different numbers and tools different serials, and that only drivers change a tool's memory. They allow a write to leave any byte at its own address, and a read to give any wrong byte, but not the same one twice running from one address (eeprom.stet).
 
 ## What's only tested
-- That a tool which is put back is charged to the same slot, which makes the count fall exactly once for each session. The tests pull it out at every tick of the charge, and pass tools between two arms. NOTES.md has the case in which a use can be lost.
-- That sound tools do engage, that each fault gets the right diagnosis, and that tension and stretch are measured well. These were tried on the simulated bench alone, and never on hardware.
-- The coupling matrix and its allowance for stretch, against a plain version in floats.
-- Reading and decoding the tool's memory.
+- That sound tools do get to be ready, and that start-up ends. A driver that never became ready would meet the claims.
+- That the other faults get the right diagnosis, that a cable with too much friction is refused, that a bump on a disk's face isn't taken for its stops, and that tension and stretch are measured well. These were tried on the simulated bench alone, and never on hardware.
+- That the fixed-point matrix and its allowance for stretch are accurate, against a plain version in floats and on the bench.
+- That a description is decoded as tool.stet lays it out, and refused if it's damaged or contradicts itself. The proofs take the decoder's answer as given.
+- That it's the oldest unconfirmed use which gives way to a seventeenth.
