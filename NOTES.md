@@ -7,7 +7,7 @@ SPEC.md is a brief, so these were decided without the owner.
 2. **When is a session successful?** When the tool has passed every check and the driver first accepts motion. A tool that fails later has still been used.
 3. **What kind of wrist is it?** One cable on each disk, and three angles: pitch, yaw and grip. A cannula is taken to hold the wrist straight until the driver is ready.
 4. **What should the motors do after a failure?** They go limp, since holding would keep up an overload, or let three cables drag the wrist when the fourth has broken. A tool that's gripping lets go.
-5. **How far can the memory's replies be trusted?** Contacts bounce, so any one read may be wrong, but two in a row from one address that agree are believed. The mark is always written, so even a repeated misreading of it only gives a free session if that write is lost too.
+5. **How far can the memory's replies be trusted?** Contacts bounce, so any one read may be wrong, but two in a row from one address that agree are believed. So a spent slot that's misread as unused twice running would give a free session. The mark is always written, so no misreading can skip that write.
 
 ## Rules that must always hold
 1. My requests move nothing until every disk has proved engagement in both directions, and every cable is tensioned.

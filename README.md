@@ -57,7 +57,7 @@ These hold of `Driver.tick`, for any sensor readings and any requests. They're a
 **Stopping** (laws/stopping.stet, symptoms.stet)
 - The motors go limp in the tick of a removal or a failure, and a failure lasts until the tool is removed.
 - Whenever the motors are powered, an overloaded or stalled one stops the tool in that tick, and the diagnosis names a motor that has the fault.
-- No write starts, and no session begins, while a cable is slack. A session ends once a cable has been slack for 11 ticks in a row, and that cable is named.
+- No write starts, and no session begins, while a cable is slack. A session ends once a cable has been slack for 11 ticks in a row, and no cable is blamed for ending one sooner.
 - Nothing ends a session but those three faults, or a removal.
 
 **Counting uses** (laws/counting.stet, laws/lifetime.stet)
