@@ -53,6 +53,13 @@ test "friction over the proof torque on pegs that never catch isn't engagement" 
   expect_refused(Specimen(forceps(), builds), :disk(0, :only_friction))
 }
 
+// The peg meets the bump, and is caught on its way to the cable, a sound disk's travel further on.
+test "a bump doesn't stand in for the back stop of a disk that's jammed" {
+  var specimen = Specimen(forceps())
+  specimen.builds[0] = Build { face: :bump(-40 * degree), hole: 80 * degree, slack: 70 * degree }
+  expect_refused(specimen, :disk(0, :jammed))
+}
+
 test "a bad memory is named" {
   var specimen = Specimen(forceps())
   specimen.chip.condition = :dead
