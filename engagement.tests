@@ -62,6 +62,34 @@ test "a bump that pushes back from both sides isn't engagement" {
   expect probe(Build { misses: 99, face: :bump(each(20, 180, 340) * degree) }) fails :cable_loose
 }
 
+type Degrees = Int where 0 <= it < 360
+type AnySlack = Int where 60 <= it <= 200
+type Misses = Int where 0 <= it <= 3
+
+test "wherever a bump and a hole are, an engaged peg has carried the proof torque both ways" (
+  bump: Degrees,
+  slack: AnySlack,
+  misses: Misses,
+) {
+  for hole in 0..full_turn by 30 * degree {
+    var disk = Disk(Build { face: :bump(bump * degree), hole, slack: slack * degree, misses })
+    var probe = Probe(), target = 0, least = 0, most = 0
+    while not probe.is_engaged() {
+      sample = disk.sense()
+      if disk.is_caught {
+        least = min(least, Int(sample.torque))
+        most = max(most, Int(sample.torque))
+      }
+
+      target += probe.step(sample, forceps()) catch _ { break }
+      disk.drive(target)
+    }
+
+    // The stop and the cable give by 14 degrees between them, and the travel has to be 110 to 160.
+    if probe.is_engaged() { expect least <= -220 and most >= 220 and 95 <= slack <= 147 }
+  }
+}
+
 test "each failure has its own diagnosis" {
   expect probe(Build { misses: 99 }) fails :not_caught
   expect probe(Build { face_friction: 300 }) fails :only_friction

@@ -74,3 +74,28 @@ pub proof fn friction_never_holds(
     friction_never_holds(trace, shears, presliding, direction, peak, end - 1, tool)
   }
 }
+
+// A bump that's under 60 degrees wide stops a forward sweep just short of its center, and a sweep
+// back just past it.
+spec fn is_at_bump(position: Int, direction: Direction, center: Int) -> Bool {
+  0 < (direction.sign * (center - position)).floor_mod(360 * degree) < 30 * degree
+}
+
+// If all that a peg can hold against until it's caught is a bump, then it was caught before either
+// of the holds that count. So those were at the tool's own stop and cable.
+pub proof fn bump_never_engages(
+  trace: [Frame],
+  round: Round,
+  caught: Int,
+  center: Int,
+  tool: Tool,
+) {
+  require round.is_in(trace, tool)
+  require every direction: Direction, peak: Int, end: Int {
+    if peak < caught and is_held(trace, direction.sign, peak, end, tool) {
+      is_at_bump(trace[peak].position, direction, center)
+    }
+  }
+
+  claim caught <= round.stop < round.taut
+}
