@@ -44,9 +44,10 @@ These hold of `Driver.tick`, for any sensor readings and any requests. They're a
 - It never panics, allocates or loops forever.
 
 **Starting up** (laws/starting.stet, evidence.stet)
-- No request is accepted until each disk has held at its back stop and then, one forward sweep later, at its taut cable, with the tool's travel between them. To hold is to carry the tool's proof torque, and then a quarter of it at every tick of a half-degree retreat.
+- No request is accepted until each disk has held forward, back and forward again, in three sweeps in a row, with the tool's travel between each. To hold is to carry the tool's proof torque, and then a quarter of it at every tick of a half-degree retreat.
 - Friction can't hold, however large it is. That assumes that it changes sides as the simulator's does, building up within half a degree, and that the sensor's noise is under a quarter of the proof torque.
-- Nor is a request accepted until each cable has then been let down to half of its pretension, pulled up to the proof torque and released to the pretension. The stretch and the home that are reported come from those readings, and the stretch is in the tool's range.
+- A bump on a disk's face can't stand in for the back stop or the cable. That assumes one bump, under 60 degrees wide, and a peg that stays in once it's caught.
+- No request is accepted until each cable has then been let down to half of its pretension, pulled up to the proof torque and released to the pretension. The stretch and the home that are reported come from those readings, and the stretch is in the tool's range.
 - A refused request changes nothing.
 
 **Moving** (laws/moving.stet, course.stet)
@@ -69,7 +70,7 @@ The count's proofs assume that arms have different numbers and tools different s
 
 ## What's only tested
 - That sound tools do get to be ready, and that start-up ends. A driver that never became ready would meet the claims.
-- That the other faults get the right diagnosis, that a cable with too much friction is refused, that a bump on a disk's face isn't taken for its stops, and that tension and stretch are measured well. These were tried on the simulated bench alone, and never on hardware.
+- That the other faults get the right diagnosis, that a cable with too much friction is refused, and that tension and stretch are measured well. These were tried on the simulated bench alone, and never on hardware.
 - That the fixed-point matrix and its allowance for stretch are accurate, against a plain version in floats and on the bench.
 - That a description is decoded as tool.stet lays it out, and refused if it's damaged or contradicts itself. The proofs take the decoder's answer as given.
 - That it's the oldest unconfirmed use which gives way to a seventeenth.

@@ -1,15 +1,20 @@
 // Gets one disk's peg to catch, and proves that it has.
 //
-// The motor wiggles: it sweeps back until it meets the proof torque, and then forward. A sweep is
-// long enough to pass the hole and carry the tool's disk on to its back stop or its taut cable.
+// The motor wiggles: it sweeps forward until it meets the proof torque, and then back. A sweep is
+// long enough to pass the hole and carry the tool's disk on to its taut cable or its back stop.
 // Friction can reach the same torque, so the motor then eases off. A stop or a cable goes on
 // pushing against it as it retreats, whereas friction changes sides.
+//
+// A bump on the disk's face pushes back too, and the peg may be caught just after meeting it. So it
+// takes three holds in a row, each the tool's travel from the last. If the second were a bump, the
+// first would have been its other side, nearly a full turn away.
 
 import ./diagnosis { DiskFault }
-import ./evidence { Frame, Round, frame_of, has_left_stop, is_pushed }
+import ./evidence { Frame, Round, frame_of, has_left, is_pushed }
 import ./tool { Load, Tool }
 import ./units { Direction, Nudge, Position, Sample, degree, full_turn }
 
+// A round is a sweep back and a sweep forward, and round 0 is just the sweep forward that leads in.
 // A peg can skip over its hole, or meet something else first, so one round isn't enough.
 const max_rounds = 3
 const sweep_margin = 10 * degree
@@ -34,10 +39,11 @@ type Stage =
 
 pub type Probe {
   stage: Stage = :sweeping(0),
-  direction: Direction = :back,
+  direction: Direction = :forward,
+  lead_finding: Finding = :nothing,  // That of the sweep forward just before this round.
   back_finding: Finding = :nothing,
-  round: Int = 1,
-} where 1 <= round <= max_rounds
+  round: Int = 0,
+} where 0 <= round <= max_rounds
 
 pub fn Probe.new() -> Probe { Probe {} }
 
@@ -45,28 +51,39 @@ pub fn Probe.is_engaged(self) -> Bool { @stage is :engaged }
 
 // Whether the trace bears out all that this probe believes, at the ticks that `round` has so far.
 pub spec fn Probe.is_backed_by(self, trace: [Frame], round: Round, tool: Tool) -> Bool {
-  last = trace.size - 1
-  match (@stage, @direction, @back_finding) {
-    (:engaged, _, _) => round.is_in(trace, tool)
-    (:easing(retreat), :back, _) if retreat.has_held =>
-      is_pushed(trace, -1, round.stop, last, tool) and trace[round.stop].position == retreat.peak
-    (:sweeping(_), :forward, :held(stop)) => has_left_stop(
-      trace, round.stop, round.off_stop, trace.size, tool,
-    ) and trace[round.stop].position == stop
-    (:easing(retreat), :forward, :held(stop)) if retreat.has_held => has_left_stop(
-      trace, round.stop, round.off_stop, round.taut, tool,
-    )
-      and trace[round.stop].position == stop
-      and is_pushed(trace, 1, round.taut, last, tool)
-      and trace[round.taut].position == retreat.peak
-    else => true
+  if @stage is :engaged { return round.is_in(trace, tool) }
+
+  // During a sweep back, the lead is the latest forward hold, which `note` copies from `taut`.
+  (lead, off_lead, lead_end) = if @stage is :sweeping(_) and @direction is :back {
+    (round.taut, round.off_taut, trace.size)
+  } else {
+    (round.lead, round.off_lead, round.stop)
   }
+
+  stop_end = if @stage is :easing(_) { round.taut } else { trace.size }
+  peak = if @direction is :back { round.stop } else { round.taut }
+  (if @lead_finding is :held(position) {
+    has_left(trace, 1, lead, off_lead, lead_end, tool) and trace[lead].position == position
+  })
+    and (if @direction is :forward and @back_finding is :held(position) {
+      has_left(trace, -1, round.stop, round.off_stop, stop_end, tool)
+        and trace[round.stop].position == position
+    })
+    and if @stage is :easing(retreat) and retreat.has_held {
+      is_pushed(trace, @direction.sign, peak, trace.size - 1, tool)
+        and trace[peak].position == retreat.peak
+    }
 }
 
 // Notes `now` as the latest tick of this probe's stage. A stage's last is the one that counts.
 pub spec fn Probe.note(self, round: Round, now: Int) -> Round {
   match (@stage, @direction) {
-    (:sweeping(_), :back) => Round { ..round, stop: now }
+    (:sweeping(_), :back) => Round {
+      ..round,
+      lead: round.taut,
+      off_lead: round.off_taut,
+      stop: now,
+    }
     (:easing(_), :back) => Round { ..round, off_stop: now }
     (:sweeping(_), :forward) => Round { ..round, taut: now }
     (:easing(_), :forward) => Round { ..round, off_taut: now }
@@ -122,17 +139,21 @@ fn sweep_speed(load: Int, proof: Load) -> Nudge {
 
 fn Probe.end_sweep(edit self, finding: Finding, tool: Tool) fails DiskFault {
   if @direction is :back {
-    self = Probe { direction: :forward, back_finding: finding, round: @round }
-  } else if round_fault(@back_finding, finding, tool) is some(fault) {
-    // Both directions have to hold in one round, since a peg that held earlier may have come out.
+    self = Probe { lead_finding: @lead_finding, back_finding: finding, round: @round }
+  } else if round_fault(@lead_finding, @back_finding, finding, tool) is some(fault) {
+    // The holds have to be in a row, since a peg that held earlier may have come out.
     if @round == max_rounds { fail fault }
-    self = Probe { round: @round + 1 }
+    self = Probe { direction: :back, lead_finding: finding, round: @round + 1 }
   } else {
     @stage = :engaged
   }
 }
 
-fn round_fault(back: Finding, forward: Finding, tool: Tool) -> DiskFault? {
+fn round_fault(lead: Finding, back: Finding, forward: Finding, tool: Tool) -> DiskFault? {
+  pair_fault(back, forward, tool) else pair_fault(back, lead, tool)
+}
+
+fn pair_fault(back: Finding, forward: Finding, tool: Tool) -> DiskFault? {
   match (back, forward) {
     (:held(stop), :held(taut)) => travel_fault(taut - stop, tool)
     (:friction, _) | (_, :friction) => :only_friction

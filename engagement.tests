@@ -21,12 +21,12 @@ type AnyAngle = Int where 0 <= it < full_turn
 type AnyStart = Int where 0 <= it <= 120 * degree
 type Friction = Int where 0 <= it <= 390
 
-test "a sound disk engages in two seconds from any angle" (
+test "a sound disk engages in 2.2 seconds from any angle" (
   hole: AnyAngle,
   start: AnyStart,
   seed: u8,
 ) {
-  expect probe(Build { hole, start }, seed) <= 2000
+  expect probe(Build { hole, start }, seed) <= 2200
 }
 
 test "a peg that skips its hole gets more tries" {

@@ -26,20 +26,30 @@ pub spec fn is_held(trace: [Frame], sign: Int, peak: Int, end: Int, tool: Tool) 
     and sign * (trace[peak].position - trace[end].position) >= degree / 2
 }
 
-// The disk held at its back stop, and the motor was then not sent back until tick `end`.
-pub spec fn has_left_stop(trace: [Frame], stop: Int, off_stop: Int, end: Int, tool: Tool) -> Bool {
-  is_held(trace, -1, stop, off_stop, tool)
-    and off_stop < end <= trace.size
-    and every at in off_stop..end { trace[at].step >= 0 }
+// The disk held until tick `off`, and the motor was then not sent that way again until tick `end`.
+pub spec fn has_left(trace: [Frame], sign: Int, peak: Int, off: Int, end: Int, tool: Tool) -> Bool {
+  is_held(trace, sign, peak, off, tool)
+    and off < end <= trace.size
+    and every at in off..end { sign * trace[at].step <= 0 }
 }
 
-// The ticks at which a disk met its back stop and its taut cable, and had retreated from each.
-pub spec data Round { stop: Int = 0, off_stop: Int = 0, taut: Int = 0, off_taut: Int = 0 }
+// The ticks at which a disk held forward to lead in, then met its back stop and its taut cable, and
+// had retreated from each.
+pub spec data Round {
+  lead: Int = 0,
+  off_lead: Int = 0,
+  stop: Int = 0,
+  off_stop: Int = 0,
+  taut: Int = 0,
+  off_taut: Int = 0,
+}
 
-// The disk held both ways, with one forward sweep between, as long as the tool's travel.
+// The disk held forward, back and forward again, with one sweep of the tool's travel between each.
 pub spec fn Round.is_in(self, trace: [Frame], tool: Tool) -> Bool {
-  has_left_stop(trace, @stop, @off_stop, @taut, tool)
+  has_left(trace, 1, @lead, @off_lead, @stop, tool)
+    and has_left(trace, -1, @stop, @off_stop, @taut, tool)
     and is_held(trace, 1, @taut, @off_taut, tool)
+    and tool.min_travel <= trace[@lead].position - trace[@stop].position <= tool.max_travel
     and tool.min_travel <= trace[@taut].position - trace[@stop].position <= tool.max_travel
 }
 

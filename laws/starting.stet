@@ -4,7 +4,7 @@
 part of proved
 
 // Whatever a new driver is given, it accepts no request until each disk of the tool that's now
-// attached has held both ways in one round, and has then had its cable tensioned and measured.
+// attached has held three times in a row, and has then had its cable tensioned and measured.
 pub fn moves_only_when_engaged_and_tensioned(arm: Arm, ticks: [Tick], disk: DiskIndex) {
   var driver = Driver(arm), last_target = 0
   spec var trace: [Frame] = []
@@ -81,8 +81,8 @@ spec fn is_at_bump(position: Int, direction: Direction, center: Int) -> Bool {
   0 < (direction.sign * (center - position)).floor_mod(360 * degree) < 30 * degree
 }
 
-// If all that a peg can hold against until it's caught is a bump, then it was caught before either
-// of the holds that count. So those were at the tool's own stop and cable.
+// If all that a peg can hold against until it's caught is a bump, then it was caught before the
+// last two holds. So those were at the tool's own stop and cable.
 pub proof fn bump_never_engages(
   trace: [Frame],
   round: Round,
