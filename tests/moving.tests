@@ -4,6 +4,7 @@ import wrist { Output, Pose, Sample, Sensors, degree }
 import ../bench { Bench, Build, Specimen }
 import ../catalog { forceps }
 import ../simulation/disk { Disk }
+import ../tool { Tool }
 import ./helpers { attached, ready }
 
 type AnyAngle = Int where 0 <= it < 360 * degree
@@ -83,6 +84,16 @@ test "no run of requests strains or slackens a sound tool" (
       expect bench.tick(request).motion != :refused
       expect bench.disks.all(disk => 60.0 <= disk.tension() <= 140.0)
     }
+  }
+}
+
+// Each column of the forceps' matrix adds up to 0, so a sum that doesn't is cables fighting.
+test "a slow tool's cables don't pull against each other on the way" {
+  var bench = ready(Specimen(Tool { ..forceps(), flex: 0, max_step: 20 }))
+  at_home = bench.tick().targets.sum()
+  for _ in 0..4000 {
+    output = bench.tick(Pose { pitch: 34 * degree, yaw: 26 * degree, grip: 50 * degree })
+    expect output.motion == :followed and (output.targets.sum() - at_home).abs() <= 4
   }
 }
 
