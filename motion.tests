@@ -122,3 +122,33 @@ test "no step is too long or passes a limit" (tool: Tool, stretch: Stretch, pose
     }
   }
 }
+
+type Degrees = i32 where -150 <= it <= 150
+
+fn pose_of(angles: [Degrees; 3]) -> Pose {
+  Pose { pitch: angles[0] * degree, yaw: angles[1] * degree, grip: angles[2] * degree }
+}
+
+// A hand is never quite still, so the request may tremble by a thousandth of a degree.
+test "at any top speed, the disks keep to the line between two poses" (
+  max_step: Step,
+  from: [Degrees; 3],
+  to: [Degrees; 3],
+  trembles: Bool,
+) {
+  var mover = Mover(Tool { ..forceps(), max_step }, [6 * degree; disk_count])
+  request = pose_of(to)
+  var arrived = copy mover
+  _ = arrived.settle(request)
+  _ = mover.settle(pose_of(from))
+
+  start = mover.offsets
+  way = List.filled_by(disk_count, i => arrived.offsets[i] - start[i])
+  longest = way.map(length => length.abs()).max() else panic("there are four")
+  for tick in 1..=longest / max_step {
+    _ = mover.follow(Pose { ..request, yaw: request.yaw + i32(Int(trembles) * tick % 2) })
+    for i, offset in mover.offsets {
+      expect (offset - start[i] - way[i] * tick * max_step / longest).abs() <= 11
+    }
+  }
+}
