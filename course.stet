@@ -1,7 +1,7 @@
 // Where a request should send the disks, and by what path. Only proofs use this. It shares no
 // constant or helper with motion.stet, so that one slip can't change both.
 
-import ./motion { Fraction }
+import ./motion { Fraction, Places }
 import ./session { Calibrations, Targets }
 import ./tool { Stretch, Tool }
 import ./units { DiskIndex, Pose, disk_count }
@@ -45,20 +45,23 @@ pub spec fn is_largest_fit(numerator: Int, denominator: Int, offsets: [Int], too
     })
 }
 
-// How far each target is from its goal, which is a fraction of the asked offset away from home.
-pub spec fn remaining(
-  targets: Targets,
-  asked: [Int],
-  part: Fraction,
-  cables: Calibrations,
-) -> [Int] {
+// Where the driver has the disks. A place is measured from home, in 65,536ths of a millidegree.
+pub spec data Stand { targets: Targets, places: Places }
+
+// Whether each target is its place, rounded down.
+pub spec fn Stand.is_rounded(self, cables: Calibrations) -> Bool {
+  every i in 0..disk_count { @targets[i] == cables[i].home + @places[i].floor_div(65_536) }
+}
+
+// How far each place is from its goal, which is a fraction of the asked offset.
+pub spec fn remaining(places: Places, asked: [Int], part: Fraction) -> [Int] {
   require asked.size == disk_count
 
   [
-    cables[0].home + asked[0] * part.numerator / part.denominator - targets[0],
-    cables[1].home + asked[1] * part.numerator / part.denominator - targets[1],
-    cables[2].home + asked[2] * part.numerator / part.denominator - targets[2],
-    cables[3].home + asked[3] * part.numerator / part.denominator - targets[3],
+    asked[0] * part.numerator / part.denominator * 65_536 - places[0],
+    asked[1] * part.numerator / part.denominator * 65_536 - places[1],
+    asked[2] * part.numerator / part.denominator * 65_536 - places[2],
+    asked[3] * part.numerator / part.denominator * 65_536 - places[3],
   ]
 }
 
@@ -79,16 +82,19 @@ pub spec fn step_of(remaining: Int, furthest: Int, max_step: Int) -> Int {
 pub spec fn follows(
   request: Pose,
   part: Fraction,
-  from: Targets,
-  to: Targets,
+  from: Stand,
+  to: Stand,
   cables: Calibrations,
   tool: Tool,
 ) -> Bool {
   opaque
 
   asked = asked_offsets(request, cables, tool)
-  left = remaining(from, asked, part, cables)
-  is_largest_fit(part.numerator, part.denominator, asked, tool) and every i in 0..disk_count {
-    to[i] - from[i] == step_of(left[i], furthest(left), tool.max_step)
-  }
+  left = remaining(from.places, asked, part)
+  is_largest_fit(part.numerator, part.denominator, asked, tool)
+    and from.is_rounded(cables)
+    and to.is_rounded(cables)
+    and every i in 0..disk_count {
+      to.places[i] - from.places[i] == step_of(left[i], furthest(left), tool.max_step * 65_536)
+    }
 }

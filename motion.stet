@@ -1,6 +1,7 @@
 // Turns wrist angles into disk offsets, which are measured from where each disk holds the wrist
 // straight. This runs at every tick of a session, and only divides when something has to be scaled.
 
+import arrays
 import ./course { furthest, is_largest_fit, step_of, weight }
 import ./tool { Span, Step, Stretch, Tool, coupling_one }
 import ./units { DiskIndex, Pose, degree, disk_count }
@@ -10,6 +11,17 @@ const weight_one = 1 << 16
 type Weight = Int where -(1 << 23) <= it <= 1 << 23
 type Offset = Int where -(1 << 41) <= it <= 1 << 41
 type Offsets = [Offset; disk_count]
+
+// A place is an offset in finer parts. Each tick's step is rounded, and in whole millidegrees those
+// roundings would add up to degrees on a slow tool's way.
+const parts = 1 << 16
+
+type Place = Int where -300 * degree * parts <= it <= 300 * degree * parts
+pub type Places = [Place; disk_count]
+
+// From one place to another.
+type Way = Int where -600 * degree * parts <= it <= 600 * degree * parts
+type Ways = [Way; disk_count]
 
 // One row of the coupling matrix, with its cable's stretch allowed for.
 data Row { pitch: Weight, yaw: Weight, grip: Weight }
@@ -26,9 +38,11 @@ pub type Mover {
   rows: [Row; disk_count],
   limits: Limits,
   max_step: Step,
-  pub readonly offsets: Offsets = [0; disk_count],
+  pub readonly places: Places = [0; disk_count],
 }
-  claim is_within(@offsets, @limits)
+  claim every i, limit in @limits { -limit.back * parts <= @places[i] <= limit.forward * parts }
+
+pub fn Mover.offsets(self) -> Offsets { arrays.map(@places, place => place.floor_div(parts)) }
 
 spec fn is_within(offsets: Offsets, limits: Limits) -> Bool {
   every i in 0..disk_count { -limits[i].back <= offsets[i] <= limits[i].forward }
@@ -51,7 +65,7 @@ pub spec fn Mover.has_row(self, disk: DiskIndex, stretch: Stretch, tool: Tool) -
 
 // Takes the stretch that was measured on each cable.
 pub fn Mover.new(tool: Tool, stretches: [Stretch; disk_count]) -> Mover {
-  claim result.is_for(tool) and result.offsets == [0, 0, 0, 0]
+  claim result.is_for(tool) and result.places == [0, 0, 0, 0]
   claim every i, stretch in stretches { result.has_row(i, stretch, tool) }
 
   var rows = [Row { pitch: 0, yaw: 0, grip: 0 }; disk_count]
@@ -83,8 +97,8 @@ fn stretch_gain(tool: Tool, stretch: Stretch) -> Gain {
 pub fn Mover.follow(edit self, request: Pose) -> Fraction {
   claim result.is_whole() == is_within(@couple(request), @limits)
   claim every i in 0..disk_count {
-    goal = result.scale(@couple(request)[i])
-    min(old @offsets[i], goal) <= @offsets[i] <= max(old @offsets[i], goal)
+    goal = result.scale(@couple(request)[i]) * parts
+    min(old @places[i], goal) <= @places[i] <= max(old @places[i], goal)
   }
 
   claim every tool: Tool {
@@ -95,47 +109,44 @@ pub fn Mover.follow(edit self, request: Pose) -> Fraction {
 
   claim every i in 0..disk_count {
     left = (old self).left_to_go(request, result)
-    @offsets[i] - old @offsets[i] == step_of(left[i], furthest(left), @max_step)
+    @places[i] - old @places[i] == step_of(left[i], furthest(left), @max_step * parts)
   }
 
-  claim every i in 0..disk_count { (@offsets[i] - old @offsets[i]).abs() <= @max_step }
-  claim identical(self, Mover { ..old self, offsets: @offsets })
+  claim every i in 0..disk_count { (@places[i] - old @places[i]).abs() <= @max_step * parts }
+  claim identical(self, Mover { ..old self, places: @places })
 
   (goal, fraction) = scale_back(@couple(request), @limits)
 
-  var remaining: Offsets = [0; disk_count]
-  for i in 0..disk_count { remaining[i] = goal[i] - @offsets[i] }
+  var remaining: Ways = [0; disk_count]
+  for i in 0..disk_count { remaining[i] = goal[i] * parts - @places[i] }
   step = first_step(remaining, @max_step)
-  for i in 0..disk_count { @offsets[i] += step[i] }
+  for i in 0..disk_count { @places[i] += step[i] }
   fraction
 }
 
 // The step is scaled as a whole too, or the cables would fight each other on the way.
-fn first_step(remaining: Offsets, max_step: Step) -> Offsets {
-  claim every i, step in result { step == step_of(remaining[i], furthest(remaining), max_step) }
+fn first_step(remaining: Ways, max_step: Step) -> Ways {
   claim every i, step in result {
-    step.abs() <= max_step and min(remaining[i], 0) <= step <= max(remaining[i], 0)
+    step == step_of(remaining[i], furthest(remaining), max_step * parts)
   }
 
-  (step, fraction) =
-    scale_back(remaining, [Limit { back: max_step, forward: max_step }; disk_count])
-
-  // The tightest limit is that of the disk with the furthest to go.
-  prove if not fraction.is_whole() { fraction.numerator == max_step }
-  prove if not fraction.is_whole() {
-    every i in 0..disk_count { remaining[i].abs() <= fraction.denominator }
+  claim every i, step in result {
+    step.abs() <= max_step * parts and min(remaining[i], 0) <= step <= max(remaining[i], 0)
   }
 
-  step
+  [a, b, c, d] = remaining
+  longest = max(max(a.abs(), b.abs()), max(c.abs(), d.abs()))
+  if longest <= max_step * parts { return remaining }
+  arrays.map(remaining, length => length * (max_step * parts) / longest)
 }
 
 spec fn Mover.left_to_go(self, request: Pose, part: Fraction) -> [Int] {
   asked = @couple(request)
   [
-    part.scale(asked[0]) - @offsets[0],
-    part.scale(asked[1]) - @offsets[1],
-    part.scale(asked[2]) - @offsets[2],
-    part.scale(asked[3]) - @offsets[3],
+    part.scale(asked[0]) * parts - @places[0],
+    part.scale(asked[1]) * parts - @places[1],
+    part.scale(asked[2]) * parts - @places[2],
+    part.scale(asked[3]) * parts - @places[3],
   ]
 }
 

@@ -9,9 +9,9 @@ fn limp_forceps() -> Mover {
 // Follows a request until the disks stop.
 fn Mover.settle(edit self, request: Pose) -> Fraction {
   loop {
-    before = @offsets
+    before = @offsets()
     fraction = @follow(request)
-    if @offsets == before { return fraction }
+    if @offsets() == before { return fraction }
   }
 }
 
@@ -37,41 +37,41 @@ fn plain_goal(tool: Tool, stretches: [Stretch; disk_count], request: Pose) -> Li
 test "each angle goes through its column of the matrix" {
   var mover = limp_forceps()
   expect mover.settle(Pose { pitch: 20_000 }).is_whole()
-  expect mover.offsets == [15_000, 15_000, -15_000, -15_000]
+  expect mover.offsets() == [15_000, 15_000, -15_000, -15_000]
   expect mover.settle(Pose { pitch: 20_000, yaw: -10_000, grip: 4000 }).is_whole()
-  expect mover.offsets == [7000, 23_000, -27_000, -3000]
+  expect mover.offsets() == [7000, 23_000, -27_000, -3000]
 }
 
 test "a stretchier cable's disk turns further" {
   // At 60 degrees the wrist adds 24 mN·m, which is a fifth of what the stretch was measured over.
   var mover = Mover(forceps(), [3750, 7500, 3750, 7500])
   _ = mover.settle(Pose { yaw: 60_000 })
-  expect mover.offsets == [60_749, -61_499, 60_749, -61_499]
+  expect mover.offsets() == [60_749, -61_499, 60_749, -61_499]
 }
 
 test "a request at a limit is followed, and one past it is scaled back as a whole" {
   var mover = limp_forceps()
   expect mover.settle(Pose { yaw: 80_000 }).is_whole()
   expect not mover.settle(Pose { yaw: 80_001 }).is_whole()
-  expect mover.offsets == [80_000, -80_000, 80_000, -80_000]
+  expect mover.offsets() == [80_000, -80_000, 80_000, -80_000]
 
   fraction = mover.settle(Pose { pitch: 80_000, yaw: 100_000 })
   expect fraction == Fraction { numerator: 80_000, denominator: 160_000 }
-  expect mover.offsets == [80_000, -20_000, 20_000, -80_000]
+  expect mover.offsets() == [80_000, -20_000, 20_000, -80_000]
 }
 
 test "a cable with no room to pull allows none of a request that pulls it" {
   var tool = Tool { ..forceps(), flex: 0 }
   tool.cables[0].max_pull = 0
   var mover = Mover(tool, [6 * degree; disk_count])
-  expect mover.settle(Pose { yaw: 1000 }).numerator == 0 and mover.offsets == [0, 0, 0, 0]
+  expect mover.settle(Pose { yaw: 1000 }).numerator == 0 and mover.offsets() == [0, 0, 0, 0]
   expect mover.settle(Pose { yaw: -1000 }).is_whole()
 }
 
 test "a jump is spread over ticks, with the disks in proportion" {
   var mover = limp_forceps()
   _ = mover.follow(Pose { pitch: 40_000, yaw: 10_000 })
-  expect mover.offsets == [500, 250, -250, -500]
+  expect mover.offsets() == [500, 250, -250, -500]
 }
 
 test "the largest request, through the largest matrix, doesn't overflow" {
@@ -90,7 +90,7 @@ test "the largest request, through the largest matrix, doesn't overflow" {
   tool.torques.proof = 40
   var mover = Mover(tool, [30 * degree; disk_count])
   _ = mover.settle(Pose { pitch: angle, yaw: angle, grip: angle })
-  expect mover.offsets.all(offset => offset.abs() == 300_000)
+  expect mover.offsets().all(offset => offset.abs() == 300_000)
 }
 
 type Worn = Int where 3 * degree <= it <= 10 * degree
@@ -104,7 +104,7 @@ test "the disks end up where a plain version says" (
   for request in poses {
     _ = mover.settle(request)
     for i, expected in plain_goal(forceps(), measured, request) {
-      expect (F64(mover.offsets[i]) - expected).abs() <= 5.0
+      expect (F64(mover.offsets()[i]) - expected).abs() <= 5.0
     }
   }
 }
@@ -113,11 +113,11 @@ test "no step is too long or passes a limit" (tool: Tool, stretch: Stretch, pose
   var mover = Mover(tool, [stretch; disk_count])
   for request in poses {
     for _ in 0..20 {
-      before = mover.offsets
+      before = mover.offsets()
       _ = mover.follow(request)
       for i, cable in tool.cables {
-        expect -cable.max_pay_out <= mover.offsets[i] <= cable.max_pull
-        expect (mover.offsets[i] - before[i]).abs() <= tool.max_step
+        expect -cable.max_pay_out <= mover.offsets()[i] <= cable.max_pull
+        expect (mover.offsets()[i] - before[i]).abs() <= tool.max_step
       }
     }
   }
@@ -142,12 +142,12 @@ test "at any top speed, the disks keep to the line between two poses" (
   _ = arrived.settle(request)
   _ = mover.settle(pose_of(from))
 
-  start = mover.offsets
-  way = List.filled_by(disk_count, i => arrived.offsets[i] - start[i])
+  start = mover.offsets()
+  way = List.filled_by(disk_count, i => arrived.offsets()[i] - start[i])
   longest = way.map(length => length.abs()).max() else panic("there are four")
   for tick in 1..=longest / max_step {
     _ = mover.follow(Pose { ..request, yaw: request.yaw + i32(Int(trembles) * tick % 2) })
-    for i, offset in mover.offsets {
+    for i, offset in mover.offsets() {
       expect (offset - start[i] - way[i] * tick * max_step / longest).abs() <= 11
     }
   }

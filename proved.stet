@@ -3,7 +3,7 @@
 part laws/counting, laws/lifetime, laws/moving, laws/starting, laws/stopping
 
 import ./charge { Charge }
-import ./course { asked_offsets, furthest, follows, remaining, step_of }
+import ./course { Stand, asked_offsets, furthest, follows, remaining, step_of }
 import ./eeprom { Eeprom, Event }
 import ./evidence { Frame, Milestones, Pull, Round, frame_of, is_held, is_pushed }
 import ./ledger { Ledger }

@@ -3,7 +3,7 @@
 
 import ./bus { Reply, Transfer }
 import ./charge { Charge }
-import ./course { follows }
+import ./course { Stand, follows }
 import ./diagnosis { Diagnosis, DiskFault }
 import ./eeprom { Eeprom, Event }
 import ./engagement { Probe }
@@ -60,14 +60,14 @@ pub type Session {
   claim if @stage is :charging(cables, _) | :ready(cables) {
     cables.mover.is_for(@tool) and every i, calibration in cables.calibrations {
       cables.mover.has_row(i, calibration.stretch, @tool)
-        and @targets[i] == calibration.home + cables.mover.offsets[i]
+        and @targets[i] == calibration.home + cables.mover.offsets()[i]
     }
   }
 
   claim if @stage is :charging(cables, charge) {
     not charge.is_confirmed()
       and cables.slack_ticks == [0, 0, 0, 0]
-      and cables.mover.offsets == [0, 0, 0, 0]
+      and cables.mover.places == [0, 0, 0, 0]
   }
 
 pub fn Session.new(tool: Tool, slot: Slot, uses_left: Uses, samples: Samples) -> Session
@@ -122,6 +122,14 @@ pub spec fn Session.calibrations(self) -> Calibrations? {
   if @stage is :charging(cables, _) | :ready(cables) { cables.calibrations } else { none }
 }
 
+pub spec fn Session.stand(self) -> Stand {
+  if @stage is :charging(cables, _) | :ready(cables) {
+    Stand { targets: @targets, places: cables.mover.places }
+  } else {
+    Stand { targets: @targets, places: [0; disk_count] }
+  }
+}
+
 pub spec fn Session.slack_ticks(self, disk: DiskIndex) -> Int {
   if @stage is :ready(cables) { cables.slack_ticks[disk] } else { 0 }
 }
@@ -157,7 +165,7 @@ pub fn Session.advance(edit self, samples: Samples, reply: Reply, edit ledger: L
 
   claim if (old self).stage is :ready(_) { @stage is :ready(_) }
   claim if @stage is :ready(_) {
-    @targets == old @targets and @calibrations() == (old self).calibrations()
+    @stand() == (old self).stand() and @calibrations() == (old self).calibrations()
   }
 
   claim if fails diagnosis and (old self).stage is :ready(_) {
@@ -232,14 +240,12 @@ pub fn Session.follow(edit self, request: Pose) -> Fraction? {
   claim every disk: DiskIndex { @slack_ticks(disk) == (old self).slack_ticks(disk) }
   claim if @stage is :ready(cables) { are_within_limits(@targets, cables.calibrations, @tool) }
   claim if @stage is :ready(cables) and result is some(part) {
-    follows(request, part, old @targets, @targets, cables.calibrations, @tool)
+    follows(request, part, (old self).stand(), @stand(), cables.calibrations, @tool)
   }
 
   if edit @stage is :ready(cables) {
     fraction = cables.mover.follow(request)
-    for i in 0..disk_count {
-      @targets[i] = cables.calibrations[i].home + cables.mover.offsets[i]
-    }
+    for i, offset in cables.mover.offsets() { @targets[i] = cables.calibrations[i].home + offset }
 
     return fraction
   }

@@ -107,7 +107,8 @@ pub fn Driver.tick(edit self, sensors: Sensors, request: Pose) -> Output {
   claim if result.motion.part() is some(part) {
     @report() is some(report)
       and (old self).session() is some(last)
-      and follows(request, part, last.targets, result.targets, report.cables, report.tool)
+      and @session() is some(now)
+      and follows(request, part, last.stand(), now.stand(), report.cables, report.tool)
   }
 
   // The memory is only written while charging, and a session only begins with its mark read back.
@@ -158,7 +159,8 @@ fn Driver.answer(edit self, request: Pose, sensors: Sensors, transfer: Transfer?
   claim if result.motion.part() is some(part) {
     @report() is some(report)
       and (old self).session() is some(last)
-      and follows(request, part, last.targets, result.targets, report.cables, report.tool)
+      and @session() is some(now)
+      and follows(request, part, last.stand(), now.stand(), report.cables, report.tool)
   }
 
   if edit @phase is :powered(session) {

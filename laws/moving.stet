@@ -10,6 +10,7 @@ pub fn session_starts_from_home(edit driver: Driver, tick: Tick) {
       earlier == report
     } else {
       (old driver).session() is some(last)
+        and last.stand().places == [0, 0, 0, 0]
         and every i, cable in report.cables { last.targets[i] == cable.home }
     }
   }
@@ -21,23 +22,24 @@ pub fn session_starts_from_home(edit driver: Driver, tick: Tick) {
 pub proof fn following_arrives(
   request: Pose,
   part: Fraction,
-  from: Targets,
-  to: Targets,
+  from: Stand,
+  to: Stand,
   cables: Calibrations,
   tool: Tool,
 ) {
   require follows(request, part, from, to, cables, tool)
 
   spec asked = asked_offsets(request, cables, tool)
-  spec before = remaining(from, asked, part, cables)
+  spec before = remaining(from.places, asked, part)
+  spec stride = tool.max_step * 65_536
 
-  claim every i in 0..disk_count { (to[i] - from[i]).abs() <= tool.max_step }
-  claim furthest(remaining(to, asked, part, cables)) == max(furthest(before) - tool.max_step, 0)
+  claim every i in 0..disk_count { (to.targets[i] - from.targets[i]).abs() <= tool.max_step }
+  claim furthest(remaining(to.places, asked, part)) == max(furthest(before) - stride, 0)
 
-  step_keeps_up(before[0], furthest(before), tool.max_step)
-  step_keeps_up(before[1], furthest(before), tool.max_step)
-  step_keeps_up(before[2], furthest(before), tool.max_step)
-  step_keeps_up(before[3], furthest(before), tool.max_step)
+  step_keeps_up(before[0], furthest(before), stride)
+  step_keeps_up(before[1], furthest(before), stride)
+  step_keeps_up(before[2], furthest(before), stride)
+  step_keeps_up(before[3], furthest(before), stride)
 }
 
 // Rounding never leaves a disk behind the one that had the furthest to go.
