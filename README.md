@@ -53,7 +53,7 @@ These hold of `Driver.tick`, for any sensor readings and any requests. They're a
 **Moving** (laws/moving.stet, course.stet)
 - Once the driver is ready, every target is within its cable's limits, measured from its home.
 - A request goes through the tool's matrix, with the measured stretch allowed for. If it's too large, all four offsets are scaled by the largest fraction that fits, and the tick returns that fraction. Any other request isn't scaled.
-- The targets start from home, and go to that goal in a straight line, up to rounding. The disk with the furthest to go moves at the tool's top speed, and the others in proportion, so the targets do arrive.
+- The targets start from home, and go to that goal in a straight line. While the goal stays the same, none is ever more than 0.011 degrees off that line, however slow the tool. The disk with the furthest to go moves at the tool's top speed, and the others in proportion, so the targets do arrive.
 
 **Stopping** (laws/stopping.stet, symptoms.stet)
 - The motors go limp in the tick of a removal or a failure, and a failure lasts until the tool is removed.

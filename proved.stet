@@ -13,7 +13,7 @@ import ./symptoms { is_overloaded, is_stalled, is_under_a_quarter, shows }
 import ./tally {
   Slot, arm_address, differ_only_in, is_unused, mark_address, one_slot_is_one_use, uses_left,
 }
-import ./tool { Memory, Tool, Uses }
+import ./tool { Cable, Memory, Tool, Uses }
 import ./units { Direction, DiskIndex, Pose, degree, disk_count }
 import ./wrist { Arm, Driver, Fraction, Output, Sensors }
 
