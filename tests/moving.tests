@@ -4,7 +4,7 @@ import wrist { Output, Pose, Sample, Sensors, degree }
 import ../bench { Bench, Build, Specimen }
 import ../catalog { forceps }
 import ../simulation/disk { Disk }
-import ../tool { Tool }
+import ../tool { Load, Tool, Torques }
 import ./helpers { attached, ready }
 
 type AnyAngle = Int where 0 <= it < 360 * degree
@@ -95,6 +95,27 @@ test "a slow tool's cables don't pull against each other on the way" {
     output = bench.tick(Pose { pitch: 34 * degree, yaw: 26 * degree, grip: 50 * degree })
     expect output.motion == :followed and (output.targets.sum() - at_home).abs() <= 4
   }
+}
+
+// Returns a sound tool, whose cables stretch what its description says, give or take a tenth.
+fn tool_with(pretension: Load, proof: Load, build: Build) -> Specimen {
+  stretch = (proof - pretension) * degree / build.cable_stiffness
+  tool = Tool {
+    ..forceps(),
+    torques: Torques { pretension, proof, overload: (3 * proof).ceil_div(2) },
+    flex: 0,
+    max_travel: 300 * degree,
+    min_stretch: stretch * 9 / 10,
+    max_stretch: stretch * 11 / 10,
+  }
+
+  Specimen(tool, [build; 4])
+}
+
+test "a strong tool with stiff cables isn't rammed past its overload" {
+  build = Build { cable_stiffness: 2400, slack: 120 * degree + each(0..8) * 50 }
+  var bench = attached(tool_with(600, 3000, build))
+  expect bench.start_up() == :ready
 }
 
 test "a motor may start far from its encoder's zero" {
