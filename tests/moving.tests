@@ -118,6 +118,38 @@ test "a strong tool with stiff cables isn't rammed past its overload" {
   expect bench.start_up() == :ready
 }
 
+// The bench's back stop is too stiff for a weaker tool, and gives too far for a stronger one.
+type Proof = Int where 100 <= it <= 6000
+type Ratio = Int where 2 <= it <= 40
+type Percent = Int where 0 <= it <= 10
+
+test "a sound tool of any strength is tensioned, unless it's refused as too stiff to test" (
+  proof: Proof,
+  ratio: Ratio,
+  friction: Percent,
+  slack: u8,
+) {
+  pretension = max(proof / ratio, 20)
+  for stretch in [200, 500, 850, 1200, 3000, 8000, 25_000] {
+    build = Build {
+      cable_stiffness: ((proof - pretension) * degree).ceil_div(stretch),
+      friction: pretension * friction / 100,
+      noise: pretension / 50,
+      slack: 120 * degree + 2 * Int(slack),
+    }
+
+    var bench = attached(tool_with(pretension, proof, build))
+    while bench.driver.status() is not (:charging | :failed(_)) { _ = bench.tick() }
+    if bench.driver.status() == :failed(:description(:bad_setting(:stretch))) {
+      expect stretch < 850 or pretension * degree / build.cable_stiffness < degree / 4
+    } else {
+      expect bench.driver.status() == :charging
+      expect bench.disks.all(disk => (disk.tension() / F64(pretension) - 1.0).abs() <= 0.1)
+      expect bench.start_up() == :ready
+    }
+  }
+}
+
 test "a motor may start far from its encoder's zero" {
   var bench = Bench(wrist.Driver(1), Specimen(forceps()))
   bench.disks = [Disk(Build {}, each(-1, 1) * ((1 << 40) - 1000 * degree)); 4]
