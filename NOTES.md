@@ -22,6 +22,7 @@ SPEC.md is a brief, so these were decided without the owner.
 - A tool's memory has 256 bytes, which hold up to 64 uses. tool.stet and tally.stet give the layout.
 - The memory is read until two passes agree, five times at most. A byte that the charge checks is read until two reads in a row agree, also five times at most. The memory fails after 100 ticks with no successful transfer, or three writes of one byte that don't read back.
 - A tool with no uses left, or whose description is damaged or contradicts itself, is refused before any motor is powered.
+- So is one whose description allows a cable too stiff to test: one that stretches under 0.75 degrees from its pretension to the proof torque, or under 0.2 from slack to its pretension.
 - A disk gets a sweep forward, and then three rounds of a sweep back and a sweep forward. Three sweeps in a row have to hold (forward, back and forward), and the travel between each has to be in the tool's range. The diagnosis is that of the last round.
 - A cable is refused if its stretch is outside the tool's range, or its friction is over a fifth of its pretension.
 - If several disks are bad, only the first to fail is named.

@@ -11,7 +11,7 @@
 
 import ./diagnosis { DiskFault }
 import ./evidence { Frame, Round, frame_of, has_left, is_pushed }
-import ./tool { Load, Tool }
+import ./tool { Tool }
 import ./units { Direction, Nudge, Position, Sample, degree, full_turn }
 
 // A round is a sweep back and a sweep forward, and round 0 is just the sweep forward that leads in.
@@ -109,7 +109,7 @@ pub fn Probe.step(edit self, sample: Sample, tool: Tool) -> Nudge fails DiskFaul
       } else if swept >= full_turn + tool.max_travel + sweep_margin {
         @end_sweep(:nothing, tool)
       } else {
-        speed = sweep_speed(load, proof)
+        speed = sweep_speed(load, tool)
         @stage = :sweeping(swept + speed)
         return sign * speed
       }
@@ -130,11 +130,12 @@ pub fn Probe.step(edit self, sample: Sample, tool: Tool) -> Nudge fails DiskFaul
   0
 }
 
-// The motor slows as the load rises, so that it doesn't ram a stiff stop.
-fn sweep_speed(load: Int, proof: Load) -> Nudge {
+// The motor slows as the load rises, so that it doesn't ram a stiff stop. It can still pass the
+// proof torque by two steps, which mustn't be enough to overload the stiffest sound cable.
+fn sweep_speed(load: Int, tool: Tool) -> Nudge {
   require -32_768 <= load <= 32_768
 
-  (2 * (proof - load)).clamp(slowest_sweep, fastest_sweep)
+  min(2 * (tool.torques.proof - load), tool.min_stretch / 4).clamp(slowest_sweep, fastest_sweep)
 }
 
 fn Probe.end_sweep(edit self, finding: Finding, tool: Tool) fails DiskFault {

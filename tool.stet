@@ -77,7 +77,7 @@ fn are_spaced(pretension: Load, proof: Load, overload: Load) -> Bool {
 // Returns a setting that contradicts the others, so that even a sound tool would fail in use.
 pub fn Tool.contradiction(self) -> Setting? {
   if @min_travel > @max_travel { return :travel }
-  if @min_stretch > @max_stretch { return :stretch }
+  if @min_stretch > @max_stretch or @is_too_stiff_to_test() { return :stretch }
   for cable in @cables {
     reaches_back_stop = cable.max_pay_out + @max_stretch > @min_travel
     goes_slack = flex_load(@flex, cable.max_pay_out) > @torques.pretension / 2
@@ -86,6 +86,13 @@ pub fn Tool.contradiction(self) -> Setting? {
   }
 
   none
+}
+
+// A cable has to stay loaded through a probe's half-degree retreat from the proof torque, and take
+// ten of a tensioner's steps to reach its pretension.
+fn Tool.is_too_stiff_to_test(self) -> Bool {
+  to_pretension = @min_stretch * @torques.pretension / (@torques.proof - @torques.pretension)
+  @min_stretch < 3 * degree / 4 or to_pretension < degree / 5
 }
 
 fn flex_load(flex: Flex, angle: Span) -> Int { flex * angle / (1000 * degree) }

@@ -71,3 +71,18 @@ test "settings that a sound tool couldn't meet are refused" {
   strained.cables[3].max_pull = 210 * degree
   expect strained.contradiction() == :cable_limits
 }
+
+test "a cable that may be too stiff to test is refused" {
+  expect Tool { ..forceps(), min_stretch: 750 }.contradiction() is none
+  expect Tool { ..forceps(), min_stretch: 749 }.contradiction() == :stretch
+
+  // From slack to the pretension is a fifteenth of the stretch here, which is 0.2 degrees.
+  var strong = Tool {
+    ..forceps(),
+    torques: Torques { pretension: 100, proof: 1600, overload: 2400 },
+  }
+
+  expect strong.contradiction() is none
+  strong.min_stretch -= 1
+  expect strong.contradiction() == :stretch
+}
