@@ -91,6 +91,18 @@ test "a cable that snaps, or a peg that comes out, stops the wrist within eleven
   expect_stopped(edit bench, :disk(index, :tension_lost))
 }
 
+test "a cable that snaps at the height of its pull isn't said to drag" {
+  var bench = attached()
+  while bench.driver.status() != :tensioning or bench.disks[0].tension() > 100.0 {
+    _ = bench.tick()
+  }
+
+  while bench.disks[0].tension() < 210.0 { _ = bench.tick() }
+  for _ in 0..20 { _ = bench.tick() }
+  bench.disks[0].build.cable_stiffness = 0
+  expect bench.start_up() == :failed(:disk(0, :tension_lost))
+}
+
 test "a cable that snaps during the charge stops the tool at once, and costs it no use" {
   index = each(0..4)
   var charging = attached(), is_marking = false
