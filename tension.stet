@@ -7,6 +7,7 @@
 
 import ./diagnosis { DiskFault }
 import ./evidence { Frame, Pull, Round, frame_of, rises_to, stays_over, stays_under }
+import ./symptoms { is_under_a_quarter }
 import ./tool { Stretch, Tool, Torques }
 import ./units { Nudge, Position, Sample, Target, degree }
 
@@ -85,6 +86,11 @@ pub fn Tensioner.step(edit self, sample: Sample, target: Target, tool: Tool) -> 
       noted = (old self).note(pull, trace.size)
       @is_backed_by(trace + [frame_of(sample, result)], round, noted, tool)
     }
+  }
+
+  // A cable that has gone slack isn't blamed for how it measures.
+  claim if fails fault and is_under_a_quarter(sample, tool) {
+    fault is :tension_lost | :stays_loaded
   }
 
   if target < @start - tool.max_travel { fail :stays_loaded }

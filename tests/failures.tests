@@ -103,6 +103,24 @@ test "a cable that snaps at the height of its pull isn't said to drag" {
   expect bench.start_up() == :failed(:disk(0, :tension_lost))
 }
 
+test "whenever in start-up a cable snaps or a peg comes out, the diagnosis says so" {
+  (broken, before_tensioning) = each(
+    (Build { cable_stiffness: 0 }, DiskFault.cable_loose),
+    (Build { pops_out_at: 10 }, DiskFault.holds_only(:back)),
+  )
+
+  var sound = attached()
+  while sound.driver.status() is not (:charging | :ready) {
+    var bench = copy sound
+    bench.disks[1].build = broken
+    :failed(:disk(1, fault)) = bench.start_up() else panic("it's {bench.driver.status()}")
+    expect fault == :tension_lost
+      or (sound.driver.status() != :tensioning and fault == before_tensioning)
+    expect bench.specimen.uses_left() == 10
+    for _ in 0..5 { _ = sound.tick() }
+  }
+}
+
 test "a cable that snaps during the charge stops the tool at once, and costs it no use" {
   index = each(0..4)
   var charging = attached(), is_marking = false
