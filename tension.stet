@@ -114,6 +114,8 @@ pub fn Tensioner.step(edit self, sample: Sample, target: Target, tool: Tool) -> 
       speed
     }
     :releasing(rise) => {
+      // A sound cable is released a little at a time, so it never falls this far.
+      if is_slack(sample, torques) { fail :tension_lost }
       if sample.torque <= torques.pretension {
         @stage = :homing(calibrate(rise, sample.position, tool))
       }
