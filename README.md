@@ -30,12 +30,14 @@ With your own motors, keep one `Driver` for each arm, each with its own number, 
 
 | Each tick | |
 |-|-|
-| You give `Sensors` | Whether a tool is present, each motor's position and torque, and the reply to any memory transfer that has ended. When a tool is removed, abandon its transfer. |
+| You give `Sensors` | Whether a tool is present, each motor's position and torque, and the reply to any memory transfer that has ended. When a tool is removed or the driver is replaced, abandon its transfer. |
 | You get an `Output` | Four `targets`, whether the motors are to be powered, a one-byte memory `transfer` to start, and whether the request was `refused`, `followed` or `scaled_back`. |
+
+**Start-up turns the disks through their whole travel, so the wrist has to be in its cannula.** It runs whenever `is_tool_present` becomes true, and when a new `Driver` finds a tool. So debounce that signal, and keep it false until the wrist is held.
 
 `status()` gives the stage or the diagnosis (diagnosis.stet lists them), and `report()` a ready tool's uses and stretch. To make a tool of your own, fill in a `tool.Tool`, and write `tally.new_memory(tool)` to its memory.
 
-On the bench, a tool is ready about 3.5 s after it's attached. A tick then averages 35 to 55 ns on an x86-64 server. To time it on yours: `stet build timing/main.stet -o tmp/timing && tmp/timing`.
+On the bench, a tool is ready about 3 s after it's attached, or 5 s if a peg skips its hole. A tick then averages 25 to 40 ns on an x86-64 server. To time it on yours: `stet build timing/main.stet -o tmp/timing && tmp/timing`.
 
 ## What's proved
 These hold of `Driver.tick`, for any sensor readings and any requests. They're about what the sensors say, and not about the tool behind them. The claims are on `tick` itself, in proved.stet and in laws/.
@@ -61,16 +63,18 @@ These hold of `Driver.tick`, for any sensor readings and any requests. They're a
 - No write starts, and no session begins, while a cable is slack. A session ends once a cable has been slack for 11 ticks in a row, and no cable is blamed for ending one sooner.
 - Nothing ends a session but those three faults, or a removal.
 
+A cable is slack if its motor's torque is under a quarter of the pretension. Friction can hide a peg that has come out (NOTES.md).
+
 **Counting uses** (laws/counting.stet, laws/lifetime.stet)
 - Each time a tool is attached, its uses, counting one that the arm owes it, fall by exactly one if a request is accepted, and otherwise not at all. That holds whenever it fails or is pulled out. After a session the arm owes it nothing, and `report()` gives the true count.
 - No session is ever free, over a tool's whole life, with any number of arms, other tools and restarts. Every use that's gone was a session or is still owed, except that one can be lost each time a driver restarts, or another tool comes to a driver that already remembers 16.
 - The memory is written only while a use is being charged, and only in one slot of the tally. A tool that's used up, or whose description is refused, is never powered.
 
-The count's proofs assume that arms have different numbers and tools different serials, and that only drivers change a tool's memory. They allow a write to leave any byte at its own address, and a read to give any wrong byte, but not the same one twice running from one address (eeprom.stet).
+The count's proofs assume that arms have different numbers and tools different serials, that only drivers change a tool's memory, and that a restart ends a tool's stay as a removal does. They allow a write to leave any byte at its own address, and a read to give any wrong byte, but not the same one twice running from one address (eeprom.stet).
 
 ## What's only tested
-- That sound tools do get to be ready, and that start-up ends. A driver that never became ready would meet the claims.
+- That sound tools do get to be ready, with proof torques of 100 to 6,000, and that start-up ends. A driver that never became ready would meet the claims.
 - That the other faults get the right diagnosis, that a cable with too much friction is refused, and that tension and stretch are measured well. These were tried on the simulated bench alone, and never on hardware.
 - That the fixed-point matrix and its allowance for stretch are accurate, against a plain version in floats and on the bench.
-- That a description is decoded as tool.stet lays it out, and refused if it's damaged or contradicts itself. The proofs take the decoder's answer as given.
+- That a description is decoded as tool.stet lays it out, and refused if it's damaged, contradicts itself or allows a cable too stiff to test. The proofs take the decoder's answer as given.
 - That it's the oldest unconfirmed use which gives way to a seventeenth.
