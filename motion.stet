@@ -1,7 +1,6 @@
 // Turns wrist angles into disk offsets, which are measured from where each disk holds the wrist
 // straight. This runs at every tick of a session, and only divides when something has to be scaled.
 
-import arrays
 import ./course { furthest, is_largest_fit, step_of, weight }
 import ./tool { Span, Step, Stretch, Tool, coupling_one }
 import ./units { DiskIndex, Pose, degree, disk_count }
@@ -42,7 +41,10 @@ pub type Mover {
 }
   claim every i, limit in @limits { -limit.back * parts <= @places[i] <= limit.forward * parts }
 
-pub fn Mover.offsets(self) -> Offsets { arrays.map(@places, place => place.floor_div(parts)) }
+pub fn Mover.offsets(self) -> Offsets {
+  [a, b, c, d] = @places
+  [a.floor_div(parts), b.floor_div(parts), c.floor_div(parts), d.floor_div(parts)]
+}
 
 spec fn is_within(offsets: Offsets, limits: Limits) -> Bool {
   every i in 0..disk_count { -limits[i].back <= offsets[i] <= limits[i].forward }
@@ -136,8 +138,9 @@ fn first_step(remaining: Ways, max_step: Step) -> Ways {
 
   [a, b, c, d] = remaining
   longest = max(max(a.abs(), b.abs()), max(c.abs(), d.abs()))
-  if longest <= max_step * parts { return remaining }
-  arrays.map(remaining, length => length * (max_step * parts) / longest)
+  stride = max_step * parts
+  if longest <= stride { return remaining }
+  [a * stride / longest, b * stride / longest, c * stride / longest, d * stride / longest]
 }
 
 spec fn Mover.left_to_go(self, request: Pose, part: Fraction) -> [Int] {
