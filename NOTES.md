@@ -4,7 +4,7 @@
 SPEC.md is a brief, so these were decided without the owner.
 
 1. **What stops start-up from running while the wrist is out of its cannula?** Only the host. If `is_tool_present` drops for one tick of a session, or the driver is replaced with a tool on, the tool is taken for a new one and wiggled at full travel. On the bench that swings a free wrist's cables from -127 to 202 degrees, where their limits are -80 and 90. The same drop clears a failure. The alternative is another input, such as "in the cannula" or an operator's go-ahead, that start-up would wait for.
-2. **What if a tool is pulled out or fails as its use is written, and never comes back to that driver?** Once the write of the mark has started (about 7 ticks before the session on the bench), it can't be called back. If the tool is then pulled out, or a cable, a motor or the memory fails, the count may fall with no session. Nothing kept on the tool alone can settle that, and a failed tool isn't written to. So the driver remembers the unconfirmed use, and the tool's next session on that driver takes it up in place of a new one. If there's no such session, or the driver is restarted first, the tool loses that one use, so a tool on its last use is refused by every other arm. The same goes if 16 other tools displace it, even with charges that cost them nothing. Letting the host save that list, and share it between arms, would narrow this. It never gets a free session, unless its memory repeats a wrong byte (see 6).
+2. **What if a tool is pulled out or fails as its use is written, and never comes back to that driver?** Once the write of the mark has started (about 7 ticks before the session on the bench), it can't be called back. If the tool is then pulled out, or a cable, a motor or the memory fails, the count may fall with no session. Nothing kept on the tool alone can settle that, and a failed tool isn't written to. So the driver remembers the unconfirmed use, and the tool's next session on that driver takes it up in place of a new one. If there's no such session, or the driver is restarted first, the tool loses that one use, so a tool on its last use is refused by every other arm. The same goes if 16 other tools displace it, even with charges that cost them nothing. Letting the host save that list, and share it between arms, would narrow this. A tool never gets a free session, unless its memory repeats a wrong byte (see 6).
 3. **When is a session successful?** When the tool has passed every check and the driver first accepts motion. A tool that fails later has still been used.
 4. **What kind of wrist is it?** One cable on each disk, and three angles: pitch, yaw and grip. A cannula is taken to hold the wrist straight until the driver is ready.
 5. **What should the motors do after a failure?** They go limp, since holding would keep up an overload, or let three cables drag the wrist when the fourth has broken. A tool that's gripping lets go.

@@ -37,7 +37,7 @@ With your own motors, keep one `Driver` for each arm, each with its own number, 
 
 `status()` gives the stage or the diagnosis (diagnosis.stet lists them), and `report()` a ready tool's uses and stretch. To make a tool of your own, fill in a `tool.Tool`, and write `tally.new_memory(tool)` to its memory.
 
-On the bench, a tool is ready about 3 s after it's attached, or 5 s if a peg skips its hole. A tick then averages 25 to 40 ns on an x86-64 server. To time it on yours: `stet build timing/main.stet -o tmp/timing && tmp/timing`.
+On the bench, a tool is ready about 3 s after it's attached, or later if a peg is slow to catch. A tick then averages 25 to 40 ns on an x86-64 server. To time it on yours: `stet build timing/main.stet -o tmp/timing && tmp/timing`.
 
 ## What's proved
 These hold of `Driver.tick`, for any sensor readings and any requests. They're about what the sensors say, and not about the tool behind them. The claims are on `tick` itself, in proved.stet and in laws/.
