@@ -140,7 +140,9 @@ fn first_step(remaining: Ways, max_step: Step) -> Ways {
   longest = max(max(a.abs(), b.abs()), max(c.abs(), d.abs()))
   stride = max_step * parts
   if longest <= stride { return remaining }
-  [a * stride / longest, b * stride / longest, c * stride / longest, d * stride / longest]
+  var step = remaining
+  for i, length in remaining { step[i] = length * stride / longest }
+  step
 }
 
 spec fn Mover.left_to_go(self, request: Pose, part: Fraction) -> [Int] {
