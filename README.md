@@ -39,6 +39,13 @@ With your own motors, keep one `Driver` for each arm, each with its own number, 
 
 On the bench, a tool is ready about 3 s after it's attached, or later if a peg is slow to catch. A tick then averages 25 to 40 ns on an x86-64 server. To time it on yours: `stet build timing/main.stet -o tmp/timing && tmp/timing`.
 
+## Limits
+- **Two reads that agree are believed.** Any one read of the memory may be wrong. But if a spent slot is misread as unused twice running, the tool gets a free session.
+- **A use can be lost if a tool fails or leaves during the write.** The write can't be called back once it has started, about 7 ticks before the session on the bench. The driver remembers that use, and the tool's next session on it takes the use up. It's lost if the tool never comes back, the driver is replaced first, or 16 other tools displace it, even with charges that cost them nothing. Meanwhile other arms count it as spent, and refuse a tool whose last use it was.
+- **A peg that comes out on a rough face can go unnoticed until its disk turns back.** In a session, friction of a quarter of the pretension (25 mN·m for the forceps) passes for a cable's load, and requests are still `followed`. Keep a face's friction, with the sensor's noise, under that.
+- **A stop that's too rigid is taken for friction,** and its tool is refused. A stop has to keep a quarter of the proof torque through a retreat of half a degree. So its stiffness for each degree has to be under 1.5 times the proof torque, less 4 times the disk's friction: about 300 mN·m for the forceps. The bench's stops have 60, which is too rigid for a proof torque of about 40.
+- **A worn peg and a bump can imitate a very stiff cable.** If the peg comes out and slides onto a bump where the taut cable should be, only the stretch tells them apart. So set `min_stretch` above what any bump gives between the pretension and the proof torque. At the forceps' torques, the bench's bump gives 2 degrees. The forceps ask for 3 and refuse it, but a tool that allows 2 or less can become ready with its peg out.
+
 ## What's proved
 These hold of `Driver.tick`, for any sensor readings and any requests. They're about what the sensors say, and not about the tool behind them. The claims are on `tick` itself, in proved.stet and in laws/.
 
@@ -63,7 +70,7 @@ These hold of `Driver.tick`, for any sensor readings and any requests. They're a
 - No write starts, and no session begins, while a cable is slack. A session ends once a cable has been slack for 11 ticks in a row, and no cable is blamed for ending one sooner.
 - Nothing ends a session but those three faults, or a removal.
 
-A cable is slack if its motor's torque is under a quarter of the pretension. Friction can hide a peg that has come out (NOTES.md).
+A cable is slack if its motor's torque is under a quarter of the pretension. Friction can hide a peg that has come out (see Limits).
 
 **Counting uses** (laws/counting.stet, laws/lifetime.stet)
 - Each time a tool is attached, its uses, counting one that the arm owes it, fall by exactly one if a request is accepted, and otherwise not at all. That holds whenever it fails or is pulled out. After a session the arm owes it nothing, and `report()` gives the true count.
