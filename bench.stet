@@ -31,11 +31,16 @@ pub fn Specimen.new(tool: Tool, builds: [Build; disk_count] = [Build {}; disk_co
 
 pub fn Specimen.uses_left(self) -> Uses { uses_left(@chip.memory, @tool.rated_uses) }
 
+// What the last tick's output did with the motors.
+type Motors = limp | starting_up | in_session
+
 pub type Bench {
   pub driver: Driver,
   pub specimen: Specimen,
   pub disks: [Disk; disk_count],
   pub readonly is_attached: Bool = false,
+  pub readonly is_wrist_held: Bool = false,
+  motors: Motors = :limp,
   seed: Int,
 }
 
@@ -44,7 +49,7 @@ pub fn Bench.new(driver: Driver, specimen: Specimen, seed: Int = 0) -> Bench {
   Bench { driver, specimen, disks: [Disk(Build {}); disk_count], seed }
 }
 
-// Snaps the tool on, with its wrist held straight in a cannula until the driver is ready.
+// Snaps the tool on, with its wrist held straight in a cannula. It comes out as a session begins.
 pub fn Bench.attach(edit self) {
   for i, build in @specimen.builds {
     @seed +%= 1
@@ -52,6 +57,20 @@ pub fn Bench.attach(edit self) {
   }
 
   @is_attached = true
+  @is_wrist_held = true
+}
+
+// Takes the wrist out of its cannula.
+pub fn Bench.free_wrist(edit self) {
+  tool = @specimen.tool
+  for edit disk in @disks { disk.free_wrist(tool.torques.pretension, tool.flex) }
+  @is_wrist_held = false
+}
+
+// Puts the wrist back in its cannula. If it was bent, straightening it turns any limp motors.
+pub fn Bench.hold_wrist(edit self) {
+  for edit disk in @disks { disk.hold_wrist(is_powered: @motors is not :limp) }
+  @is_wrist_held = true
 }
 
 // Pulls the tool off, for one tick at least. A byte that was being written is left as `torn`, or
@@ -80,6 +99,7 @@ pub fn Bench.start_up(edit self) -> Status {
 pub fn Bench.sense(edit self) -> Sensors {
   Sensors {
     is_tool_present: @is_attached,
+    is_wrist_held: @is_wrist_held,
     disks: [@disks[0].sense(), @disks[1].sense(), @disks[2].sense(), @disks[3].sense()],
     reply: @specimen.chip.poll(),
   }
@@ -87,11 +107,12 @@ pub fn Bench.sense(edit self) -> Sensors {
 
 pub fn Bench.apply(edit self, output: Output) {
   if output.transfer is some(transfer) { @specimen.chip.start(transfer) }
-  if not output.is_powered { return }
-
-  tool = @specimen.tool
-  for i in 0..disk_count {
-    if output.motion is not :refused { @disks[i].free_wrist(tool.torques.pretension, tool.flex) }
-    @disks[i].drive(output.targets[i])
+  if not output.is_powered {
+    @motors = :limp
+    return
   }
+
+  if output.motion is not :refused and @motors is not :in_session { @free_wrist() }
+  @motors = if output.motion is :refused { :starting_up } else { :in_session }
+  for i in 0..disk_count { @disks[i].drive(output.targets[i]) }
 }

@@ -12,7 +12,7 @@ fn record_start_up() -> List<AttachedTick> {
     written = if bench.specimen.chip.in_flight is some(:write(_, byte)) { byte } else { u8(0) }
     sensors = bench.sense()
     event = Event { reply: sensors.reply, written }
-    ticks.push(AttachedTick { disks: sensors.disks, request: Pose {}, event })
+    ticks.push(AttachedTick { is_wrist_held: true, disks: sensors.disks, request: Pose {}, event })
     bench.apply(bench.driver.tick(sensors, Pose {}))
   }
 

@@ -35,6 +35,7 @@ pub const degree = units.degree
 pub data Sensors {
   // Between two tools, this has to be false for at least one tick. Abandon any transfer then.
   is_tool_present: Bool,
+  is_wrist_held: Bool = false,  // Whether the wrist is in its cannula.
   disks: [Sample; disk_count],
   reply: Reply,
 }

@@ -3,7 +3,7 @@
 part of proved
 
 // One tick in which a tool is attached. Its memory makes the reply.
-pub data AttachedTick { disks: Samples, request: Pose, event: Event }
+pub data AttachedTick { is_wrist_held: Bool, disks: Samples, request: Pose, event: Event }
 
 // One stay of a tool on an arm. A write that's under way as it's pulled out leaves `torn`.
 pub data Visit { ticks: List<AttachedTick>, torn: u8, last: Tick }
@@ -83,8 +83,14 @@ fn run_visit(edit driver: Driver, edit eeprom: Eeprom, visit: Visit) -> Bool {
   for tick in visit.ticks {
     invariant driver.agrees_with(eeprom, stay, has_moved)
 
-    reply = eeprom.reply(tick.event)
-    output = driver.tick(Sensors { is_tool_present: true, disks: tick.disks, reply }, tick.request)
+    sensors = Sensors {
+      is_tool_present: true,
+      is_wrist_held: tick.is_wrist_held,
+      disks: tick.disks,
+      reply: eeprom.reply(tick.event),
+    }
+
+    output = driver.tick(sensors, tick.request)
 
     // One transfer is under way at a time, and a tool that's unreadable or used up isn't powered.
     holds(proof_only(eeprom.can_start(tick.event, output.transfer)))

@@ -136,6 +136,17 @@ pub fn Disk.free_wrist(edit self, pretension: Strength, flex: Strength) {
   @wrist = FreeWrist { pretension, flex }
 }
 
+// Puts the wrist back in its cannula, which straightens it. That draws out a cable that was wound
+// in, and a limp motor turns with it. A powered one stays put, and strains its cable.
+pub fn Disk.hold_wrist(edit self, is_powered: Bool) {
+  drawn = @cable_travel()
+  @wrist = none
+  if is_powered or not @is_caught or drawn <= 0 { return }
+  @position -= drawn
+  @angle -= drawn
+  @hole = @position
+}
+
 // How far the cable's far end has moved from straight, as an angle of the disk.
 pub fn Disk.cable_travel(self) -> Int {
   wrist = @wrist else return 0
