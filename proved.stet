@@ -7,7 +7,7 @@ import ./course { Stand, asked_offsets, furthest, follows, remaining, step_of }
 import ./eeprom { Eeprom, Event }
 import ./evidence { Frame, Milestones, Pull, Round, frame_of, is_held, is_pushed }
 import ./ledger { Ledger }
-import ./session { Calibrations, Samples, Targets }
+import ./session { Calibrations, Samples, Targets, are_within_limits }
 import ./stay { Stay, described }
 import ./symptoms { is_overloaded, is_stalled, is_under_a_quarter, shows }
 import ./tally {

@@ -1,7 +1,23 @@
-// No request counts until every disk has proved engagement and every cable is tensioned, and
-// friction can't prove engagement.
+// Start-up only runs in the cannula. No request counts until every disk has proved engagement and
+// every cable is tensioned, and friction can't prove engagement.
 
 part of proved
+
+// Before the charge, no motor is powered in a tick in which the wrist isn't held.
+pub fn free_wrist_is_never_swept(edit driver: Driver, tick: Tick) -> Output {
+  claim if not tick.sensors.is_wrist_held and (old driver).status() is not (:charging | :ready) {
+    not result.is_powered
+  }
+
+  // At whatever stage, a wrist that could be in a patient is never sent past its cables' limits.
+  claim if not tick.sensors.is_wrist_held and result.is_powered {
+    driver.session() is some(session)
+      and session.calibrations() is some(cables)
+      and are_within_limits(result.targets, cables, session.tool)
+  }
+
+  driver.tick(tick.sensors, tick.request)
+}
 
 // Whatever a new driver is given, it accepts no request until each disk of the tool that's now
 // attached has held three times in a row, and has then had its cable tensioned and measured.
@@ -16,11 +32,13 @@ pub fn moves_only_when_engaged_and_tensioned(arm: Arm, ticks: [Tick], disk: Disk
 
     // The driver only says where to look in the trace. What's there is the onlooker's own record.
     spec seen = driver.session()?.note(disk, seen, trace.size) else seen
+    spec may_count = tick.sensors.is_wrist_held or driver.status() is :charging | :ready
     output = driver.tick(tick.sensors, tick.request)
 
     // Only what's seen since the motors were last limp counts, so no other tool's evidence does.
+    // Nor does anything from before a tick of start-up in which the wrist wasn't held.
     spec frame = frame_of(tick.sensors.disks[disk], output.targets[disk] - last_target)
-    spec trace = if output.is_powered { trace + [frame] } else { [] }
+    spec trace = if output.is_powered and may_count { trace + [frame] } else { [] }
     last_target = output.targets[disk]
 
     holds(
