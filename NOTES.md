@@ -3,8 +3,7 @@
 ## Open questions
 SPEC.md is a brief, so these were decided without the owner.
 
-1. **What stops start-up from running while the wrist is out of its cannula?** Only the host. If `is_tool_present` drops for one tick of a session, or the driver is replaced with a tool on, the tool is taken for a new one and wiggled at full travel. On the bench that swings a free wrist's cables from -127 to 202 degrees, where their limits are -80 and 90. The same drop clears a failure. The alternative is another input, such as "in the cannula" or an operator's go-ahead, that start-up would wait for.
-2. **Should a cable's load be checked more closely than "slack" and "overloaded"?** It isn't, since tissue changes it too. So a session can begin with a cable that has dropped to a third of its pretension since it was measured.
+1. **Should a cable's load be checked more closely than "slack" and "overloaded"?** It isn't, since tissue changes it too. So a session can begin with a cable that has dropped to a third of its pretension since it was measured.
 
 ## Rules that must always hold
 1. My requests move nothing until every disk has proved engagement in both directions, and every cable is tensioned.
@@ -13,6 +12,8 @@ SPEC.md is a brief, so these were decided without the owner.
 4. A tool's use count falls exactly once for each successful session, even if I pull the tool out during the write.
 5. A tool that fails is stopped at once, and I'm told which part failed and how.
 6. Every tick gives me four targets, whatever the sensors or the tool's memory say.
+7. Before the charge, no motor is powered in a tick in which the wrist isn't held in its cannula, and nothing shown before such a tick counts.
+8. Waiting for the wrist to be held, however often, never costs a use.
 
 ## Other rules
 - Every time and speed assumes 1,000 ticks a second.
@@ -23,6 +24,10 @@ SPEC.md is a brief, so these were decided without the owner.
 - The memory is read until two passes agree, five times at most. A byte that the charge checks is read until two reads in a row agree, also five times at most. The memory fails after 100 ticks with no successful transfer, or three writes of one byte that don't read back.
 - A tool with no uses left, or whose description is damaged or contradicts itself, is refused before any motor is powered.
 - So is one whose description allows a cable too stiff to test: one that stretches under 0.75 degrees from its pretension to the proof torque, or under 0.2 from slack to its pretension.
+- The memory is read, and a tool refused for it, whether or not the wrist is held. A good tool then waits until it's held, for as long as that takes. Meanwhile the motors are limp, requests are refused, nothing is written, and no torque or position is a fault.
+- A tick of engaging or tensioning in which the wrist isn't held goes back to waiting, even if a motor shows a fault in it. All four disks then start afresh, from wherever the motors are.
+- The charge starts after the tick that first gives the status `charging`, since that tick's readings are tensioning's last. From then on, whether the wrist is held is ignored. It never clears a failure.
+- One tick without `is_tool_present` is a removal. It ends a session, and clears a failure.
 - A disk gets a sweep forward, and then three rounds of a sweep back and a sweep forward. Three sweeps in a row have to hold (forward, back and forward), and the travel between each has to be in the tool's range. The diagnosis is that of the last round, so a cable that snaps in that round's last retreat is put down to friction.
 - A cable is refused if its stretch is outside the tool's range, or its friction is over a fifth of its pretension.
 - If several disks are bad, only the first to fail is named.

@@ -1,6 +1,6 @@
 # wrist
 
-A driver that couples four motors to a cable-driven tool, for a surgical robot's simulated bench. It reads the tool's memory, wiggles each disk until its peg catches, tensions the cables, measures their stretch and spends one of the tool's uses. Only then does it turn wrist angles into motor targets. A tool that fails gets a diagnosis, such as "disk 2: its peg never caught".
+A driver that couples four motors to a cable-driven tool, for a surgical robot's simulated bench. It reads the tool's memory, waits for the wrist to be held in its cannula, wiggles each disk until its peg catches, tensions the cables, measures their stretch and spends one of the tool's uses. Only then does it turn wrist angles into motor targets. A tool that fails gets a diagnosis, such as "disk 2: its peg never caught".
 
 The driver does no input or output. Call `tick` a thousand times a second with what the sensors say, and do what it returns. Angles are whole millidegrees, and torques are mN·m.
 
@@ -30,10 +30,14 @@ With your own motors, keep one `Driver` for each arm, each with its own number, 
 
 | Each tick | |
 |-|-|
-| You give `Sensors` | Whether a tool is present, each motor's position and torque, and the reply to any memory transfer that has ended. When a tool is removed or the driver is replaced, abandon its transfer. |
+| You give `Sensors` | Whether a tool is present, whether its wrist is held in its cannula, each motor's position and torque, and the reply to any memory transfer that has ended. When a tool is removed or the driver is replaced, abandon its transfer. |
 | You get an `Output` | Four `targets`, whether the motors are to be powered, a one-byte memory `transfer` to start, and whether the request was `refused`, `followed` or `scaled_back`. |
 
-**Start-up turns the disks through their whole travel, so the wrist has to be in its cannula.** It runs whenever `is_tool_present` becomes true, and when a new `Driver` finds a tool. So debounce that signal, and keep it false until the wrist is held.
+**Start-up turns the disks through their whole travel, so the wrist has to be in its cannula.** Set `is_wrist_held` on every tick that it is. If you leave that out, it's false. Until it's true, a good tool is `waiting`, with its motors limp. If it's false for any tick of engaging or tensioning, the tool waits again, and then starts afresh. Once the use is being charged, it's ignored.
+
+Debounce `is_tool_present` too. One false tick ends a session, as replacing the `Driver` does, and the next session costs another use.
+
+On the bench, `attach` puts the wrist in its cannula, and it comes out as a session begins. `free_wrist` takes it out at any other time, and `hold_wrist` puts it back. That straightens a bent wrist, which turns limp motors and can overload powered ones.
 
 `status()` gives the stage or the diagnosis (diagnosis.stet lists them), and `report()` a ready tool's uses and stretch. To make a tool of your own, fill in a `tool.Tool`, and write `tally.new_memory(tool)` to its memory.
 

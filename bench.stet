@@ -87,11 +87,15 @@ pub fn Bench.tick(edit self, request: Pose = Pose {}) -> Output {
   output
 }
 
-// Ticks until the driver is ready or has failed, and returns which.
+// Ticks until the driver is ready, has failed or is waiting for the wrist, and returns which.
 pub fn Bench.start_up(edit self) -> Status {
   require @is_attached
 
-  while @driver.status() is not (:ready | :failed(_)) { _ = @tick() }
+  while @driver.status() is not (:ready | :failed(_)) {
+    _ = @tick()
+    if @driver.status() is :waiting { break }
+  }
+
   @driver.status()
 }
 

@@ -1,5 +1,5 @@
 // The part of a tool's stay in which the motors are powered: from the first wiggle until it's
-// removed or fails.
+// removed, fails or has to wait for its wrist to be held again.
 
 import ./bus { Reply, Transfer }
 import ./charge { Charge }
@@ -10,7 +10,7 @@ import ./engagement { Probe }
 import ./evidence { Frame, Milestones, Pull, Round, frame_of }
 import ./ledger { Ledger }
 import ./motion { Fraction, Mover }
-import ./stay { Stay, described }
+import ./stay { Stay }
 import ./symptoms { is_overloaded, is_under_a_quarter, shows }
 import ./tally { Slot, used }
 import ./tension { Calibration, Tensioner, is_slack }
@@ -104,18 +104,14 @@ pub spec fn Session.note(self, disk: DiskIndex, seen: Milestones, now: Int) -> M
 
 // Whether the memory and the ledger are as this session believes.
 pub spec fn Session.agrees_with(self, eeprom: Eeprom, ledger: Ledger, stay: Stay) -> Bool {
-  described(stay.memory) == @tool
-    and stay.slot() == @slot
-    and @uses_left == stay.uses_once_charged(@tool, @slot)
-    and match @stage {
-      :engaging(_) | :tensioning(_) =>
-        stay.is_untouched(eeprom, ledger) and eeprom.under_way is none
-      :charging(_, charge) => stay.is_open(eeprom, ledger, @tool, @slot)
-        and charge.slot == @slot
-        and charge.agrees_with(eeprom, ledger.arm)
-        and charge.keeps_signature(eeprom)
-      :ready(_) => stay.is_closed(eeprom, ledger, @tool, @slot)
-    }
+  stay.admits(@tool, @slot, @uses_left) and match @stage {
+    :engaging(_) | :tensioning(_) => stay.is_untouched(eeprom, ledger) and eeprom.under_way is none
+    :charging(_, charge) => stay.is_open(eeprom, ledger, @tool, @slot)
+      and charge.slot == @slot
+      and charge.agrees_with(eeprom, ledger.arm)
+      and charge.keeps_signature(eeprom)
+    :ready(_) => stay.is_closed(eeprom, ledger, @tool, @slot)
+  }
 }
 
 pub spec fn Session.calibrations(self) -> Calibrations? {

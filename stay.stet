@@ -6,7 +6,7 @@ import ./ledger { Ledger }
 import ./tally {
   Slot, arm_address, differ_only_in, is_free_or_signed, is_unused, mark_address, used, uses_left,
 }
-import ./tool { Memory, Tool, decode }
+import ./tool { Memory, Tool, Uses, decode }
 
 // Returns the tool that a memory describes, if it describes one.
 pub fn described(memory: Memory) -> Tool? {
@@ -21,6 +21,11 @@ pub spec fn Stay.slot(self) -> Slot? { @ledger.choose_slot(try described(@memory
 
 pub spec fn Stay.uses_once_charged(self, tool: Tool, slot: Slot) -> Int {
   uses_left(@memory, tool.rated_uses) - Int(is_unused(@memory, slot))
+}
+
+// Whether this is the tool that was attached, with the slot to charge and the uses that will leave.
+pub spec fn Stay.admits(self, tool: Tool, slot: Slot, uses: Uses) -> Bool {
+  described(@memory) == tool and @slot() == slot and uses == @uses_once_charged(tool, slot)
 }
 
 pub spec fn Stay.is_untouched(self, eeprom: Eeprom, ledger: Ledger) -> Bool {

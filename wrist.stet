@@ -35,7 +35,9 @@ pub const degree = units.degree
 pub data Sensors {
   // Between two tools, this has to be false for at least one tick. Abandon any transfer then.
   is_tool_present: Bool,
-  is_wrist_held: Bool = false,  // Whether the wrist is in its cannula.
+  // Whether the wrist is in its cannula. Start-up waits for this, and from the charge on it's
+  // ignored.
+  is_wrist_held: Bool = false,
   disks: [Sample; disk_count],
   reply: Reply,
 }
@@ -60,12 +62,24 @@ pub data Output {
 }
 
 // A failure lasts until the tool is removed.
-pub type Status = no_tool | reading | engaging | tensioning | charging | ready | failed(Diagnosis)
+pub type Status =
+  | no_tool
+  | reading
+  | waiting
+  | engaging
+  | tensioning
+  | charging
+  | ready
+  | failed(Diagnosis)
 
 // What the driver found out about a tool. The uses left don't include the present one.
 pub data Report { tool: Tool, uses_left: Uses, cables: [Calibration; disk_count] }
 
-type Phase = no_tool | reading(Reader) | powered(Session) | failed(Diagnosis)
+// A tool whose memory allows a session. Nothing else is kept while it waits for its wrist to be
+// held.
+data Admitted { tool: Tool, slot: tally.Slot, uses_left: Uses }
+
+type Phase = no_tool | reading(Reader) | waiting(Admitted) | powered(Session) | failed(Diagnosis)
 
 pub type Driver { ledger: Ledger, phase: Phase = :no_tool }
 
@@ -76,6 +90,7 @@ pub fn Driver.status(self) -> Status {
   match @phase {
     :no_tool => :no_tool
     :reading(_) => :reading
+    :waiting(_) => :waiting
     :failed(diagnosis) => :failed(diagnosis)
     :powered(session) => match session.stage {
       :engaging(_) => :engaging
@@ -183,20 +198,28 @@ fn Driver.advance(edit self, sensors: Sensors) -> Transfer? fails Diagnosis {
   }
 
   match edit @phase {
-    :powered(session) => return session.advance(sensors.disks, sensors.reply, edit @ledger)
+    :powered(session) => {
+      if sensors.is_wrist_held or session.stage is :charging(_, _) | :ready(_) {
+        return session.advance(sensors.disks, sensors.reply, edit @ledger)
+      }
+
+      @phase =
+        :waiting(Admitted { tool: session.tool, slot: session.slot, uses_left: session.uses_left })
+    }
     :no_tool => @phase = :reading(Reader())
     :reading(reader) => {
       transfer = reader.step(sensors.reply) catch fault { fail :memory(fault) }
       if not reader.is_done { return transfer }
-      @phase = :powered(admit(reader.memory, @ledger, sensors))
+      @phase = start_if_held(admit(reader.memory, @ledger), sensors)
     }
+    :waiting(admitted) => @phase = start_if_held(admitted, sensors)
     :failed(_) => {}
   }
 
   none
 }
 
-fn admit(memory: Memory, ledger: Ledger, sensors: Sensors) -> Session fails Diagnosis {
+fn admit(memory: Memory, ledger: Ledger) -> Admitted fails Diagnosis {
   claim if succeeds {
     result.uses_left == Stay { memory, ledger }.uses_once_charged(result.tool, result.slot)
   }
@@ -206,7 +229,12 @@ fn admit(memory: Memory, ledger: Ledger, sensors: Sensors) -> Session fails Diag
   var once_charged = copy memory
   once_charged[tally.mark_address(slot)] = tally.used
   proof tally.one_slot_is_one_use(memory, once_charged, slot, tool.rated_uses)
-  Session(tool, slot, tally.uses_left(once_charged, tool.rated_uses), sensors.disks)
+  Admitted { tool, slot, uses_left: tally.uses_left(once_charged, tool.rated_uses) }
+}
+
+fn start_if_held(admitted: Admitted, sensors: Sensors) -> Phase fails Diagnosis {
+  if not sensors.is_wrist_held { return :waiting(admitted) }
+  :powered(Session(admitted.tool, admitted.slot, admitted.uses_left, sensors.disks))
 }
 
 // These are for the proofs in proved.stet.
@@ -222,6 +250,10 @@ internal spec fn Driver.agrees_with(self, eeprom: Eeprom, stay: Stay, has_moved:
     :no_tool => not has_moved and stay.is_untouched(eeprom, @ledger) and eeprom.under_way is none
     :reading(reader) =>
       not has_moved and stay.is_untouched(eeprom, @ledger) and reader.agrees_with(eeprom)
+    :waiting(admitted) => not has_moved
+      and stay.admits(admitted.tool, admitted.slot, admitted.uses_left)
+      and stay.is_untouched(eeprom, @ledger)
+      and eeprom.under_way is none
     :powered(session) =>
       has_moved == (session.stage is :ready(_)) and session.agrees_with(eeprom, @ledger, stay)
     :failed(_) => stay.is_accounted(eeprom, @ledger, has_moved)
