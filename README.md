@@ -56,11 +56,18 @@ These hold of `Driver.tick`, for any sensor readings and any requests. They're a
 **Every tick**
 - It never panics, allocates or loops forever.
 
+**Waiting** (laws/waiting.stet)
+- Before the charge, no motor is powered in a tick in which the wrist isn't held. At no stage is a wrist that isn't held sent past its cables' limits.
+- A tool that's waiting, engaging or tensioning waits in any such tick, whatever its motors read. Nothing is written, and the request is refused.
+- Once the wrist is held, a waiting tool starts engaging from where its motors are, unless one is called overloaded.
+- From the start of the charge, and after a failure, the signal changes nothing.
+
 **Starting up** (laws/starting.stet, evidence.stet)
 - No request is accepted until each disk has held forward, back and forward again, in three sweeps in a row, with the tool's travel between each. To hold is to carry the tool's proof torque, and then a quarter of it at every tick of a half-degree retreat.
 - Friction can't hold, however large it is. That assumes that it changes sides as the simulator's does, building up within half a degree, and that the sensor's noise is under a quarter of the proof torque.
 - A bump on a disk's face can't stand in for the back stop or the cable. That assumes one bump, under 60 degrees wide, and a peg that stays in once it's caught.
 - No request is accepted until each cable has then been let down to half of its pretension, pulled up to the proof torque and released to the pretension. The stretch and the home that are reported come from those readings, and the stretch is in the tool's range.
+- Nothing that a disk showed before a tick of start-up in which the wrist wasn't held counts toward any of that.
 - A refused request changes nothing.
 
 **Moving** (laws/moving.stet, course.stet)
@@ -70,22 +77,23 @@ These hold of `Driver.tick`, for any sensor readings and any requests. They're a
 
 **Stopping** (laws/stopping.stet, symptoms.stet)
 - The motors go limp in the tick of a removal or a failure, and a failure lasts until the tool is removed.
-- Whenever the motors are powered, an overloaded or stalled one stops the tool in that tick, and the diagnosis names a motor that has the fault.
+- Whenever the motors are powered, an overloaded or stalled one stops the tool in that tick, and the diagnosis names a motor that has the fault. If the wrist has left its cannula in start-up, the tool waits instead.
 - No write starts, and no session begins, while a cable is slack. A session ends once a cable has been slack for 11 ticks in a row, and no cable is blamed for ending one sooner.
 - Nothing ends a session but those three faults, or a removal.
 
 A cable is slack if its motor's torque is under a quarter of the pretension. Friction can hide a peg that has come out (see Limits).
 
 **Counting uses** (laws/counting.stet, laws/lifetime.stet)
-- Each time a tool is attached, its uses, counting one that the arm owes it, fall by exactly one if a request is accepted, and otherwise not at all. That holds whenever it fails or is pulled out. After a session the arm owes it nothing, and `report()` gives the true count.
+- Each time a tool is attached, its uses, counting one that the arm owes it, fall by exactly one if a request is accepted, and otherwise not at all. That holds however often it waits, and whenever it fails or is pulled out. After a session the arm owes it nothing, and `report()` gives the true count.
 - No session is ever free, over a tool's whole life, with any number of arms, other tools and restarts. Every use that's gone was a session or is still owed, except that one can be lost each time a driver restarts, or another tool comes to a driver that already remembers 16.
 - The memory is written only while a use is being charged, and only in one slot of the tally. A tool that's used up, or whose description is refused, is never powered.
 
 The count's proofs assume that arms have different numbers and tools different serials, that only drivers change a tool's memory, and that a restart ends a tool's stay as a removal does. They allow a write to leave any byte at its own address, and a read to give any wrong byte, but not the same one twice running from one address (eeprom.stet).
 
 ## What's only tested
-- That sound tools do get to be ready, with proof torques of 100 to 6,000, and that start-up ends. A driver that never became ready would meet the claims.
+- That sound tools do get to be ready, with proof torques of 100 to 6,000, and that start-up ends if the wrist stays held. A driver that never became ready would meet the claims.
 - That the other faults get the right diagnosis, that a cable with too much friction is refused, and that tension and stretch are measured well. These were tried on the simulated bench alone, and never on hardware.
 - That the fixed-point matrix and its allowance for stretch are accurate, against a plain version in floats and on the bench.
+- That a tool that's used up or unreadable is refused without waiting, and that a good one gets as far as waiting.
 - That a description is decoded as tool.stet lays it out, and refused if it's damaged, contradicts itself or allows a cable too stiff to test. The proofs take the decoder's answer as given.
 - That it's the oldest unconfirmed use which gives way to a seventeenth.

@@ -1,6 +1,6 @@
 // Rules about whole runs of the driver. Nothing calls these functions: they're here to be proved.
 
-part laws/counting, laws/lifetime, laws/moving, laws/starting, laws/stopping
+part laws/counting, laws/lifetime, laws/moving, laws/starting, laws/stopping, laws/waiting
 
 import ./charge { Charge }
 import ./course { Stand, asked_offsets, furthest, follows, remaining, step_of }

@@ -1,23 +1,7 @@
-// Start-up only runs in the cannula. No request counts until every disk has proved engagement and
-// every cable is tensioned, and friction can't prove engagement.
+// No request counts until every disk has proved engagement and every cable is tensioned, and
+// friction can't prove engagement.
 
 part of proved
-
-// Before the charge, no motor is powered in a tick in which the wrist isn't held.
-pub fn free_wrist_is_never_swept(edit driver: Driver, tick: Tick) -> Output {
-  claim if not tick.sensors.is_wrist_held and (old driver).status() is not (:charging | :ready) {
-    not result.is_powered
-  }
-
-  // At whatever stage, a wrist that could be in a patient is never sent past its cables' limits.
-  claim if not tick.sensors.is_wrist_held and result.is_powered {
-    driver.session() is some(session)
-      and session.calibrations() is some(cables)
-      and are_within_limits(result.targets, cables, session.tool)
-  }
-
-  driver.tick(tick.sensors, tick.request)
-}
 
 // Whatever a new driver is given, it accepts no request until each disk of the tool that's now
 // attached has held three times in a row, and has then had its cable tensioned and measured.

@@ -17,6 +17,9 @@ pub fn overload_is_never_powered(edit driver: Driver, tick: Tick) -> Output {
 pub fn motor_fault_is_named(edit driver: Driver, first: Tick, second: Tick, disk: DiskIndex) {
   last = driver.tick(first.sensors, first.request)
   if not last.is_powered or not second.sensors.is_tool_present { return }
+
+  // This tick goes back to waiting instead, as free_wrist_waits says.
+  if not second.sensors.is_wrist_held and driver.status() is :engaging | :tensioning { return }
   spec session = driver.session()
   output = driver.tick(second.sensors, second.request)
 

@@ -136,3 +136,35 @@ test "taking the wrist out and putting it back doesn't clear a failure" {
   for _ in 0..1000 { expect not bench.tick().is_powered }
   expect bench.driver.status() == :failed(:disk(2, :not_caught))
 }
+
+type Ticks = Int where 0 <= it <= 3000
+type AnyAngle = Int where 0 <= it < 360 * degree
+type Stiffness = Int where 13 <= it <= 36
+
+// The wrist is held for so many ticks, and is then out of its cannula for so many more.
+data Spell { held: Ticks, free: u8 }
+type Spells = List<Spell> where it.size <= 20
+
+test "however often a tool waits, its last use gives a session" (
+  hole: AnyAngle,
+  cable_stiffness: Stiffness,
+  spells: Spells,
+) {
+  specimen = Specimen(forceps(rated_uses: 1), [Build { hole, cable_stiffness }; 4])
+  var bench = attached(specimen)
+  for spell in spells {
+    for _ in 0..spell.held {
+      var ahead = copy bench
+      _ = ahead.tick()
+      if ahead.driver.status() == :charging { break }  // It would be too late to wait.
+      _ = bench.tick()
+    }
+
+    bench.free_wrist()
+    for _ in 0..=spell.free { expect not bench.tick().is_powered }
+    expect bench.specimen.chip.memory == specimen.chip.memory
+    bench.hold_wrist()
+  }
+
+  expect bench.start_up() == :ready and bench.specimen.uses_left() == 0
+}
