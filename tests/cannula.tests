@@ -3,7 +3,7 @@
 import wrist { Driver, Pose, Sensors, degree }
 import ../bench { Bench, Build, Specimen }
 import ../catalog { forceps }
-import ./helpers { attached, ready }
+import ./helpers { attached, charging_bench, ready }
 
 // Runs a forceps' driver until it's ready. Each disk has to carry the proof torque forward, back
 // and forward again before it's tensioned.
@@ -100,8 +100,7 @@ test "one tick out of the cannula, anywhere in engaging or tensioning, starts ev
 }
 
 test "from the start of the charge, it makes no difference whether the wrist is held" {
-  var bench = attached()
-  while bench.driver.status() != :charging { _ = bench.tick() }
+  var bench = charging_bench()
   for _ in 0..100 {
     sensors = bench.sense()
     var other = copy bench.driver

@@ -6,7 +6,7 @@ import ../catalog { forceps }
 import ../diagnosis { DiskFault }
 import ../tally { mark_address, used }
 import ../tool { Tool }
-import ./helpers { attached, ready }
+import ./helpers { attached, charging_bench, ready }
 
 fn expect_stopped(edit bench: Bench, diagnosis: Diagnosis) {
   expect bench.driver.status() == :failed(diagnosis)
@@ -141,6 +141,13 @@ test "a cable that snaps during the charge stops the tool at once, and costs it 
   }
 
   expect is_marking
+}
+
+test "a cable that has slipped since it was measured is refused, and costs no use" {
+  var bench = charging_bench()
+  bench.disks[2].build.slack = each(123, 116) * degree
+  expect bench.start_up() is :failed(:disk(2, _))
+  expect bench.specimen.uses_left() == 10
 }
 
 test "brief dips in a cable's load don't add up to a failure" {

@@ -13,3 +13,10 @@ pub fn ready(specimen: Specimen = Specimen(forceps())) -> Bench {
   expect bench.start_up() == :ready
   bench
 }
+
+pub fn charging_bench() -> Bench {
+  var bench = attached()
+  while bench.driver.status() is not (:charging | :failed(_)) { _ = bench.tick() }
+  expect bench.driver.status() == :charging
+  bench
+}

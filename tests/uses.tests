@@ -4,7 +4,7 @@ import wrist { Driver, Pose, degree }
 import ../bench { Bench, Specimen }
 import ../catalog { forceps }
 import ../tally
-import ./helpers { attached }
+import ./helpers { attached, charging_bench }
 
 fn run_until_charging(edit bench: Bench) {
   while bench.driver.status() is not (:charging | :ready | :failed(_)) { _ = bench.tick() }
@@ -133,12 +133,6 @@ fn charge_with_misreads(edit bench: Bench, reads: [Int], byte: u8) {
 
     bench.apply(bench.driver.tick(sensors, Pose {}))
   }
-}
-
-fn charging_bench() -> Bench {
-  var bench = attached()
-  run_until_charging(edit bench)
-  bench
 }
 
 test "whichever read of the charge is garbled, to whatever byte, the session costs one use" {
