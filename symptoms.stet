@@ -9,6 +9,11 @@ pub spec fn is_under_a_quarter(sample: Sample, tool: Tool) -> Bool {
   4 * sample.torque < tool.torques.pretension
 }
 
+// From half to one and a half times the pretension.
+pub spec fn is_near_pretension(sample: Sample, tool: Tool) -> Bool {
+  2 * (sample.torque - tool.torques.pretension).abs() <= tool.torques.pretension
+}
+
 pub spec fn is_overloaded(sample: Sample, tool: Tool) -> Bool {
   sample.torque > tool.torques.overload or sample.torque < -tool.torques.overload
 }

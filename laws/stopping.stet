@@ -1,4 +1,4 @@
-// An overload, a stalled motor or a slack cable stops the tool, and is named truly.
+// An overload, a stalled motor or a cable at the wrong tension stops the tool, and is named truly.
 
 part of proved
 
@@ -37,12 +37,12 @@ pub fn motor_fault_is_named(edit driver: Driver, first: Tick, second: Tick, disk
   )
 }
 
-// No write is started, and no session begins, in a tick in which a cable is slack.
-pub fn slack_cable_stops_the_charge(edit driver: Driver, tick: Tick) -> Output {
+// No write is started, and no session begins, unless every cable is near its pretension.
+pub fn slipped_cable_stops_the_charge(edit driver: Driver, tick: Tick) -> Output {
   claim if result.transfer is some(:write(_, _))
       or (result.motion is not :refused and (old driver).status() is not :ready) {
     driver.session() is some(session)
-      and every sample in tick.sensors.disks { not is_under_a_quarter(sample, session.tool) }
+      and every sample in tick.sensors.disks { is_near_pretension(sample, session.tool) }
   }
 
   driver.tick(tick.sensors, tick.request)
