@@ -1,9 +1,7 @@
 # Notes
 
 ## Open questions
-SPEC.md is a brief, so these were decided without the owner.
-
-1. **Should a cable's load be checked more closely than "slack" and "overloaded"?** It isn't, since tissue changes it too. So a session can begin with a cable that has dropped to a third of its pretension since it was measured.
+None.
 
 ## Rules that must always hold
 1. My requests move nothing until every disk has proved engagement in both directions, and every cable is tensioned.
@@ -14,6 +12,7 @@ SPEC.md is a brief, so these were decided without the owner.
 6. Every tick gives me four targets, whatever the sensors or the tool's memory say.
 7. Before the charge, no motor is powered in a tick in which the wrist isn't held in its cannula, and nothing shown before such a tick counts.
 8. Waiting for the wrist to be held, however often, never costs a use.
+9. No session begins with a cable outside half to one and a half times its pretension.
 
 ## Other rules
 - Every time and speed assumes 1,000 ticks a second.
@@ -32,7 +31,8 @@ SPEC.md is a brief, so these were decided without the owner.
 - A cable is refused if its stretch is outside the tool's range, or its friction is over a fifth of its pretension.
 - If several disks are bad, only the first to fail is named.
 - Whenever the motors are powered, one that's over the tool's overload torque, or more than 10 degrees from its target, stops the tool.
-- A cable that's under a quarter of its pretension stops the tool: at once while it's released from the proof torque or the use is being charged, and after 11 ticks in a row once the driver is ready. A cable that breaks elsewhere in start-up is found by its next check.
+- At every tick of the charge, each motor's torque has to be from half to one and a half times the pretension, both included. Otherwise the tool stops in that tick, and no further write starts. Under that range the cable has lost tension, and over it it's too tight. An overload or a stall, on any motor, is named first.
+- A cable that's under a quarter of its pretension stops the tool: at once while it's released from the proof torque, and after 11 ticks in a row once the driver is ready. A cable that breaks elsewhere in start-up is found by its next check.
 - A request is scaled back toward the straight wrist, grip included. The wrist moves to it in a straight line, with no disk faster than the tool allows.
 - A driver remembers unconfirmed uses for 16 tools, and a tool's next session on that driver takes its use up in place of a new one. Once it has 16, charging any other tool displaces the oldest.
 

@@ -32,6 +32,7 @@ pub type DiskFault =
   | cable_loose
   | stays_loaded
   | tension_lost
+  | too_tight
   | cable_drags
   | too_stretchy
   | too_stiff
@@ -48,6 +49,7 @@ DiskFault is Shown {
       :cable_loose => "it turns too far, so its cable is broken or loose"
       :stays_loaded => "its torque doesn't fall as its cable is paid out"
       :tension_lost => "its cable lost tension, so it has broken or the peg has come out"
+      :too_tight => "its cable is too tight, so it has shifted since it was measured"
       :cable_drags => "its cable has too much friction"
       :too_stretchy => "its cable stretches too much, and may be frayed"
       :too_stiff => "its cable stretches too little, and may be snagged"

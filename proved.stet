@@ -9,7 +9,9 @@ import ./evidence { Frame, Milestones, Pull, Round, frame_of, is_held, is_pushed
 import ./ledger { Ledger }
 import ./session { Calibrations, Samples, Targets, are_within_limits }
 import ./stay { Stay, described }
-import ./symptoms { is_near_pretension, is_overloaded, is_stalled, is_under_a_quarter, shows }
+import ./symptoms {
+  is_near_pretension, is_overloaded, is_stalled, is_under_a_quarter, shows, shows_in_charge,
+}
 import ./tally {
   Slot, arm_address, differ_only_in, is_unused, mark_address, one_slot_is_one_use, uses_left,
 }

@@ -11,7 +11,7 @@ import ./evidence { Frame, Milestones, Pull, Round, frame_of }
 import ./ledger { Ledger }
 import ./motion { Fraction, Mover }
 import ./stay { Stay }
-import ./symptoms { is_overloaded, is_under_a_quarter, shows }
+import ./symptoms { is_near_pretension, is_overloaded, shows, shows_in_charge }
 import ./tally { Slot, used }
 import ./tension { Calibration, Tensioner, is_slack }
 import ./tool { Tool, Uses }
@@ -149,7 +149,15 @@ pub fn Session.advance(edit self, samples: Samples, reply: Reply, edit ledger: L
   }
 
   claim if succeeds and (old self).stage is :charging(_, _) {
-    every sample in samples { not is_under_a_quarter(sample, @tool) }
+    every sample in samples { is_near_pretension(sample, @tool) }
+  }
+
+  claim if fails diagnosis and (old self).stage is :charging(_, _) {
+    if diagnosis is :disk(i, fault) {
+      shows_in_charge(fault, samples[i], (old @targets)[i], @tool)
+    } else {
+      every sample in samples { is_near_pretension(sample, @tool) }
+    }
   }
 
   claim if succeeds {
@@ -204,10 +212,7 @@ pub fn Session.advance(edit self, samples: Samples, reply: Reply, edit ledger: L
     }
     :charging(cables, charge) => {
       // The wrist is still, so a dip isn't excused. Waiting one out could cost a broken tool a use.
-      for i, sample in samples {
-        if is_slack(sample, @tool.torques) { fail :disk(i, :tension_lost) }
-      }
-
+      check_pretension(samples, @tool)
       transfer = charge.step(reply) catch fault { fail :memory(fault) }
       if not charge.is_confirmed() { return transfer }
       ledger.close(@tool.serial)
@@ -264,6 +269,15 @@ fn check_motors(samples: Samples, targets: Targets, tool: Tool) fails Diagnosis 
   for i, sample in samples {
     if Int(sample.torque).abs() > tool.torques.overload { fail :disk(i, :overloaded) }
     if (targets[i] - sample.position).abs() > max_lag { fail :disk(i, :motor_stalled) }
+  }
+}
+
+// Until a session begins, no tissue loads a cable. So one that's far from its pretension has moved
+// since it was measured, and its home is wrong.
+fn check_pretension(samples: Samples, tool: Tool) fails Diagnosis {
+  for i, sample in samples {
+    if 2 * Int(sample.torque) < tool.torques.pretension { fail :disk(i, :tension_lost) }
+    if 2 * Int(sample.torque) > 3 * tool.torques.pretension { fail :disk(i, :too_tight) }
   }
 }
 

@@ -30,3 +30,13 @@ pub spec fn shows(fault: DiskFault, sample: Sample, target: Target, tool: Tool) 
     else => false
   }
 }
+
+// The same during the charge, when a cable may also be blamed for its tension.
+pub spec fn shows_in_charge(fault: DiskFault, sample: Sample, target: Target, tool: Tool) -> Bool {
+  is_far = not is_near_pretension(sample, tool)
+  match fault {
+    :tension_lost => is_far and sample.torque < tool.torques.pretension
+    :too_tight => is_far and sample.torque > tool.torques.pretension
+    else => shows(fault, sample, target, tool)
+  }
+}

@@ -48,6 +48,26 @@ pub fn slipped_cable_stops_the_charge(edit driver: Driver, tick: Tick) -> Output
   driver.tick(tick.sensors, tick.request)
 }
 
+// A cable that's far from its pretension stops the charge in that tick. No other is blamed for
+// that.
+pub fn wrong_tension_is_named(edit driver: Driver, tick: Tick) -> Output {
+  require driver.status() is :charging and tick.sensors.is_tool_present
+
+  spec samples = tick.sensors.disks
+
+  claim if (old driver).session() is some(session)
+      and any sample in samples { not is_near_pretension(sample, session.tool) } {
+    driver.status() is :failed(:disk(_, _)) and not result.is_powered and result.transfer is none
+  }
+
+  claim if (old driver).session() is some(session)
+      and driver.status() is :failed(:disk(blamed, fault)) {
+    shows_in_charge(fault, samples[blamed], session.targets[blamed], session.tool)
+  }
+
+  driver.tick(tick.sensors, tick.request)
+}
+
 // A session ends as soon as a cable has been slack for 11 ticks in a row. It only ends by that, a
 // motor's fault or a removal.
 pub fn session_lasts_until_a_fault(arm: Arm, ticks: [Tick], disk: DiskIndex) {

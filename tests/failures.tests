@@ -5,7 +5,7 @@ import ../bench { Bench, Build, Specimen }
 import ../catalog { forceps }
 import ../diagnosis { DiskFault }
 import ../tally { mark_address, used }
-import ../tool { Tool }
+import ../tool { Tool, Torques }
 import ./helpers { attached, charging_bench, ready }
 
 fn expect_stopped(edit bench: Bench, diagnosis: Diagnosis) {
@@ -145,9 +145,58 @@ test "a cable that snaps during the charge stops the tool at once, and costs it 
 
 test "a cable that has slipped since it was measured is refused, and costs no use" {
   var bench = charging_bench()
-  bench.disks[2].build.slack = each(123, 116) * degree
-  expect bench.start_up() is :failed(:disk(2, _))
+  (slack, fault) = each((123, DiskFault.tension_lost), (116, DiskFault.too_tight))
+  bench.disks[2].build.slack = slack * degree
+  _ = bench.tick()
+  expect_stopped(edit bench, :disk(2, fault))
   expect bench.specimen.uses_left() == 10
+}
+
+test "a cable that has only slipped a degree gets its session" {
+  var bench = charging_bench()
+  bench.disks[2].build.slack = each(121, 119) * degree
+  expect bench.start_up() == :ready and bench.specimen.uses_left() == 9
+}
+
+fn tick_with_torque(edit bench: Bench, index: Int, torque: i16) {
+  var sensors = bench.sense()
+  sensors.disks[index].torque = torque
+  bench.apply(bench.driver.tick(sensors, Pose {}))
+}
+
+test "the charge allows from half to one and a half times the pretension" {
+  (pretension, torque) = each((100, 50), (100, 150), (101, 51), (101, 151))
+  tool = Tool { ..forceps(), torques: Torques { ..forceps().torques, pretension } }
+  var bench = charging_bench(Specimen(tool)), beyond = copy bench
+  while bench.driver.status() == :charging { tick_with_torque(edit bench, 0, i16(torque)) }
+  expect bench.driver.status() == :ready
+
+  is_low = torque < pretension
+  tick_with_torque(edit beyond, 0, i16(if is_low { torque - 1 } else { torque + 1 }))
+  expect_stopped(edit beyond, :disk(0, if is_low { :tension_lost } else { :too_tight }))
+}
+
+test "an overload or a stall in the charge is named before any cable's tension" {
+  var bench = charging_bench()
+  var sensors = bench.sense()
+  index = each(0, 3)
+  sensors.disks[0].torque = each(49, 151)
+  fault = each(DiskFault.overloaded, DiskFault.motor_stalled)
+  if fault == :overloaded {
+    sensors.disks[index].torque = each(401, -401)
+  } else {
+    sensors.disks[index].position += 11 * degree
+  }
+
+  bench.apply(bench.driver.tick(sensors, Pose {}))
+  expect_stopped(edit bench, :disk(index, fault))
+}
+
+test "in a session, tissue may take a cable's load far from its pretension" {
+  var bench = ready()
+  torque: i16 = each(30, 390)
+  for _ in 0..1000 { tick_with_torque(edit bench, 0, torque) }
+  expect bench.driver.status() == :ready
 }
 
 test "brief dips in a cable's load don't add up to a failure" {

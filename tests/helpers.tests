@@ -14,8 +14,8 @@ pub fn ready(specimen: Specimen = Specimen(forceps())) -> Bench {
   bench
 }
 
-pub fn charging_bench() -> Bench {
-  var bench = attached()
+pub fn charging_bench(specimen: Specimen = Specimen(forceps())) -> Bench {
+  var bench = attached(specimen)
   while bench.driver.status() is not (:charging | :failed(_)) { _ = bench.tick() }
   expect bench.driver.status() == :charging
   bench

@@ -167,7 +167,7 @@ test "a mark that's misread as used twice running is still written" {
   }
 }
 
-type Fault = overload | stall | slack | silence
+type Fault = overload | stall | slack | slipped | tight | silence
 
 test "a tool that fails at any tick of the charge, and is put back, loses one use" {
   fault = each(Fault.all)
@@ -181,6 +181,8 @@ test "a tool that fails at any tick of the charge, and is put back, loses one us
         :overload => sensors.disks[2].torque = 401
         :stall => sensors.disks[2].position += 11 * degree
         :slack => sensors.disks[2].torque = 24
+        :slipped => sensors.disks[2].torque = 49
+        :tight => sensors.disks[2].torque = 151
         :silence => sensors.reply = :pending
       }
 
