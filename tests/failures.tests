@@ -29,6 +29,7 @@ fn expect_refused(specimen: Specimen, diagnosis: Diagnosis) {
 const bad_disks: List<(Build, DiskFault)> = [
   (Build { misses: 99 }, :not_caught),
   (Build { face_friction: 300 }, :only_friction),
+  (Build { face_friction: 260, misses: 99 }, :only_friction),
   (Build { pops_out_at: 150 }, :holds_only(:back)),
   (Build { slack: 70 * degree }, :jammed),
   (Build { cable_stiffness: 0 }, :cable_loose),
@@ -119,6 +120,23 @@ test "whenever in start-up a cable snaps or a peg comes out, the diagnosis says 
     expect bench.specimen.uses_left() == 10
     for _ in 0..5 { _ = sound.tick() }
   }
+}
+
+test "a cable that snaps at any tick of engaging is named, even in the last round" {
+  set_time_limit(120s)
+  var specimen = Specimen(forceps())
+  specimen.builds[2] = Build { misses: 6 }
+  var sound = attached(specimen)
+  while sound.driver.status() != :engaging { _ = sound.tick() }
+  while sound.driver.status() == :engaging {
+    var bench = copy sound
+    bench.disks[2].build.cable_stiffness = 0
+    expect bench.start_up() is :failed(:disk(2, :cable_loose | :tension_lost))
+    expect bench.specimen.uses_left() == 10
+    _ = sound.tick()
+  }
+
+  expect sound.start_up() == :ready
 }
 
 test "a cable that snaps during the charge stops the tool at once, and costs it no use" {
