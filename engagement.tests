@@ -90,6 +90,43 @@ test "wherever a bump and a hole are, an engaged peg has carried the proof torqu
   }
 }
 
+// A probe on a simulated disk, which can be copied to try what would happen next.
+data Trial { disk: Disk, probe: Probe = Probe(), target: Int = 0 }
+
+fn Trial.tick(edit self) fails DiskFault {
+  @target += @probe.step(@disk.sense(), forceps())
+  @disk.drive(@target)
+}
+
+fn Trial.finish(take self) fails DiskFault {
+  while not @probe.is_engaged() { @tick() }
+}
+
+type LateMisses = Int where 0 <= it <= 9
+type Stiffness = Int where 10 <= it <= 100
+type Drag = Int where 0 <= it <= 45
+
+// The disk may be slow to catch, or have its travel wrong, so any retreat can be its last.
+test "a cable that snaps in any retreat from its proof torque is said to be broken" (
+  hole: AnyAngle,
+  misses: LateMisses,
+  slack: AnySlack,
+  cable_stiffness: Stiffness,
+  friction: Drag,
+) {
+  build = Build { hole, misses, slack: slack * degree, cable_stiffness, friction }
+  var trial = Trial { disk: Disk(build) }
+  while not trial.probe.is_engaged() {
+    if trial.probe.stage is :easing(_) and trial.probe.direction is :forward {
+      var snapped = copy trial
+      snapped.disk.build.cable_stiffness = 0
+      expect snapped.finish() fails :cable_loose | :tension_lost
+    }
+
+    trial.tick() catch _ { break }
+  }
+}
+
 test "each failure has its own diagnosis" {
   expect probe(Build { misses: 99 }) fails :not_caught
   expect probe(Build { face_friction: 300 }) fails :only_friction
