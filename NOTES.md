@@ -27,7 +27,8 @@ None.
 - A tick of engaging or tensioning in which the wrist isn't held goes back to waiting, even if a motor shows a fault in it. All four disks then start afresh, from wherever the motors are.
 - The charge starts after the tick that first gives the status `charging`, since that tick's readings are tensioning's last. From then on, whether the wrist is held is ignored. It never clears a failure.
 - One tick without `is_tool_present` is a removal. It ends a session, and clears a failure.
-- A disk gets a sweep forward, and then three rounds of a sweep back and a sweep forward. Three sweeps in a row have to hold (forward, back and forward), and the travel between each has to be in the tool's range. The diagnosis is that of the last round, so a cable that snaps in that round's last retreat is put down to friction.
+- A disk gets a sweep forward, and then three rounds of a sweep back and a sweep forward. Three sweeps in a row have to hold (forward, back and forward), and the travel between each has to be in the tool's range. The diagnosis is that of the last round.
+- A cable that snaps in that round's last retreat has lost tension. It's told from friction by a load that falls in one tick, by a quarter of the proof torque or more, and then stays under a quarter of it either way. If the disk's last sweep forward before that one met friction, it's still called friction, since a rigid stop sheds its load as suddenly.
 - A cable is refused if its stretch is outside the tool's range, or its friction is over a fifth of its pretension.
 - If several disks are bad, only the first to fail is named.
 - Whenever the motors are powered, one that's over the tool's overload torque, or more than 10 degrees from its target, stops the tool.

@@ -93,7 +93,7 @@ The count's proofs assume that arms have different numbers and tools different s
 
 ## What's only tested
 - That sound tools do get to be ready, with proof torques of 100 to 6,000, and that start-up ends if the wrist stays held. A driver that never became ready would meet the claims.
-- That the other faults get the right diagnosis, that a cable with too much friction is refused, and that tension and stretch are measured well. These were tried on the simulated bench alone, and never on hardware.
+- That the other faults get the right diagnosis, that a cable that snaps isn't put down to friction unless its disk has just met some, that a cable with too much friction is refused, and that tension and stretch are measured well. These were tried on the simulated bench alone, and never on hardware.
 - That the fixed-point matrix and its allowance for stretch are accurate, against a plain version in floats and on the bench.
 - That a tool that's used up or unreadable is refused without waiting, and that a good one gets as far as waiting.
 - That a description is decoded as tool.stet lays it out, and refused if it's damaged, contradicts itself or allows a cable too stiff to test. The proofs take the decoder's answer as given.

@@ -8,6 +8,9 @@
 // A bump on the disk's face pushes back too, and the peg may be caught just after meeting it. So it
 // takes three holds in a row, each the tool's travel from the last. If the second were a bump, the
 // first would have been its other side, nearly a full turn away.
+//
+// A cable that snaps in a retreat doesn't hold either. The next round finds that its disk turns too
+// far, but after the last one it has to be told from friction by how its load fell.
 
 import ./diagnosis { DiskFault }
 import ./evidence { Frame, Round, frame_of, has_left, is_pushed }
@@ -27,10 +30,14 @@ const easing_speed = 20
 const easing_distance = degree / 2
 
 // What one sweep found.
-type Finding = nothing | friction | held(Position)
+type Finding = nothing | friction | held(Position) | let_go
 
-// The peak is where the motor met the proof torque.
-data Retreat { peak: Position, has_held: Bool }
+// A motor's torque in the direction of its sweep.
+type Load = Int where -32_768 <= it <= 32_768
+
+// The peak is where the motor met the proof torque. A disk has let go if it held until its load
+// vanished in one tick, and has had none since.
+data Retreat { peak: Position, has_held: Bool = true, has_let_go: Bool = false }
 
 type Stage =
   | sweeping(Size)  // How far it has gone.
@@ -43,6 +50,7 @@ pub type Probe {
   lead_finding: Finding = :nothing,  // That of the sweep forward just before this round.
   back_finding: Finding = :nothing,
   round: Int = 0,
+  last_load: Load = 0,  // This skips a peak, so that the end of a one-tick spike isn't a fall.
 } where 0 <= round <= max_rounds
 
 pub fn Probe.new() -> Probe { Probe {} }
@@ -99,30 +107,35 @@ pub fn Probe.step(edit self, sample: Sample, tool: Tool) -> Nudge fails DiskFaul
     }
   }
 
+  // A disk that still meets resistance, in either direction, isn't said to have lost tension.
+  claim if fails :tension_lost { 4 * Int(sample.torque).abs() < tool.torques.proof }
+
   sign = @direction.sign
   load = sign * sample.torque
   proof = tool.torques.proof
   match @stage {
     :sweeping(swept) => {
       if load >= proof {
-        @stage = :easing(Retreat { peak: sample.position, has_held: true })
+        @stage = :easing(Retreat { peak: sample.position })
       } else if swept >= full_turn + tool.max_travel + sweep_margin {
         @end_sweep(:nothing, tool)
       } else {
         speed = sweep_speed(load, tool)
         @stage = :sweeping(swept + speed)
+        @last_load = load
         return sign * speed
       }
     }
     :easing(retreat) => {
       // The retreat is finished even once it has shown friction, to get the peg off a rough patch.
-      has_held = retreat.has_held and 4 * load >= proof
+      next = retreat.after(@last_load, load, tool)
       if sign * (retreat.peak - sample.position) < easing_distance {
-        @stage = :easing(Retreat { peak: retreat.peak, has_held })
+        @stage = :easing(next)
+        @last_load = load
         return -sign * easing_speed
       }
 
-      @end_sweep(if has_held { :held(retreat.peak) } else { :friction }, tool)
+      @end_sweep(next.finding(), tool)
     }
     :engaged => {}
   }
@@ -130,11 +143,23 @@ pub fn Probe.step(edit self, sample: Sample, tool: Tool) -> Nudge fails DiskFaul
   0
 }
 
+fn Retreat.after(self, last_load: Load, load: Load, tool: Tool) -> Retreat {
+  proof = tool.torques.proof
+  is_sudden_fall = @has_held and 4 * (last_load - load) >= proof
+  Retreat {
+    peak: @peak,
+    has_held: @has_held and 4 * load >= proof,
+    has_let_go: (@has_let_go or is_sudden_fall) and 4 * load.abs() < proof,
+  }
+}
+
+fn Retreat.finding(self) -> Finding {
+  if @has_held { :held(@peak) } else if @has_let_go { :let_go } else { :friction }
+}
+
 // The motor slows as the load rises, so that it doesn't ram a stiff stop. It can still pass the
 // proof torque by two steps, which mustn't be enough to overload the stiffest sound cable.
-fn sweep_speed(load: Int, tool: Tool) -> Nudge {
-  require -32_768 <= load <= 32_768
-
+fn sweep_speed(load: Load, tool: Tool) -> Nudge {
   min(2 * (tool.torques.proof - load), tool.min_stretch / 4).clamp(slowest_sweep, fastest_sweep)
 }
 
@@ -151,13 +176,15 @@ fn Probe.end_sweep(edit self, finding: Finding, tool: Tool) fails DiskFault {
 }
 
 fn round_fault(lead: Finding, back: Finding, forward: Finding, tool: Tool) -> DiskFault? {
+  // A rigid stop lets go too, but it does so on every sweep, whereas a cable only snaps once.
+  if forward is :let_go and lead is :held(_) | :nothing { return :tension_lost }
   pair_fault(back, forward, tool) else pair_fault(back, lead, tool)
 }
 
 fn pair_fault(back: Finding, forward: Finding, tool: Tool) -> DiskFault? {
   match (back, forward) {
     (:held(stop), :held(taut)) => travel_fault(taut - stop, tool)
-    (:friction, _) | (_, :friction) => :only_friction
+    (:friction | :let_go, _) | (_, :friction | :let_go) => :only_friction
     (:held(_), :nothing) => :holds_only(:back)
     (:nothing, :held(_)) => :holds_only(:forward)
     (:nothing, :nothing) => :not_caught

@@ -1,5 +1,5 @@
 import ./catalog { forceps }
-import ./simulation/disk { Build, Disk, Patch }
+import ./simulation/disk { Build, Disk, Face, Patch }
 
 // Probes a simulated disk to the end, and returns how many ticks that took.
 fn probe(build: Build, seed: Int = 0) -> Int fails DiskFault {
@@ -102,7 +102,7 @@ fn Trial.finish(take self) fails DiskFault {
   while not @probe.is_engaged() { @tick() }
 }
 
-type LateMisses = Int where 0 <= it <= 9
+type LateMisses = Int where 0 <= it <= 14
 type Stiffness = Int where 10 <= it <= 100
 type Drag = Int where 0 <= it <= 45
 
@@ -124,6 +124,55 @@ test "a cable that snaps in any retreat from its proof torque is said to be brok
     }
 
     trial.tick() catch _ { break }
+  }
+}
+
+// Returns a trial that's about to make its last sweep.
+fn last_sweep(build: Build) -> Trial fails DiskFault {
+  var trial = Trial { disk: Disk(build) }
+  while trial.probe.round < max_rounds or trial.probe.direction is :back { trial.tick() }
+  trial
+}
+
+test "a cable that snaps is named even if its peg has only just caught" {
+  build = each(
+    Build { hole: 0, misses: 5, slack: 60 * degree },  // This catches on the last sweep back.
+    Build { hole: 200 * degree, misses: 6 },           // And this on the last sweep of all.
+  )
+
+  var trial = last_sweep(build)
+  while trial.probe.stage is not :easing(_) { trial.tick() }
+  for _ in 0..each(0..28) { trial.tick() }
+  trial.disk.build.cable_stiffness = 0
+  expect trial.finish() fails :tension_lost
+}
+
+test "a speck of friction that only the last sweep meets isn't taken for a cable" {
+  var trial = last_sweep(Build { misses: 99 })
+  for _ in 0..100 { trial.tick() }
+  trial.disk.build.face =
+    :rough(Patch { from: trial.disk.position, width: each(1..100), friction: 300 })
+  expect trial.finish() fails :only_friction
+}
+
+test "a disk that binds at any tick of its last sweep has met friction" {
+  var trial = last_sweep(Build { misses: 6 })
+  while not trial.probe.is_engaged() {
+    var binding = copy trial
+    binding.disk.build.friction = 300
+    expect binding.finish() fails :only_friction
+    trial.tick()
+  }
+}
+
+test "a rigid cable, or a rough patch where the cable should be, isn't said to have snapped" {
+  var rigid = Trial { disk: Disk(Build { cable_stiffness: each(700, 2000, 30_000) }) }
+  expect rigid.finish() fails :only_friction
+
+  // A worn peg comes out at 157.5 degrees, and slides onto the patch.
+  for from in 160 * degree..161 * degree by 10 {
+    face = Face.rough(Patch { from, width: 5 * degree, friction: 300 })
+    expect probe(Build { pops_out_at: 150, face }) fails :only_friction
   }
 }
 
