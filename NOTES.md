@@ -1,7 +1,8 @@
 # Notes
 
 ## Open questions
-None.
+1. **Does a limp motor turn when a bent wrist is straightened into its cannula?** The bench takes it that it does. If a real one doesn't, forceps that were pitched 30 degrees have two cables at about 550 mN·m, and fail as overloaded in the first tick that the wrist is held. The alternative is for start-up to pay such a cable out.
+2. **What should a disk be called if it meets friction on one sweep forward, and its cable snaps in the last retreat of the next?** Friction, which it would have been refused for anyway, since a rigid stop can look just the same. The break is found at the tool's next start-up. The alternative is one more sweep, to see whether the disk now turns too far.
 
 ## Rules that must always hold
 1. My requests move nothing until every disk has proved engagement in both directions, and every cable is tensioned.
@@ -28,7 +29,7 @@ None.
 - The charge starts after the tick that first gives the status `charging`, since that tick's readings are tensioning's last. From then on, whether the wrist is held is ignored. It never clears a failure.
 - One tick without `is_tool_present` is a removal. It ends a session, and clears a failure.
 - A disk gets a sweep forward, and then three rounds of a sweep back and a sweep forward. Three sweeps in a row have to hold (forward, back and forward), and the travel between each has to be in the tool's range. The diagnosis is that of the last round.
-- A cable that snaps in that round's last retreat has lost tension. It's told from friction by a load that falls in one tick, by a quarter of the proof torque or more, and then stays under a quarter of it either way. If the disk's last sweep forward before that one met friction, it's still called friction, since a rigid stop sheds its load as suddenly.
+- A cable that snaps in that round's last retreat has lost tension. It's told from friction by a load that falls in one tick, by a quarter of the proof torque or more, and then stays under a quarter of it either way. If the sweep forward before that one met friction, it's still called friction.
 - A cable is refused if its stretch is outside the tool's range, or its friction is over a fifth of its pretension.
 - If several disks are bad, only the first to fail is named.
 - Whenever the motors are powered, one that's over the tool's overload torque, or more than 10 degrees from its target, stops the tool.

@@ -80,7 +80,7 @@ These hold of `Driver.tick`, for any sensor readings and any requests. They're a
 - Whenever the motors are powered, an overloaded or stalled one stops the tool in that tick, and the diagnosis names a motor that has the fault. If the wrist has left its cannula in start-up, the tool waits instead.
 - No write starts, and no session begins, unless every motor's torque is from half to one and a half times the pretension. Any other torque stops the charge in that tick, and a cable that's then said to have lost tension, or to be too tight, is under or over that range.
 - A session ends once a cable has been slack for 11 ticks in a row, and no cable is blamed for ending one sooner.
-- Nothing ends a session but those three faults, or a removal.
+- Nothing ends a session but an overload, a stall, a slack cable or a removal.
 
 A cable is slack if its motor's torque is under a quarter of the pretension. Friction can hide a peg that has come out (see Limits).
 
