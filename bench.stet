@@ -7,7 +7,7 @@ import ./simulation/disk
 import ./tally { new_memory, uses_left }
 import ./tool { Memory, Tool, Uses }
 import ./units { Pose, disk_count }
-import ./wrist { Driver, Output, Sensors, Status }
+import ./wrist { Driver, Output, Procedure, Sensors, Status }
 
 pub type Strength = disk.Strength
 
@@ -38,6 +38,7 @@ pub type Bench {
   pub driver: Driver,
   pub specimen: Specimen,
   pub disks: [Disk; disk_count],
+  pub procedure: Procedure? = none,  // The number that the host gives at each tick.
   pub readonly is_attached: Bool = false,
   pub readonly is_wrist_held: Bool = false,
   motors: Motors = :limp,
@@ -104,6 +105,7 @@ pub fn Bench.sense(edit self) -> Sensors {
   Sensors {
     is_tool_present: @is_attached,
     is_wrist_held: @is_wrist_held,
+    procedure: @procedure,
     disks: [@disks[0].sense(), @disks[1].sense(), @disks[2].sense(), @disks[3].sense()],
     reply: @specimen.chip.poll(),
   }

@@ -17,7 +17,7 @@ import ./tally {
 }
 import ./tool { Cable, Memory, Tool, Uses }
 import ./units { Direction, DiskIndex, Pose, degree, disk_count }
-import ./wrist { Arm, Driver, Fraction, Output, Sensors }
+import ./wrist { Arm, Driver, Fraction, Output, Procedure, Sensors }
 
 pub data Tick { sensors: Sensors, request: Pose }
 

@@ -1,6 +1,7 @@
 // The part of a tool's stay in which the motors are powered: from the first wiggle until it's
 // removed, fails or has to wait for its wrist to be held again.
 
+import ./bill { Bill }
 import ./bus { Reply, Transfer }
 import ./charge { Charge }
 import ./course { Stand, follows }
@@ -12,7 +13,7 @@ import ./ledger { Ledger }
 import ./motion { Fraction, Mover }
 import ./stay { Stay }
 import ./symptoms { is_near_pretension, is_overloaded, shows, shows_in_charge }
-import ./tally { Slot, used }
+import ./tally { used }
 import ./tension { Calibration, Tensioner, is_slack }
 import ./tool { Tool, Uses }
 import ./units { DiskIndex, Pose, Sample, Target, degree, disk_count }
@@ -49,7 +50,7 @@ pub type Session {
   pub readonly targets: Targets,
   pub readonly stage: Stage = :engaging([Probe(); disk_count]),
   pub readonly uses_left: Uses,  // Once this session's has been charged.
-  pub readonly slot: Slot,
+  pub readonly bill: Bill,
 }
   claim if @stage is :tensioning(tensioners) {
     every i, tensioner in tensioners {
@@ -70,11 +71,11 @@ pub type Session {
       and cables.mover.places == [0, 0, 0, 0]
   }
 
-pub fn Session.new(tool: Tool, slot: Slot, uses_left: Uses, samples: Samples) -> Session
+pub fn Session.new(tool: Tool, bill: Bill, uses_left: Uses, samples: Samples) -> Session
     fails Diagnosis {
   targets = at_rest(samples)
   check_motors(samples, targets, tool)
-  Session { tool, targets, uses_left, slot }
+  Session { tool, targets, uses_left, bill }
 }
 
 // Returns targets that leave the motors where they are.
@@ -104,13 +105,13 @@ pub spec fn Session.note(self, disk: DiskIndex, seen: Milestones, now: Int) -> M
 
 // Whether the memory and the ledger are as this session believes.
 pub spec fn Session.agrees_with(self, eeprom: Eeprom, ledger: Ledger, stay: Stay) -> Bool {
-  stay.admits(@tool, @slot, @uses_left) and match @stage {
+  stay.admits(@tool, @bill, @uses_left) and match @stage {
     :engaging(_) | :tensioning(_) => stay.is_untouched(eeprom, ledger) and eeprom.under_way is none
-    :charging(_, charge) => stay.is_open(eeprom, ledger, @tool, @slot)
-      and charge.slot == @slot
+    :charging(_, charge) => stay.is_open(eeprom, ledger, @tool, @bill.slot)
+      and charge.slot == @bill.slot
       and charge.agrees_with(eeprom, ledger.arm)
       and charge.keeps_signature(eeprom)
-    :ready(_) => stay.is_closed(eeprom, ledger, @tool, @slot)
+    :ready(_) => stay.is_closed(eeprom, ledger, @tool, @bill.slot)
   }
 }
 
@@ -207,8 +208,8 @@ pub fn Session.advance(edit self, samples: Samples, reply: Reply, edit ledger: L
     }
     :tensioning(tensioners) => {
       calibrations = tension(edit tensioners, edit @targets, samples, @tool) else return none
-      ledger.open(@tool.serial, @slot)
-      @stage = :charging(Cables(@tool, calibrations), Charge(@slot, ledger.arm))
+      ledger.open(@tool.serial, @bill.slot)
+      @stage = :charging(Cables(@tool, calibrations), Charge(@bill.slot, ledger.arm))
     }
     :charging(cables, charge) => {
       // The wrist is still, so a dip isn't excused. Waiting one out could cost a broken tool a use.

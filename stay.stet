@@ -1,8 +1,10 @@
 // What one stay on an arm may have done so far, to a tool's memory and to the arm's ledger. Only
 // proofs use this.
 
+import ./bill { Bill, bill_for }
 import ./eeprom { Eeprom }
 import ./ledger { Ledger }
+import ./receipt { Procedure }
 import ./tally {
   Slot, arm_address, differ_only_in, is_free_or_signed, is_unused, mark_address, used, uses_left,
 }
@@ -13,19 +15,23 @@ pub fn described(memory: Memory) -> Tool? {
   decode(memory) catch _ { return none }
 }
 
-// The memory and the ledger as they were when the tool was attached.
-pub spec data Stay { memory: Memory, ledger: Ledger }
+// The memory, the ledger and the procedure's number as they were when the tool was attached.
+pub spec data Stay { memory: Memory, ledger: Ledger, procedure: Procedure? }
 
-// The slot to charge, or none if the tool is to be refused.
-pub spec fn Stay.slot(self) -> Slot? { @ledger.choose_slot(try described(@memory), @memory) }
+// This is none if the tool is to be refused.
+pub spec fn Stay.bill(self) -> Bill? {
+  bill_for(try described(@memory), @memory, @ledger, @procedure)
+}
+
+pub spec fn Stay.slot(self) -> Slot? { @bill()?.slot }
 
 pub spec fn Stay.uses_once_charged(self, tool: Tool, slot: Slot) -> Int {
   uses_left(@memory, tool.rated_uses) - Int(is_unused(@memory, slot))
 }
 
-// Whether this is the tool that was attached, with the slot to charge and the uses that will leave.
-pub spec fn Stay.admits(self, tool: Tool, slot: Slot, uses: Uses) -> Bool {
-  described(@memory) == tool and @slot() == slot and uses == @uses_once_charged(tool, slot)
+// Whether this is the tool that was attached, with its bill and the uses that will leave.
+pub spec fn Stay.admits(self, tool: Tool, bill: Bill, uses: Uses) -> Bool {
+  described(@memory) == tool and @bill() == bill and uses == @uses_once_charged(tool, bill.slot)
 }
 
 pub spec fn Stay.is_untouched(self, eeprom: Eeprom, ledger: Ledger) -> Bool {

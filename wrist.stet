@@ -7,6 +7,7 @@ pub module
 
 must not panic
 
+import ./bill { Bill, bill_for }
 import ./bus
 import ./course { follows }
 import ./diagnosis
@@ -14,6 +15,7 @@ import ./eeprom { Eeprom, Event }
 import ./ledger { Ledger }
 import ./motion
 import ./reader { Reader }
+import ./receipt
 import ./session { Session, are_within_limits, at_rest }
 import ./stay { Stay }
 import ./tally
@@ -26,6 +28,7 @@ pub type Calibration = tension.Calibration
 pub type Diagnosis = diagnosis.Diagnosis
 pub type Fraction = motion.Fraction
 pub type Pose = units.Pose
+pub type Procedure = receipt.Procedure
 pub type Reply = bus.Reply
 pub type Sample = units.Sample
 pub type Transfer = bus.Transfer
@@ -38,6 +41,9 @@ pub data Sensors {
   // Whether the wrist is in its cannula. Start-up waits for this, and from the charge on it's
   // ignored.
   is_wrist_held: Bool = false,
+  // The procedure's number, which a host must never reuse. Only the one that's given in the tick
+  // that a tool is attached counts.
+  procedure: Procedure? = none,
   disks: [Sample; disk_count],
   reply: Reply,
 }
@@ -73,13 +79,23 @@ pub type Status =
   | failed(Diagnosis)
 
 // What the driver found out about a tool. The uses left don't include the present one.
-pub data Report { tool: Tool, uses_left: Uses, cables: [Calibration; disk_count] }
+pub data Report {
+  tool: Tool,
+  procedure: Procedure?,
+  uses_left: Uses,
+  cables: [Calibration; disk_count],
+}
 
 // A tool whose memory allows a session. Nothing else is kept while it waits for its wrist to be
 // held.
-data Admitted { tool: Tool, slot: tally.Slot, uses_left: Uses }
+data Admitted { tool: Tool, bill: Bill, uses_left: Uses }
 
-type Phase = no_tool | reading(Reader) | waiting(Admitted) | powered(Session) | failed(Diagnosis)
+type Phase =
+  | no_tool
+  | reading(Reader, Procedure?)
+  | waiting(Admitted)
+  | powered(Session)
+  | failed(Diagnosis)
 
 pub type Driver { ledger: Ledger, phase: Phase = :no_tool }
 
@@ -89,7 +105,7 @@ pub fn Driver.new(arm: Arm) -> Driver { Driver { ledger: Ledger(arm) } }
 pub fn Driver.status(self) -> Status {
   match @phase {
     :no_tool => :no_tool
-    :reading(_) => :reading
+    :reading(_, _) => :reading
     :waiting(_) => :waiting
     :failed(diagnosis) => :failed(diagnosis)
     :powered(session) => match session.stage {
@@ -105,7 +121,12 @@ pub fn Driver.status(self) -> Status {
 pub fn Driver.report(self) -> Report? {
   :powered(session) = @phase else return none
   :ready(cables) = session.stage else return none
-  Report { tool: session.tool, uses_left: session.uses_left, cables: cables.calibrations }
+  Report {
+    tool: session.tool,
+    procedure: session.bill.procedure,
+    uses_left: session.uses_left,
+    cables: cables.calibrations,
+  }
 }
 
 // Once the driver is ready, the wrist moves toward the request at up to the tool's top speed.
@@ -148,7 +169,8 @@ pub fn Driver.tick(edit self, sensors: Sensors, request: Pose) -> Output {
   claim if not sensors.is_tool_present { identical(@ledger, old @ledger) }
   claim every eeprom: Eeprom, event: Event, stay: Stay, has_moved: Bool {
     is_from_memory = sensors.is_tool_present and sensors.reply == eeprom.reply(event)
-    if is_from_memory and (old self).agrees_with(eeprom, stay, has_moved) {
+    is_same_stay = (old self).status() is not :no_tool or sensors.procedure == stay.procedure
+    if is_from_memory and is_same_stay and (old self).agrees_with(eeprom, stay, has_moved) {
       after = eeprom.after(event, result.transfer)
       @agrees_with(after, stay, has_moved or result.motion is not :refused)
         and eeprom.can_start(event, result.transfer)
@@ -204,13 +226,13 @@ fn Driver.advance(edit self, sensors: Sensors) -> Transfer? fails Diagnosis {
       }
 
       @phase =
-        :waiting(Admitted { tool: session.tool, slot: session.slot, uses_left: session.uses_left })
+        :waiting(Admitted { tool: session.tool, bill: session.bill, uses_left: session.uses_left })
     }
-    :no_tool => @phase = :reading(Reader())
-    :reading(reader) => {
+    :no_tool => @phase = :reading(Reader(), sensors.procedure)
+    :reading(reader, procedure) => {
       transfer = reader.step(sensors.reply) catch fault { fail :memory(fault) }
       if not reader.is_done { return transfer }
-      @phase = start_if_held(admit(reader.memory, @ledger), sensors)
+      @phase = start_if_held(admit(reader.memory, @ledger, procedure), sensors)
     }
     :waiting(admitted) => @phase = start_if_held(admitted, sensors)
     :failed(_) => {}
@@ -219,22 +241,23 @@ fn Driver.advance(edit self, sensors: Sensors) -> Transfer? fails Diagnosis {
   none
 }
 
-fn admit(memory: Memory, ledger: Ledger) -> Admitted fails Diagnosis {
+fn admit(memory: Memory, ledger: Ledger, procedure: Procedure?) -> Admitted fails Diagnosis {
   claim if succeeds {
-    result.uses_left == Stay { memory, ledger }.uses_once_charged(result.tool, result.slot)
+    result.uses_left
+      == Stay { memory, ledger, procedure }.uses_once_charged(result.tool, result.bill.slot)
   }
 
   tool = decode(memory) catch reason { fail :description(reason) }
-  slot = ledger.choose_slot(tool, memory) else fail :used_up
+  bill = bill_for(tool, memory, ledger, procedure) else fail :used_up
   var once_charged = copy memory
-  once_charged[tally.mark_address(slot)] = tally.used
-  proof tally.one_slot_is_one_use(memory, once_charged, slot, tool.rated_uses)
-  Admitted { tool, slot, uses_left: tally.uses_left(once_charged, tool.rated_uses) }
+  once_charged[tally.mark_address(bill.slot)] = tally.used
+  proof tally.one_slot_is_one_use(memory, once_charged, bill.slot, tool.rated_uses)
+  Admitted { tool, bill, uses_left: tally.uses_left(once_charged, tool.rated_uses) }
 }
 
 fn start_if_held(admitted: Admitted, sensors: Sensors) -> Phase fails Diagnosis {
   if not sensors.is_wrist_held { return :waiting(admitted) }
-  :powered(Session(admitted.tool, admitted.slot, admitted.uses_left, sensors.disks))
+  :powered(Session(admitted.tool, admitted.bill, admitted.uses_left, sensors.disks))
 }
 
 // These are for the proofs in proved.stet.
@@ -248,10 +271,12 @@ internal spec fn Driver.ledger(self) -> Ledger { @ledger }
 internal spec fn Driver.agrees_with(self, eeprom: Eeprom, stay: Stay, has_moved: Bool) -> Bool {
   match @phase {
     :no_tool => not has_moved and stay.is_untouched(eeprom, @ledger) and eeprom.under_way is none
-    :reading(reader) =>
-      not has_moved and stay.is_untouched(eeprom, @ledger) and reader.agrees_with(eeprom)
+    :reading(reader, procedure) => not has_moved
+      and procedure == stay.procedure
+      and stay.is_untouched(eeprom, @ledger)
+      and reader.agrees_with(eeprom)
     :waiting(admitted) => not has_moved
-      and stay.admits(admitted.tool, admitted.slot, admitted.uses_left)
+      and stay.admits(admitted.tool, admitted.bill, admitted.uses_left)
       and stay.is_untouched(eeprom, @ledger)
       and eeprom.under_way is none
     :powered(session) =>

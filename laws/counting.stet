@@ -3,10 +3,21 @@
 part of proved
 
 // One tick in which a tool is attached. Its memory makes the reply.
-pub data AttachedTick { is_wrist_held: Bool, disks: Samples, request: Pose, event: Event }
+pub data AttachedTick {
+  is_wrist_held: Bool,
+  procedure: Procedure? = none,
+  disks: Samples,
+  request: Pose,
+  event: Event,
+}
 
 // One stay of a tool on an arm. A write that's under way as it's pulled out leaves `torn`.
 pub data Visit { ticks: List<AttachedTick>, torn: u8, last: Tick }
+
+// The number that the host gives in the tick that the tool is attached.
+spec fn Visit.procedure(self) -> Procedure? {
+  if @ticks.is_empty() { none } else { @ticks[0].procedure }
+}
 
 // The uses that a tool can still have on this arm: those in its tally, and any that it's owed.
 spec fn credit(driver: Driver, tool: Tool, memory: Memory) -> Int {
@@ -44,7 +55,12 @@ pub fn visit_spends_one_use(edit driver: Driver, edit eeprom: Eeprom, visit: Vis
   claim if described(start) is none { eeprom.bytes == start and identical(driver.ledger(), before) }
 
   has_moved = run_visit(edit driver, edit eeprom, visit)
-  proof stay_is_one_use(Stay { memory: start, ledger: before }, eeprom, driver.ledger(), has_moved)
+  proof stay_is_one_use(
+    Stay { memory: start, ledger: before, procedure: visit.procedure() },
+    eeprom,
+    driver.ledger(),
+    has_moved,
+  )
   has_moved
 }
 
@@ -74,7 +90,11 @@ proof fn tally_leaves_description(before: Memory, after: Memory, slot: Slot) {
 fn run_visit(edit driver: Driver, edit eeprom: Eeprom, visit: Visit) -> Bool {
   proved require driver.status() is :no_tool and eeprom.under_way is none
 
-  spec stay = Stay { memory: old eeprom.bytes, ledger: (old driver).ledger() }
+  spec stay = Stay {
+    memory: old eeprom.bytes,
+    ledger: (old driver).ledger(),
+    procedure: visit.procedure(),
+  }
 
   claim driver.status() is :no_tool and eeprom.under_way is none
   claim stay.is_accounted(eeprom, driver.ledger(), result)
@@ -86,6 +106,7 @@ fn run_visit(edit driver: Driver, edit eeprom: Eeprom, visit: Visit) -> Bool {
     sensors = Sensors {
       is_tool_present: true,
       is_wrist_held: tick.is_wrist_held,
+      procedure: tick.procedure,
       disks: tick.disks,
       reply: eeprom.reply(tick.event),
     }
