@@ -1,26 +1,25 @@
-// Spends one slot of a tool's tally. Charging the same slot again finishes an interrupted charge,
-// and spends nothing more.
+// Takes a bill's steps, which spend one slot of a tool's tally. Charging the same slot again
+// finishes an interrupted charge, and spends nothing more.
 //
-// Contacts bounce, so a byte is only believed once two reads in a row agree. The arm is only
-// written if it's wrong, since tearing the one on a spent slot would lose that use. The mark is
-// always written, so that no false reading can skip it.
+// Contacts bounce, so a byte is only believed once two reads in a row agree. It's only written if
+// it's wrong, since tearing the arm on a spent slot would lose that use. But the mark is always
+// written, so that no false reading can skip it.
 
+import ./bill { Bill, Step }
 import ./bus { Reply, Transfer }
 import ./diagnosis { MemoryFault }
 import ./eeprom { Eeprom, Event }
 import ./link { Link }
-import ./tally { Arm, Slot, arm_address, is_free_or_signed, is_unused, mark_address, used }
+import ./receipt { receipt_at, seal_address }
+import ./tally { Arm, arm_address, is_free_or_signed, is_unused, mark_address, used }
 
 const max_writes = 3
 const max_reads = 5
 
-// The arm comes first, so that a mark that's torn or unconfirmed already says whose it is.
-type Stage = signing | marking | confirmed
-
 pub type Charge {
-  pub readonly slot: Slot,
+  pub readonly bill: Bill,
   arm: Arm,
-  stage: Stage = :signing,
+  stage: Step,
   is_writing: Bool = false,
   writes: Int = 0,
   last_read: u8? = none,  // This is waiting for a second read to agree with it.
@@ -29,18 +28,18 @@ pub type Charge {
 } where 0 <= writes <= max_writes and 0 <= reads < max_reads
   claim @link.in_flight is none or @link.in_flight == @next_transfer()
 
-pub fn Charge.new(slot: Slot, arm: Arm) -> Charge { Charge { slot, arm } }
+pub fn Charge.new(bill: Bill, arm: Arm) -> Charge { Charge { bill, arm, stage: bill.first } }
 
 pub fn Charge.is_confirmed(self) -> Bool { @stage is :confirmed }
 
-pub spec fn Charge.is_signed(self) -> Bool { @stage is not :signing }
+pub spec fn Charge.is_signed(self) -> Bool { @stage is not (:unsealing | :signing) }
 
 // Whether the memory, and the transfer that it has under way, are as this charge believes.
 pub spec fn Charge.agrees_with(self, eeprom: Eeprom, arm: Arm) -> Bool {
   @arm == arm
     and @link.in_flight == eeprom.under_way
-    and (not @is_signed() or eeprom.bytes[arm_address(@slot)] == arm)
-    and (@stage is not :confirmed or eeprom.bytes[mark_address(@slot)] == used)
+    and (not @is_signed() or eeprom.bytes[arm_address(@bill.slot)] == arm)
+    and (@stage is not :confirmed or eeprom.bytes[mark_address(@bill.slot)] == used)
     and if @last_read is some(byte) and @wanted() is some((address, _)) {
       not @is_writing and eeprom.bears_out(address, byte)
     }
@@ -48,15 +47,17 @@ pub spec fn Charge.agrees_with(self, eeprom: Eeprom, arm: Arm) -> Bool {
 
 // Whether a use that this charge spends, or takes up, is sure to bear its arm's number.
 pub spec fn Charge.keeps_signature(self, eeprom: Eeprom) -> Bool {
-  is_free_or_signed(eeprom.bytes, @slot, @arm)
-    and (@is_signed() or not @is_writing or is_unused(eeprom.bytes, @slot))
+  is_free_or_signed(eeprom.bytes, @bill.slot, @arm)
+    and (@is_signed() or not @is_writing or is_unused(eeprom.bytes, @bill.slot))
 }
 
 // Takes one tick's reply, and returns the transfer to start.
 pub fn Charge.step(edit self, reply: Reply) -> Transfer? fails MemoryFault {
-  claim @slot == old @slot
+  claim @bill == old @bill
   claim if succeeds and result is some(:write(address, byte)) {
-    address == arm_address(@slot) or (address == mark_address(@slot) and byte == used)
+    address == arm_address(@bill.slot)
+      or (address == mark_address(@bill.slot) and byte == used)
+      or receipt_at <= address <= seal_address
   }
 
   claim every eeprom: Eeprom, event: Event, arm: Arm {
@@ -76,14 +77,7 @@ fn Charge.next_transfer(self) -> Transfer? {
   if @is_writing { :write(address, byte) } else { :read(address) }
 }
 
-// Returns the address that this stage is about, and the byte that it has to hold.
-fn Charge.wanted(self) -> (u8, u8)? {
-  match @stage {
-    :signing => (arm_address(@slot), @arm)
-    :marking => (mark_address(@slot), used)
-    :confirmed => none
-  }
-}
+fn Charge.wanted(self) -> (u8, u8)? { @bill.wanted(@stage, @arm) }
 
 fn Charge.accept(edit self, byte: u8) fails MemoryFault {
   proved require @link.in_flight is none
@@ -107,11 +101,9 @@ fn Charge.accept(edit self, byte: u8) fails MemoryFault {
     if @writes == max_writes { fail :ignores_writes }
     @is_writing = true
     @writes += 1
-  } else if @stage is :signing {
-    @stage = :marking
-    @is_writing = true
-    @writes = 1
   } else {
-    @stage = :confirmed
+    @stage = @bill.step_after(@stage)
+    @is_writing = @stage is :marking
+    @writes = Int(@is_writing)
   }
 }

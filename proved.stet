@@ -2,6 +2,7 @@
 
 part laws/counting, laws/lifetime, laws/moving, laws/starting, laws/stopping, laws/waiting
 
+import ./bill { Bill }
 import ./charge { Charge }
 import ./course { Stand, asked_offsets, furthest, follows, remaining, step_of }
 import ./eeprom { Eeprom, Event }
@@ -65,9 +66,9 @@ pub fn charge_spends_one_use(
   // A use that's gone says which arm took it, so that arm can take it up again.
   claim if uses_left(eeprom.bytes, rated) < before { eeprom.bytes[arm_address(slot)] == arm }
 
-  var charge = Charge(slot, arm), is_confirmed = false
+  var charge = Charge(Bill { procedure: none, slot, first: :signing }, arm), is_confirmed = false
   for event in events {
-    invariant charge.slot == slot and charge.agrees_with(eeprom, arm)
+    invariant charge.bill.slot == slot and charge.agrees_with(eeprom, arm)
     invariant is_confirmed == charge.is_confirmed()
     invariant charge.is_signed() or eeprom.bytes[mark_address(slot)] == start[mark_address(slot)]
 

@@ -108,7 +108,7 @@ pub spec fn Session.agrees_with(self, eeprom: Eeprom, ledger: Ledger, stay: Stay
   stay.admits(@tool, @bill, @uses_left) and match @stage {
     :engaging(_) | :tensioning(_) => stay.is_untouched(eeprom, ledger) and eeprom.under_way is none
     :charging(_, charge) => stay.is_open(eeprom, ledger, @tool, @bill.slot)
-      and charge.slot == @bill.slot
+      and charge.bill == @bill
       and charge.agrees_with(eeprom, ledger.arm)
       and charge.keeps_signature(eeprom)
     :ready(_) => stay.is_closed(eeprom, ledger, @tool, @bill.slot)
@@ -209,7 +209,7 @@ pub fn Session.advance(edit self, samples: Samples, reply: Reply, edit ledger: L
     :tensioning(tensioners) => {
       calibrations = tension(edit tensioners, edit @targets, samples, @tool) else return none
       ledger.open(@tool.serial, @bill.slot)
-      @stage = :charging(Cables(@tool, calibrations), Charge(@bill.slot, ledger.arm))
+      @stage = :charging(Cables(@tool, calibrations), Charge(@bill, ledger.arm))
     }
     :charging(cables, charge) => {
       // The wrist is still, so a dip isn't excused. Waiting one out could cost a broken tool a use.
