@@ -1,5 +1,5 @@
-// Takes a bill's steps, which spend one slot of a tool's tally. Charging the same slot again
-// finishes an interrupted charge, and spends nothing more.
+// Takes a bill's steps, which spend one slot of a tool's tally, or resume its session. Charging the
+// same slot again finishes an interrupted charge, and spends nothing more.
 //
 // Contacts bounce, so a byte is only believed once two reads in a row agree. It's only written if
 // it's wrong, since tearing the arm on a spent slot would lose that use. But the mark is always
@@ -58,6 +58,7 @@ pub fn Charge.step(edit self, reply: Reply) -> Transfer? fails MemoryFault {
     address == arm_address(@bill.slot)
       or (address == mark_address(@bill.slot) and byte == used)
       or receipt_at <= address <= seal_address
+      or ((old @stage) is :unsigning(slot) and address == arm_address(slot))
   }
 
   claim every eeprom: Eeprom, event: Event, arm: Arm {

@@ -3,7 +3,9 @@
 // If a tool is pulled out during a charge, its count may have fallen for a session that never
 // began. The tool alone can't show that, since its memory would be just the same had the session
 // gone ahead. So the driver remembers the slot, and charges the same one when the tool comes back.
+// That's unless another driver has resumed its session meanwhile, which the tool does show.
 
+import ./receipt { was_resumed }
 import ./tally { Arm, Slot, arm_address, is_unused }
 import ./tool { Memory, Tool }
 
@@ -28,6 +30,7 @@ pub spec fn Ledger.owes(self, tool: Tool, memory: Memory) -> Bool {
     and slot < tool.rated_uses
     and not is_unused(memory, slot)
     and memory[arm_address(slot)] == @arm
+    and not was_resumed(memory, slot)
 }
 
 // Whether there's an entry for sixteen tools other than this one.
@@ -54,9 +57,10 @@ pub fn Ledger.choose_slot(self, tool: Tool, memory: Memory) -> Slot? {
       and every slot in 0..tool.rated_uses { not is_unused(memory, slot) }
   }
 
-  // If the slot is still unused, or another arm has taken it since, nothing is owed.
+  // If the slot is still unused, or another arm has taken or resumed it since, nothing is owed.
   if @unconfirmed_slot(tool.serial) is some(slot) and slot < tool.rated_uses {
-    if not is_unused(memory, slot) and memory[arm_address(slot)] == @arm { return slot }
+    is_signed = not is_unused(memory, slot) and memory[arm_address(slot)] == @arm
+    if is_signed and not was_resumed(memory, slot) { return slot }
   }
 
   for slot in 0..tool.rated_uses {

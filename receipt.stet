@@ -42,6 +42,11 @@ pub fn receipt_in(memory: Memory) -> Receipt? {
   }
 }
 
+// Whether a slot's use may have paid for a session that the arm which charged it never saw.
+pub fn was_resumed(memory: Memory, slot: Slot) -> Bool {
+  receipt_in(memory) is some(receipt) and receipt.slot == slot and receipt.was_resumed
+}
+
 // Returns the bytes of a new receipt, without its seal.
 pub fn body(procedure: Procedure, slot: Slot) -> [u8; body_size] {
   [a, b, c, d] = procedure.le_bytes()

@@ -208,7 +208,9 @@ pub fn Session.advance(edit self, samples: Samples, reply: Reply, edit ledger: L
     }
     :tensioning(tensioners) => {
       calibrations = tension(edit tensioners, edit @targets, samples, @tool) else return none
-      ledger.open(@tool.serial, @bill.slot)
+
+      // A resumption spends nothing, and leaves any use that's owed for a later session.
+      if not @bill.is_resumption() { ledger.open(@tool.serial, @bill.slot) }
       @stage = :charging(Cables(@tool, calibrations), Charge(@bill, ledger.arm))
     }
     :charging(cables, charge) => {
@@ -216,7 +218,7 @@ pub fn Session.advance(edit self, samples: Samples, reply: Reply, edit ledger: L
       check_pretension(samples, @tool)
       transfer = charge.step(reply) catch fault { fail :memory(fault) }
       if not charge.is_confirmed() { return transfer }
-      ledger.close(@tool.serial)
+      if not @bill.is_resumption() { ledger.close(@tool.serial) }
       @stage = :ready(cables)
     }
     :ready(cables) => cables.watch(samples, @tool)

@@ -82,6 +82,7 @@ pub type Status =
 pub data Report {
   tool: Tool,
   procedure: Procedure?,
+  is_resumed: Bool,  // If so, the tool came back under the number of its last session.
   uses_left: Uses,
   cables: [Calibration; disk_count],
 }
@@ -124,6 +125,7 @@ pub fn Driver.report(self) -> Report? {
   Report {
     tool: session.tool,
     procedure: session.bill.procedure,
+    is_resumed: session.bill.is_resumption(),
     uses_left: session.uses_left,
     cables: cables.calibrations,
   }

@@ -1,12 +1,29 @@
 // One use pays for a whole procedure.
 
-import wrist { Driver, Procedure }
+import wrist { Driver, Pose, Procedure, Sensors }
 import ../bench { Bench, Specimen }
 import ../catalog { forceps }
 import ../tool { Uses }
-import ./helpers { ready }
+import ./helpers { attach_under, ready, session }
 
 fn new_bench(rated_uses: Uses = 10) -> Bench { Bench(Driver(1), Specimen(forceps(1, rated_uses))) }
+
+fn expect_new(edit bench: Bench, procedure: Procedure?, left: Uses) {
+  report = session(edit bench, procedure)
+  expect not report.is_resumed and report.uses_left == left
+}
+
+fn expect_resumed(edit bench: Bench, procedure: Procedure, left: Uses) {
+  report = session(edit bench, procedure)
+  expect report.is_resumed and report.uses_left == left
+}
+
+fn expect_used_up(edit bench: Bench, procedure: Procedure?) {
+  attach_under(edit bench, procedure)
+  for _ in 0..1000 { expect not bench.tick().is_powered }
+  expect bench.driver.status() == :failed(:used_up)
+  bench.remove()
+}
 
 test "a host that doesn't say gives no number" {
   expect ready().driver.report() is some(report) and report.procedure is none
@@ -15,8 +32,7 @@ test "a host that doesn't say gives no number" {
 test "the number that's given as a tool is attached holds until it's removed, even through a wait" {
   first: Procedure? = each(none, 7)
   var bench = new_bench()
-  bench.procedure = first
-  bench.attach()
+  attach_under(edit bench, first)
   _ = bench.tick()
   bench.procedure = each(none, 8)
   while bench.driver.status() != :tensioning { _ = bench.tick() }
@@ -25,4 +41,80 @@ test "the number that's given as a tool is attached holds until it's removed, ev
   bench.hold_wrist()
   expect bench.start_up() == :ready
   expect bench.driver.report() is some(report) and report.procedure == first
+
+  bench.remove()
+  expect session(edit bench, 7).uses_left == if first == 7 { 9 } else { 8 }
+}
+
+test "six sessions under one number cost one use" {
+  var bench = new_bench()
+  expect_new(edit bench, 7, 9)
+  for _ in 0..5 { expect_resumed(edit bench, 7, 9) }
+  expect_new(edit bench, 8, 8)
+}
+
+test "a tool resumes on any arm or driver, however many others have come between" {
+  var first = new_bench()
+  expect_new(edit first, 7, 9)
+  var second = Bench(Driver(2), first.specimen)
+  for serial in 2..=21 {
+    first.specimen = Specimen(forceps(u32(serial)))
+    expect_new(edit first, 7, 9)
+  }
+
+  expect_resumed(edit second, 7, 9)
+  var replaced = Bench(Driver(1), second.specimen)
+  expect_resumed(edit replaced, 7, 9)
+}
+
+test "after the presence signal drops, a tool waits for its cannula and resumes" {
+  var bench = new_bench()
+  attach_under(edit bench, 7)
+  expect bench.start_up() == :ready and not bench.is_wrist_held
+  bench.apply(bench.driver.tick(Sensors { ..bench.sense(), is_tool_present: false }, Pose {}))
+  for _ in 0..5000 { expect not bench.tick().is_powered }
+  expect bench.driver.status() == :waiting
+
+  bench.hold_wrist()
+  expect bench.start_up() == :ready and bench.specimen.uses_left() == 9
+  expect bench.driver.report() is some(report) and report.is_resumed
+}
+
+test "a tool with no uses left can resume, and is refused under any other number" {
+  var bench = new_bench(rated_uses: 1)
+  expect_new(edit bench, 7, 0)
+  expect_used_up(edit bench, 8)
+  expect_used_up(edit bench, none)
+  expect_resumed(edit bench, 7, 0)
+}
+
+test "only the latest session can be resumed" {
+  var bench = new_bench()
+  procedures: [Procedure?; 6] = [7, 8, 7, none, none, 7]
+  for at, procedure in procedures { expect_new(edit bench, procedure, 9 - at) }
+}
+
+test "every byte of a number counts, and so does the number 0" {
+  var bench = new_bench()
+  procedures: [Procedure; 7] = [0, 0, 256, 65_536, 16_777_216, 4_294_967_295, 4_294_967_295]
+  for at, left in [9, 9, 8, 7, 6, 5, 5] {
+    expect session(edit bench, procedures[at]).uses_left == left
+  }
+}
+
+test "a memory from before there were receipts keeps its count, and has nothing to resume" {
+  var bench = new_bench()
+  bench.specimen.chip.memory[128..134].copy_from([1, 0x5a, 1, 0x5a, 1, 0x5a])
+  expect bench.specimen.uses_left() == 7
+  expect_new(edit bench, 0, 6)
+}
+
+test "a tool with 64 uses lasts for 64 procedures" {
+  var bench = new_bench(rated_uses: 64)
+  for done in 0..64 {
+    expect_new(edit bench, u32(done), 63 - done)
+    expect_resumed(edit bench, u32(done), 63 - done)
+  }
+
+  expect_used_up(edit bench, 64)
 }
