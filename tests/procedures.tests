@@ -1,7 +1,7 @@
 // One use pays for a whole procedure.
 
-import wrist { Driver, Pose, Procedure, Sensors }
-import ../bench { Bench, Specimen }
+import wrist { Driver, Pose, Procedure, Sensors, Status, Transfer, degree }
+import ../bench { Bench, Build, Specimen }
 import ../catalog { forceps }
 import ../tool { Uses }
 import ./helpers { attach_under, ready, session }
@@ -117,4 +117,118 @@ test "a tool with 64 uses lasts for 64 procedures" {
   }
 
   expect_used_up(edit bench, 64)
+}
+
+// Runs a stay until it comes to a status, with every request refused.
+fn run_refused(edit bench: Bench, goal: Status) {
+  while bench.driver.status() != goal {
+    expect bench.driver.status() is not :failed(_)
+    expect bench.tick(Pose { yaw: degree }).motion == :refused
+  }
+}
+
+test "a stay that ends before its charge neither earns a return nor forfeits one" {
+  var bench = new_bench()
+  bench.specimen.builds[2] = Build { misses: 99 }
+  attach_under(edit bench, 7)
+  run_refused(edit bench, :failed(:disk(2, :not_caught)))
+  bench.remove()
+  expect bench.specimen.uses_left() == 10
+  bench.specimen.builds[2] = Build {}
+  expect_new(edit bench, 7, 9)
+  memory = bench.specimen.chip.memory
+
+  bench.specimen.builds[2] = Build { cable_stiffness: 0 }
+  attach_under(edit bench, 7)
+  run_refused(edit bench, :failed(:disk(2, :cable_loose)))
+  bench.remove()
+  bench.specimen.builds[2] = Build {}
+
+  attach_under(edit bench, 7)
+  run_refused(edit bench, :charging)
+  var sensors = bench.sense()
+  sensors.disks[0].torque = 151
+  expect bench.driver.tick(sensors, Pose {}).motion == :refused
+  expect bench.driver.status() == :failed(:disk(0, :too_tight))
+  bench.remove()
+
+  attach_under(edit bench, 7)
+  bench.free_wrist()
+  run_refused(edit bench, :waiting)
+  for _ in 0..5000 { expect not bench.tick().is_powered }
+  bench.remove()
+
+  attach_under(edit bench, 8)
+  run_refused(edit bench, :tensioning)
+  bench.remove(torn: 0xff)
+  expect bench.specimen.chip.memory == memory
+  expect_resumed(edit bench, 7, 9)
+}
+
+test "every tick of a resumption has the charge's range of torque, even with nothing to write" {
+  var steady = new_bench()
+  for _ in 0..each(1, 2) { _ = session(edit steady, 7) }
+  attach_under(edit steady, 7)
+  run_refused(edit steady, :charging)
+  (torque, status) =
+    each((49, Status.failed(:disk(0, :tension_lost))), (151, Status.failed(:disk(0, :too_tight))))
+  while steady.driver.status() == :charging {
+    var bench = copy steady
+    var sensors = bench.sense()
+    sensors.disks[0].torque = i16(torque)
+    output = bench.driver.tick(sensors, Pose {})
+    expect bench.driver.status() == status and not output.is_powered and output.transfer is none
+    bench.remove(torn: 0xff)
+    expect_resumed(edit bench, 7, 9)
+    _ = steady.tick()
+  }
+}
+
+test "a tool that failed in its session resumes, and is measured afresh" {
+  var bench = new_bench()
+  attach_under(edit bench, 7)
+  expect bench.start_up() == :ready
+  bench.disks[2].build.cable_stiffness = 0
+  for _ in 0..11 { _ = bench.tick() }
+  expect bench.driver.status() == :failed(:disk(2, :tension_lost))
+  bench.remove()
+
+  bench.specimen.builds[2].cable_stiffness = 15
+  report = session(edit bench, 7)
+  expect report.is_resumed and (report.cables[2].stretch - 8000).abs() <= 200
+}
+
+// Runs a session, and returns the transfer that each tick of its charge started.
+fn charge_transfers(edit bench: Bench, procedure: Procedure?) -> List<Transfer?> {
+  attach_under(edit bench, procedure)
+  run_refused(edit bench, :charging)
+  var transfers = List<Transfer?>()
+  while bench.driver.status() == :charging { transfers.push(bench.tick().transfer) }
+  expect bench.driver.status() == :ready
+  bench.remove()
+  transfers
+}
+
+// These were recorded from the driver before it knew of procedures.
+test "a tool that's never given a number is charged in the same 17 ticks as ever" {
+  var bench = new_bench()
+  for arm in [u8(128), 130, 132] {
+    var expected = List<Transfer?>.filled(17, none)
+    for at in [0, 1, 7, 8] { expected[at] = :read(arm) }
+    for at in [14, 15] { expected[at] = :read(arm + 1) }
+    expected[2] = :write(arm, 1)
+    expected[9] = :write(arm + 1, 0x5a)
+    expect charge_transfers(edit bench, none) == expected
+  }
+}
+
+// A byte takes 9 ticks to put right, or 2 if it already is.
+test "a charge takes at most 200 ticks longer, and only a first resumption writes" {
+  var bench = new_bench()
+  expect charge_transfers(edit bench, 0x0101_0101).size == 66
+  expect charge_transfers(edit bench, 0x0101_0101).size == 10
+  expect charge_transfers(edit bench, 0x0101_0101) == [:read(101), :read(101), none]
+
+  // This is the longest, since it has to write at every step.
+  expect charge_transfers(edit bench, 0x0202_0202).size == 98
 }
