@@ -2,6 +2,7 @@
 // soon as the memory has been read.
 
 import ./ledger { Ledger }
+import ./payment { Payment }
 import ./receipt {
   Offset, Procedure, body, body_size, cleared, is_sealed, receipt_at, receipt_in, resumed_address,
   seal_address, set,
@@ -32,10 +33,14 @@ pub data Bill {
   procedure: Procedure?,
   slot: Slot,  // The use that pays for the session.
   first: Step,
-}
+} where first is not :confirmed  // Every bill takes some ticks, in which the tension is watched.
 
 // Returns none if the tool is used up, and has no session to resume.
 pub fn bill_for(tool: Tool, memory: Memory, ledger: Ledger, procedure: Procedure?) -> Bill? {
+  claim if result is some(bill) {
+    Payment { start: memory, bill, arm: ledger.arm }.is_fitting()
+  }
+
   slot = ledger.choose_slot(tool, memory)
   var first: Step = if is_sealed(memory) { :unsealing } else { :signing }
   if receipt_in(memory) is some(last) {

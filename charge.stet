@@ -10,8 +10,9 @@ import ./bus { Reply, Transfer }
 import ./diagnosis { MemoryFault }
 import ./eeprom { Eeprom, Event }
 import ./link { Link }
-import ./receipt { receipt_at, seal_address }
-import ./tally { Arm, arm_address, is_free_or_signed, is_unused, mark_address, used }
+import ./payment { Payment }
+import ./tally { Arm }
+import ./tool { Memory }
 
 const max_writes = 3
 const max_reads = 5
@@ -19,7 +20,7 @@ const max_reads = 5
 pub type Charge {
   pub readonly bill: Bill,
   arm: Arm,
-  stage: Step,
+  pub readonly stage: Step,
   is_writing: Bool = false,
   writes: Int = 0,
   last_read: u8? = none,  // This is waiting for a second read to agree with it.
@@ -32,40 +33,40 @@ pub fn Charge.new(bill: Bill, arm: Arm) -> Charge { Charge { bill, arm, stage: b
 
 pub fn Charge.is_confirmed(self) -> Bool { @stage is :confirmed }
 
-pub spec fn Charge.is_signed(self) -> Bool { @stage is not (:unsealing | :signing) }
-
-// Whether the memory, and the transfer that it has under way, are as this charge believes.
+// Whether the transfer that the memory has under way, and its last read, are as this charge
+// believes.
 pub spec fn Charge.agrees_with(self, eeprom: Eeprom, arm: Arm) -> Bool {
   @arm == arm
     and @link.in_flight == eeprom.under_way
-    and (not @is_signed() or eeprom.bytes[arm_address(@bill.slot)] == arm)
-    and (@stage is not :confirmed or eeprom.bytes[mark_address(@bill.slot)] == used)
     and if @last_read is some(byte) and @wanted() is some((address, _)) {
       not @is_writing and eeprom.bears_out(address, byte)
     }
 }
 
-// Whether a use that this charge spends, or takes up, is sure to bear its arm's number.
-pub spec fn Charge.keeps_signature(self, eeprom: Eeprom) -> Bool {
-  is_free_or_signed(eeprom.bytes, @bill.slot, @arm)
-    and (@is_signed() or not @is_writing or is_unused(eeprom.bytes, @bill.slot))
+// Whether the memory has come as far as this charge believes, and no write of it can do harm.
+pub spec fn Charge.keeps_to(self, payment: Payment, bytes: Memory) -> Bool {
+  @bill == payment.bill
+    and payment.is_fitting()
+    and payment.is_sound(bytes)
+    and payment.has_reached(bytes, @stage)
+    and if @is_writing and @wanted() is some((address, _)) { payment.may_tear(bytes, address) }
 }
 
 // Takes one tick's reply, and returns the transfer to start.
 pub fn Charge.step(edit self, reply: Reply) -> Transfer? fails MemoryFault {
   claim @bill == old @bill
   claim if succeeds and result is some(:write(address, byte)) {
-    address == arm_address(@bill.slot)
-      or (address == mark_address(@bill.slot) and byte == used)
-      or receipt_at <= address <= seal_address
-      or ((old @stage) is :unsigning(slot) and address == arm_address(slot))
+    @bill.wanted(@stage, @arm) == (address, byte)
   }
 
-  claim every eeprom: Eeprom, event: Event, arm: Arm {
-    was_right = (old self).agrees_with(eeprom, arm) and (old self).keeps_signature(eeprom)
+  claim every eeprom: Eeprom, event: Event, payment: Payment {
+    was_right =
+      (old self).agrees_with(eeprom, payment.arm) and (old self).keeps_to(payment, eeprom.bytes)
     if succeeds and was_right and reply == eeprom.reply(event) {
       after = eeprom.after(event, result)
-      @agrees_with(after, arm) and @keeps_signature(after)
+      @agrees_with(after, payment.arm)
+        and @keeps_to(payment, after.bytes)
+        and eeprom.can_start(event, result)
     }
   }
 

@@ -8,6 +8,7 @@ import ./course { Stand, asked_offsets, furthest, follows, remaining, step_of }
 import ./eeprom { Eeprom, Event }
 import ./evidence { Frame, Milestones, Pull, Round, frame_of, is_held, is_pushed }
 import ./ledger { Ledger }
+import ./receipt { receipt_at, receipt_in, resumed_address, set }
 import ./session { Calibrations, Samples, Targets, are_within_limits }
 import ./stay { Stay, described }
 import ./symptoms {
@@ -44,8 +45,9 @@ pub fn refused_request_is_ignored(
   )
 }
 
-// Runs a charge until the events end, as they do when a tool is pulled out. Returns whether it was
-// confirmed. The slot is either unused, or left over from a charge that wasn't confirmed.
+// Runs a charge with no number until the events end, as they do when a tool is pulled out. Returns
+// whether it was confirmed. The slot is either unused, or left over from a charge that wasn't
+// confirmed.
 pub fn charge_spends_one_use(
   edit eeprom: Eeprom,
   rated: Uses,
@@ -66,11 +68,16 @@ pub fn charge_spends_one_use(
   // A use that's gone says which arm took it, so that arm can take it up again.
   claim if uses_left(eeprom.bytes, rated) < before { eeprom.bytes[arm_address(slot)] == arm }
 
-  var charge = Charge(Bill { procedure: none, slot, first: :signing }, arm), is_confirmed = false
+  bill = Bill { procedure: none, slot, first: :signing }
+  var charge = Charge(bill, arm), is_confirmed = false
   for event in events {
-    invariant charge.bill.slot == slot and charge.agrees_with(eeprom, arm)
+    invariant charge.bill == bill and charge.agrees_with(eeprom, arm)
+    invariant charge.stage is :signing | :marking | :confirmed
+    invariant charge.stage is :signing or eeprom.bytes[arm_address(slot)] == arm
+    invariant charge.stage is not :confirmed or not is_unused(eeprom.bytes, slot)
     invariant is_confirmed == charge.is_confirmed()
-    invariant charge.is_signed() or eeprom.bytes[mark_address(slot)] == start[mark_address(slot)]
+    invariant charge.stage is not :signing
+      or eeprom.bytes[mark_address(slot)] == start[mark_address(slot)]
 
     transfer = charge.step(eeprom.reply(event)) catch _ {
       eeprom = eeprom.after(event, none)

@@ -107,11 +107,10 @@ pub spec fn Session.note(self, disk: DiskIndex, seen: Milestones, now: Int) -> M
 pub spec fn Session.agrees_with(self, eeprom: Eeprom, ledger: Ledger, stay: Stay) -> Bool {
   stay.admits(@tool, @bill, @uses_left) and match @stage {
     :engaging(_) | :tensioning(_) => stay.is_untouched(eeprom, ledger) and eeprom.under_way is none
-    :charging(_, charge) => stay.is_open(eeprom, ledger, @tool, @bill.slot)
-      and charge.bill == @bill
+    :charging(_, charge) => stay.is_open(eeprom, ledger, @tool, @bill)
       and charge.agrees_with(eeprom, ledger.arm)
-      and charge.keeps_signature(eeprom)
-    :ready(_) => stay.is_closed(eeprom, ledger, @tool, @bill.slot)
+      and charge.keeps_to(stay.payment(@bill), eeprom.bytes)
+    :ready(_) => stay.is_closed(eeprom, ledger, @tool, @bill)
   }
 }
 
@@ -313,12 +312,21 @@ fn tension(
   tool: Tool,
 ) -> Calibrations? fails Diagnosis {
   proved require are_near(targets, samples)
+  proved require every i, tensioner in tensioners {
+    if tensioner.calibration() is some(calibration) { targets[i] == calibration.home }
+  }
 
   claim every disk: DiskIndex, trace: [Frame], round: Round, pull: Pull {
     tensioner = (old tensioners)[disk]
     if succeeds and tensioner.is_backed_by(trace, round, pull, tool) {
       frame = frame_of(samples[disk], targets[disk] - (old targets)[disk])
       tensioners[disk].is_backed_by(trace + [frame], round, tensioner.note(pull, trace.size), tool)
+    }
+  }
+
+  claim if succeeds and result is some(calibrations) {
+    every i, tensioner in tensioners {
+      tensioner.calibration() == calibrations[i] and targets[i] == calibrations[i].home
     }
   }
 
@@ -333,6 +341,9 @@ fn tension(
 }
 
 fn Cables.new(tool: Tool, calibrations: Calibrations) -> Cables {
+  claim result.calibrations == calibrations
+  claim every offset in result.mover.offsets() { offset == 0 }
+
   [a, b, c, d] = calibrations
   Cables { calibrations, mover: Mover(tool, [a.stretch, b.stretch, c.stretch, d.stretch]) }
 }

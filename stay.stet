@@ -4,10 +4,9 @@
 import ./bill { Bill, bill_for }
 import ./eeprom { Eeprom }
 import ./ledger { Ledger }
+import ./payment { Payment }
 import ./receipt { Procedure }
-import ./tally {
-  Slot, arm_address, differ_only_in, is_free_or_signed, is_unused, mark_address, used, uses_left,
-}
+import ./tally { Slot, is_unused, uses_left }
 import ./tool { Memory, Tool, Uses, decode }
 
 // Returns the tool that a memory describes, if it describes one.
@@ -40,36 +39,42 @@ pub spec fn Stay.is_untouched(self, eeprom: Eeprom, ledger: Ledger) -> Bool {
     and eeprom.under_way is not some(:write(_, _))
 }
 
-// The ledger remembers the slot, which is unused or signed however the write that's under way ends.
-pub spec fn Stay.is_open(self, eeprom: Eeprom, ledger: Ledger, tool: Tool, slot: Slot) -> Bool {
-  differ_only_in(@memory, eeprom.bytes, slot)
-    and ledger.keeps_others(@ledger, tool.serial)
-    and ledger.unconfirmed_slot(tool.serial) == slot
-    and is_free_or_signed(eeprom.bytes, slot, ledger.arm)
+pub spec fn Stay.payment(self, bill: Bill) -> Payment {
+  Payment { start: @memory, bill, arm: @ledger.arm }
+}
+
+// The ledger remembers a charge's slot, and the memory is sound however the write that's under way
+// ends.
+pub spec fn Stay.is_open(self, eeprom: Eeprom, ledger: Ledger, tool: Tool, bill: Bill) -> Bool {
+  @payment(bill).is_sound(eeprom.bytes)
+    and @leaves(ledger, tool, bill, unconfirmed: bill.slot)
     and if eeprom.under_way is some(:write(address, _)) {
-      (address == arm_address(slot) and is_unused(eeprom.bytes, slot))
-        or (address == mark_address(slot) and eeprom.bytes[arm_address(slot)] == ledger.arm)
+      @payment(bill).may_tear(eeprom.bytes, address)
     }
 }
 
-// The slot is spent, and the ledger has forgotten it.
-pub spec fn Stay.is_closed(self, eeprom: Eeprom, ledger: Ledger, tool: Tool, slot: Slot) -> Bool {
-  differ_only_in(@memory, eeprom.bytes, slot)
-    and ledger.keeps_others(@ledger, tool.serial)
-    and ledger.unconfirmed_slot(tool.serial) is none
-    and eeprom.bytes[arm_address(slot)] == ledger.arm
-    and eeprom.bytes[mark_address(slot)] == used
+// The bill is paid, and the ledger has forgotten any charge.
+pub spec fn Stay.is_closed(self, eeprom: Eeprom, ledger: Ledger, tool: Tool, bill: Bill) -> Bool {
+  @payment(bill).is_sound(eeprom.bytes)
+    and @payment(bill).has_reached(eeprom.bytes, :confirmed)
+    and @leaves(ledger, tool, bill, unconfirmed: none)
     and eeprom.under_way is none
+}
+
+// A charge changes only this tool's entry in the ledger, and a resumption changes none.
+spec fn Stay.leaves(self, ledger: Ledger, tool: Tool, bill: Bill, unconfirmed: Slot?) -> Bool {
+  if bill.is_resumption() { return identical(ledger, @ledger) }
+  ledger.keeps_others(@ledger, tool.serial) and ledger.unconfirmed_slot(tool.serial) == unconfirmed
 }
 
 // This holds at every tick, so the tool may fail or be pulled out at any.
 pub spec fn Stay.is_accounted(self, eeprom: Eeprom, ledger: Ledger, has_moved: Bool) -> Bool {
   if not has_moved and @is_untouched(eeprom, ledger) { return true }
   tool = described(@memory) else return false
-  slot = @slot() else return false
+  bill = @bill() else return false
   if has_moved {
-    @is_closed(eeprom, ledger, tool, slot)
+    @is_closed(eeprom, ledger, tool, bill)
   } else {
-    @is_open(eeprom, ledger, tool, slot)
+    @is_open(eeprom, ledger, tool, bill)
   }
 }

@@ -59,9 +59,13 @@ internal spec fn differ_only_in(a: Memory, b: Memory, slot: Slot) -> Bool {
   }
 }
 
+internal spec fn marks_differ_only_in(a: Memory, b: Memory, slot: Slot) -> Bool {
+  every other: Slot { other == slot or is_unused(a, other) == is_unused(b, other) }
+}
+
 // Whatever is left in one slot, the count changes only by that slot's use.
 internal proof fn one_slot_is_one_use(before: Memory, after: Memory, slot: Slot, end: Uses) {
-  require differ_only_in(before, after, slot)
+  require marks_differ_only_in(before, after, slot)
   claim unused_below(before, end) - unused_below(after, end)
     == if slot < end { Int(is_unused(before, slot)) - Int(is_unused(after, slot)) } else { 0 }
 

@@ -150,14 +150,15 @@ pub fn Driver.tick(edit self, sensors: Sensors, request: Pose) -> Output {
       and follows(request, part, last.stand(), now.stand(), report.cables, report.tool)
   }
 
-  // The memory is only written while charging, and a session only begins with its mark read back.
+  // The memory is only written while charging, and a session only begins with its mark read back,
+  // or a flag, which is the same byte.
   claim if result.transfer is some(:write(_, _)) { @status() is :charging }
   claim if @status() is :ready and (old self).status() is not :ready {
     (old self).status() is :charging and sensors.reply == :read(tally.used)
   }
 
   // The motors go limp in the very tick of a failure or a removal, and a failure lasts until then.
-  claim if not sensors.is_tool_present { @status() is :no_tool }
+  claim (@status() is :no_tool) == not sensors.is_tool_present
   claim if @status() is :no_tool | :failed(_) { not result.is_powered and result.transfer is none }
   claim if (old self).status() is :failed(_) and sensors.is_tool_present {
     @status() == (old self).status()

@@ -1,4 +1,4 @@
-// A tool's use count falls exactly once for each session, however its stay on an arm ends.
+// A tool's use count falls exactly once for each new session, however its stay on an arm ends.
 
 part of proved
 
@@ -24,31 +24,57 @@ spec fn credit(driver: Driver, tool: Tool, memory: Memory) -> Int {
   uses_left(memory, tool.rated_uses) + Int(driver.ledger().owes(tool, memory))
 }
 
+// Whether the use on a tool's receipt is one that this arm owes it.
+spec fn owes_receipt(ledger: Ledger, tool: Tool, memory: Memory) -> Bool {
+  ledger.owes(tool, memory) and ledger.unconfirmed_slot(tool.serial) == receipt_in(memory)?.slot
+}
+
+// Whether a tool has come back under its receipt's number, to an arm that doesn't owe it that use.
+spec fn is_return(ledger: Ledger, memory: Memory, procedure: Procedure?) -> Bool {
+  described(memory) is some(tool)
+    and receipt_in(memory) is some(receipt)
+    and receipt.procedure == procedure
+    and not owes_receipt(ledger, tool, memory)
+}
+
 // Whenever a tool fails or is pulled out, and whatever the sensors say, its credit falls by one if
-// there was a session, and otherwise not at all. Returns whether there was.
+// there was a new session, and otherwise not at all. Returns whether there was a session.
 pub fn visit_spends_one_use(edit driver: Driver, edit eeprom: Eeprom, visit: Visit) -> Bool {
   require driver.status() is :no_tool and eeprom.under_way is none
 
   spec start = old eeprom.bytes
   spec before = (old driver).ledger()
+  spec is_back = is_return(before, start, visit.procedure())
 
   claim driver.status() is :no_tool
     and eeprom.under_way is none
     and driver.ledger().arm == before.arm
   claim described(eeprom.bytes) == described(start)
   claim if described(start) is some(tool) {
-    credit(driver, tool, eeprom.bytes) == credit(old driver, tool, start) - Int(result)
+    credit(driver, tool, eeprom.bytes)
+      == credit(old driver, tool, start) - Int(result and not is_back)
   }
 
-  // After a session, the tally itself is right.
-  claim if result {
+  // After a new session, the tally itself is right.
+  claim if result and not is_back {
     described(start) is some(tool) and not driver.ledger().owes(tool, eeprom.bytes)
   }
 
-  // What other arms owe this tool stays as it was, and so does what this arm owes other tools.
+  // A return changes nothing but the receipt's flag, which is set before its session begins.
+  claim if is_back {
+    identical(driver.ledger(), before)
+      and (every at, byte in start { at == resumed_address or eeprom.bytes[at] == byte })
+      and if result or start[resumed_address] == set { eeprom.bytes[resumed_address] == set }
+  }
+
+  // What this arm owes other tools stays as it was. So does what other arms owe this tool, unless
+  // it's the use that has just been resumed.
   claim if described(start) is some(tool) {
     driver.ledger().keeps_others(before, tool.serial) and every other: Ledger {
-      other.arm == before.arm or other.owes(tool, eeprom.bytes) == other.owes(tool, start)
+      is_resumed =
+        is_back and owes_receipt(other, tool, start) and eeprom.bytes[resumed_address] == set
+      other.arm == before.arm
+        or other.owes(tool, eeprom.bytes) == (other.owes(tool, start) and not is_resumed)
     }
   }
 
@@ -68,18 +94,19 @@ proof fn stay_is_one_use(stay: Stay, eeprom: Eeprom, ledger: Ledger, has_moved: 
   require stay.is_accounted(eeprom, ledger, has_moved)
   claim described(eeprom.bytes) == described(stay.memory)
   claim if described(stay.memory) is some(tool) {
-    uses_left(eeprom.bytes, tool.rated_uses) + Int(ledger.owes(tool, eeprom.bytes)) + Int(has_moved)
+    is_new = has_moved and not is_return(stay.ledger, stay.memory, stay.procedure)
+    uses_left(eeprom.bytes, tool.rated_uses) + Int(ledger.owes(tool, eeprom.bytes)) + Int(is_new)
       == uses_left(stay.memory, tool.rated_uses) + Int(stay.ledger.owes(tool, stay.memory))
   }
 
   if described(stay.memory) is some(tool) and stay.slot() is some(slot) {
     one_slot_is_one_use(stay.memory, eeprom.bytes, slot, tool.rated_uses)
-    tally_leaves_description(stay.memory, eeprom.bytes, slot)
+    tally_leaves_description(stay.memory, eeprom.bytes)
   }
 }
 
-proof fn tally_leaves_description(before: Memory, after: Memory, slot: Slot) {
-  require differ_only_in(before, after, slot)
+proof fn tally_leaves_description(before: Memory, after: Memory) {
+  require every at in 0..receipt_at { before[at] == after[at] }
   claim described(after) == described(before)
 
   prove after[..92] == before[..92]
@@ -100,7 +127,8 @@ fn run_visit(edit driver: Driver, edit eeprom: Eeprom, visit: Visit) -> Bool {
   claim stay.is_accounted(eeprom, driver.ledger(), result)
 
   var has_moved = false
-  for tick in visit.ticks {
+  for at, tick in visit.ticks {
+    invariant (at == 0) == (driver.status() is :no_tool)
     invariant driver.agrees_with(eeprom, stay, has_moved)
 
     sensors = Sensors {
@@ -120,7 +148,7 @@ fn run_visit(edit driver: Driver, edit eeprom: Eeprom, visit: Visit) -> Bool {
     eeprom = eeprom.after(tick.event, output.transfer)
     if output.motion is not :refused { has_moved = true }
 
-    // A report is of the tool that the memory describes, and gives its true count.
+    // A report is of the tool that the memory describes, and gives its number and its true count.
     proof if driver.report() is some(report) and stay.slot() is some(slot) {
       one_slot_is_one_use(stay.memory, eeprom.bytes, slot, report.tool.rated_uses)
     }
@@ -129,6 +157,8 @@ fn run_visit(edit driver: Driver, edit eeprom: Eeprom, visit: Visit) -> Bool {
       proof_only(
         if driver.report() is some(report) {
           described(stay.memory) == report.tool
+            and report.procedure == stay.procedure
+            and report.is_resumed == is_return(stay.ledger, stay.memory, stay.procedure)
             and report.uses_left == uses_left(eeprom.bytes, report.tool.rated_uses)
         }
       )

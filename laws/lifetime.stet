@@ -5,12 +5,13 @@ part of proved
 // A happening begins with its arm's place in the list of drivers.
 pub type Happening = visit(u8, Visit) | other_tool(u8, Memory, Visit) | restart(u8)
 
-// No session is ever free. Every use that's gone was a session, or is owed by an arm, except that
-// one may be lost to a lapse: a driver's restart, or another tool's visit to a full ledger.
+// No new session is ever free. Every use that's gone was a session, or is owed by an arm, except
+// that one may be lost to a lapse: a driver's restart, another tool's visit to a full ledger, or
+// another arm's resumption of it that's cut short.
 pub fn every_use_is_accounted_for(memory: Memory, arms: Arm, happenings: [Happening]) {
   tool = described(memory) else return
   var drivers = List.filled_by(arms, at => Driver(u8(at + 1))), eeprom = Eeprom { bytes: memory }
-  var sessions = 0
+  spec var sessions = 0  // Only the first on each use is counted.
   spec var lapses = 0
   for happening in happenings {
     invariant drivers.size == arms and are_idle(drivers)
@@ -21,9 +22,15 @@ pub fn every_use_is_accounted_for(memory: Memory, arms: Arm, happenings: [Happen
     spec bytes = eeprom.bytes
     (:visit(at, _) | :other_tool(at, _, _) | :restart(at)) = happening
     if at >= arms { continue }
+    spec var changed = Int(at)
     match happening {
-      :visit(_, visit) => if visit_spends_one_use(edit drivers[at], edit eeprom, visit) {
-        sessions += 1
+      :visit(_, visit) => {
+        spec is_back = is_return(drivers[at].ledger(), bytes, visit.procedure())
+        spec debtor = receipt_debtor(drivers, tool, bytes)
+        has_moved = visit_spends_one_use(edit drivers[at], edit eeprom, visit)
+        spec sessions += Int(has_moved and (not is_back or debtor is not none))
+        spec lapses += Int(not has_moved and is_back and debtor is not none)
+        spec changed = if is_back { debtor else changed } else { changed }
       }
       :other_tool(_, other_memory, visit) => {
         serial = described(other_memory)?.serial
@@ -38,7 +45,7 @@ pub fn every_use_is_accounted_for(memory: Memory, arms: Arm, happenings: [Happen
       }
     }
 
-    proof one_arm_is_one_use(earlier, bytes, drivers, eeprom.bytes, tool, at, arms)
+    proof one_arm_is_one_use(earlier, bytes, drivers, eeprom.bytes, tool, changed, arms)
   }
 
   holds(proof_only(sessions <= spent(memory, eeprom.bytes, tool)))
@@ -58,6 +65,16 @@ spec fn lost(before: Memory, after: Memory, tool: Tool, sessions: Int, drivers: 
 spec fn are_idle(drivers: [Driver]) -> Bool {
   every at, driver in drivers {
     driver.status() is :no_tool and driver.ledger().arm == at + 1
+  }
+}
+
+// The place of the driver that owes the use on the tool's receipt. Only the one that signed it can.
+spec fn receipt_debtor(drivers: [Driver], tool: Tool, memory: Memory) -> Int? {
+  at = Int(memory[arm_address((try receipt_in(memory)).slot)]) - 1
+  if 0 <= at < drivers.size and owes_receipt(drivers[at].ledger(), tool, memory) {
+    at
+  } else {
+    none
   }
 }
 
