@@ -1,6 +1,12 @@
 // Rules about whole runs of the driver. Nothing calls these functions: they're here to be proved.
 
-part laws/counting, laws/lifetime, laws/moving, laws/starting, laws/stopping, laws/waiting
+part laws/counting
+part laws/lifetime
+part laws/moving
+part laws/procedures
+part laws/starting
+part laws/stopping
+part laws/waiting
 
 import ./bill { Bill }
 import ./charge { Charge }

@@ -31,6 +31,7 @@ test "the proofs' memory gives a session as the bench's does, and none if it's c
   }
 
   var driver = Driver(1), eeprom = Eeprom { bytes: new_memory(forceps()) }
-  expect visit_spends_one_use(edit driver, edit eeprom, Visit { ticks, torn: 0, last }) == is_whole
+  outcome = visit_spends_one_use(edit driver, edit eeprom, Visit { ticks, torn: 0, last })
+  expect outcome.has_charged and outcome.has_moved == is_whole
   expect uses_left(eeprom.bytes, 10) == 9
 }

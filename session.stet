@@ -190,7 +190,10 @@ pub fn Session.advance(edit self, samples: Samples, reply: Reply, edit ledger: L
     (old self).stage is :charging(_, _) and reply == :read(used)
   }
 
-  claim if fails { identical(ledger, old ledger) }
+  claim if fails or ((old self).stage is not :charging(_, _) and @stage is not :charging(_, _)) {
+    identical(ledger, old ledger)
+  }
+
   claim every eeprom: Eeprom, event: Event, stay: Stay {
     if succeeds
         and (old self).agrees_with(eeprom, old ledger, stay)

@@ -169,7 +169,11 @@ pub fn Driver.tick(edit self, sensors: Sensors, request: Pose) -> Output {
   }
 
   // The use count stays accounted for. laws/counting.stet says what follows from that.
-  claim if not sensors.is_tool_present { identical(@ledger, old @ledger) }
+  claim if not sensors.is_tool_present
+      or ((old self).status() is not :charging and @status() is not :charging) {
+    identical(@ledger, old @ledger)
+  }
+
   claim every eeprom: Eeprom, event: Event, stay: Stay, has_moved: Bool {
     is_from_memory = sensors.is_tool_present and sensors.reply == eeprom.reply(event)
     is_same_stay = (old self).status() is not :no_tool or sensors.procedure == stay.procedure

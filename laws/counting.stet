@@ -14,6 +14,9 @@ pub data AttachedTick {
 // One stay of a tool on an arm. A write that's under way as it's pulled out leaves `torn`.
 pub data Visit { ticks: List<AttachedTick>, torn: u8, last: Tick }
 
+// Whether a visit came as far as the charge's status, and whether a request was accepted in it.
+pub data Outcome { has_charged: Bool = false, has_moved: Bool = false }
+
 // The number that the host gives in the tick that the tool is attached.
 spec fn Visit.procedure(self) -> Procedure? {
   if @ticks.is_empty() { none } else { @ticks[0].procedure }
@@ -38,8 +41,8 @@ spec fn is_return(ledger: Ledger, memory: Memory, procedure: Procedure?) -> Bool
 }
 
 // Whenever a tool fails or is pulled out, and whatever the sensors say, its credit falls by one if
-// there was a new session, and otherwise not at all. Returns whether there was a session.
-pub fn visit_spends_one_use(edit driver: Driver, edit eeprom: Eeprom, visit: Visit) -> Bool {
+// there was a new session, and otherwise not at all.
+pub fn visit_spends_one_use(edit driver: Driver, edit eeprom: Eeprom, visit: Visit) -> Outcome {
   require driver.status() is :no_tool and eeprom.under_way is none
 
   spec start = old eeprom.bytes
@@ -52,19 +55,43 @@ pub fn visit_spends_one_use(edit driver: Driver, edit eeprom: Eeprom, visit: Vis
   claim described(eeprom.bytes) == described(start)
   claim if described(start) is some(tool) {
     credit(driver, tool, eeprom.bytes)
-      == credit(old driver, tool, start) - Int(result and not is_back)
+      == credit(old driver, tool, start) - Int(result.has_moved and not is_back)
   }
 
   // After a new session, the tally itself is right.
-  claim if result and not is_back {
+  claim if result.has_moved and not is_back {
     described(start) is some(tool) and not driver.ledger().owes(tool, eeprom.bytes)
+  }
+
+  // A new session leaves its own receipt, or none if it has no number. A charge that's cut short
+  // leaves the old one, none, or its own for a use that this arm then owes.
+  claim if described(start) is some(tool) and not is_back {
+    receipt = receipt_in(eeprom.bytes)
+    is_own = receipt?.procedure == visit.procedure()
+      and if receipt is some(own) { eeprom.bytes[arm_address(own.slot)] == before.arm }
+    if result.has_moved {
+      is_own
+    } else {
+      receipt is none
+        or (is_own and owes_receipt(driver.ledger(), tool, eeprom.bytes))
+        or (receipt == receipt_in(start)
+          and owes_receipt(driver.ledger(), tool, eeprom.bytes)
+            == owes_receipt(before, tool, start))
+    }
+  }
+
+  // A stay that ends before its charge changes nothing.
+  claim if not result.has_charged {
+    not result.has_moved and eeprom.bytes == start and identical(driver.ledger(), before)
   }
 
   // A return changes nothing but the receipt's flag, which is set before its session begins.
   claim if is_back {
     identical(driver.ledger(), before)
       and (every at, byte in start { at == resumed_address or eeprom.bytes[at] == byte })
-      and if result or start[resumed_address] == set { eeprom.bytes[resumed_address] == set }
+      and if result.has_moved or start[resumed_address] == set {
+        eeprom.bytes[resumed_address] == set
+      }
   }
 
   // What this arm owes other tools stays as it was. So does what other arms owe this tool, unless
@@ -80,14 +107,15 @@ pub fn visit_spends_one_use(edit driver: Driver, edit eeprom: Eeprom, visit: Vis
 
   claim if described(start) is none { eeprom.bytes == start and identical(driver.ledger(), before) }
 
-  has_moved = run_visit(edit driver, edit eeprom, visit)
+  outcome = run_visit(edit driver, edit eeprom, visit)
   proof stay_is_one_use(
     Stay { memory: start, ledger: before, procedure: visit.procedure() },
     eeprom,
     driver.ledger(),
-    has_moved,
+    outcome.has_moved,
   )
-  has_moved
+
+  outcome
 }
 
 proof fn stay_is_one_use(stay: Stay, eeprom: Eeprom, ledger: Ledger, has_moved: Bool) {
@@ -112,9 +140,8 @@ proof fn tally_leaves_description(before: Memory, after: Memory) {
   prove after[..92] == before[..92]
 }
 
-// Runs a driver from the tick in which a tool is attached to the one in which it's removed. Returns
-// whether there was a session, which is to say that a request was accepted.
-fn run_visit(edit driver: Driver, edit eeprom: Eeprom, visit: Visit) -> Bool {
+// Runs a driver from the tick in which a tool is attached to the one in which it's removed.
+fn run_visit(edit driver: Driver, edit eeprom: Eeprom, visit: Visit) -> Outcome {
   proved require driver.status() is :no_tool and eeprom.under_way is none
 
   spec stay = Stay {
@@ -124,12 +151,19 @@ fn run_visit(edit driver: Driver, edit eeprom: Eeprom, visit: Visit) -> Bool {
   }
 
   claim driver.status() is :no_tool and eeprom.under_way is none
-  claim stay.is_accounted(eeprom, driver.ledger(), result)
+  claim stay.is_accounted(eeprom, driver.ledger(), result.has_moved)
+  claim if not result.has_charged {
+    not result.has_moved and stay.is_untouched(eeprom, driver.ledger())
+  }
 
-  var has_moved = false
+  var has_charged = false, has_moved = false
   for at, tick in visit.ticks {
     invariant (at == 0) == (driver.status() is :no_tool)
     invariant driver.agrees_with(eeprom, stay, has_moved)
+    invariant has_charged
+      or (not has_moved
+        and driver.status() is not :charging
+        and stay.is_untouched(eeprom, driver.ledger()))
 
     sensors = Sensors {
       is_tool_present: true,
@@ -146,6 +180,7 @@ fn run_visit(edit driver: Driver, edit eeprom: Eeprom, visit: Visit) -> Bool {
     holds(proof_only(not output.is_powered or stay.slot() is not none))
 
     eeprom = eeprom.after(tick.event, output.transfer)
+    if driver.status() is :charging { has_charged = true }
     if output.motion is not :refused { has_moved = true }
 
     // A report is of the tool that the memory describes, and gives its number and its true count.
@@ -168,5 +203,5 @@ fn run_visit(edit driver: Driver, edit eeprom: Eeprom, visit: Visit) -> Bool {
   prove stay.is_accounted(eeprom, driver.ledger(), has_moved)
   eeprom = eeprom.after(Event { reply: :failed, written: visit.torn }, none)
   _ = driver.tick(Sensors { ..visit.last.sensors, is_tool_present: false }, visit.last.request)
-  has_moved
+  Outcome { has_charged, has_moved }
 }

@@ -27,7 +27,7 @@ pub fn every_use_is_accounted_for(memory: Memory, arms: Arm, happenings: [Happen
       :visit(_, visit) => {
         spec is_back = is_return(drivers[at].ledger(), bytes, visit.procedure())
         spec debtor = receipt_debtor(drivers, tool, bytes)
-        has_moved = visit_spends_one_use(edit drivers[at], edit eeprom, visit)
+        has_moved = visit_spends_one_use(edit drivers[at], edit eeprom, visit).has_moved
         spec sessions += Int(has_moved and (not is_back or debtor is not none))
         spec lapses += Int(not has_moved and is_back and debtor is not none)
         spec changed = if is_back { debtor else changed } else { changed }
