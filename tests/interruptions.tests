@@ -164,3 +164,41 @@ test "whichever read is wrong, another procedure's session is new" {
 
   expect read > 512
 }
+
+type Place = Int where 0 <= it <= 2
+type ChargeTick = Int where 0 <= it <= 120
+
+// The tool is put on one of three arms, under one of two numbers or none, and pulled off so many
+// ticks into its charge.
+data Visit { arm: Place, number: Place, ticks: ChargeTick, torn: u8?, is_restarted: Bool }
+type Visits = List<Visit> where it.size <= 20
+
+test "on any mix of arms, restarts and removals, no procedure is free and every return is" (
+  visits: Visits,
+) {
+  set_time_limit(120s)
+  var specimen = Specimen(forceps(rated_uses: 20))
+  var benches = List.filled_by(3, at => Bench(Driver(u8(at + 1)), specimen))
+  var last: Procedure? = none, may_return = false, procedures = 0
+  numbers: [Procedure?; 3] = [0, 0xffff_ffff, none]
+  for visit in visits {
+    edit bench = benches[visit.arm]
+    if visit.is_restarted { bench.driver = Driver(u8(visit.arm + 1)) }
+    procedure = numbers[visit.number]
+    bench.specimen = specimen
+    attach_under(edit bench, procedure)
+    while bench.driver.status() is not (:charging | :failed(_)) { _ = bench.tick() }
+    for _ in 0..visit.ticks { _ = bench.tick() }
+    expect bench.driver.status() is :charging | :ready
+    has_moved = bench.driver.status() == :ready
+    bench.remove(visit.torn)
+
+    is_same = procedure is not none and procedure == last
+    if is_same and may_return { expect bench.specimen.uses_left() == specimen.uses_left() }
+    specimen = bench.specimen
+    may_return = has_moved or (is_same and may_return)
+    if has_moved { last = procedure }
+    if has_moved and not is_same { procedures += 1 }
+    expect specimen.uses_left() <= 20 - procedures
+  }
+}
