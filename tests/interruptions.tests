@@ -61,6 +61,15 @@ test "a charge that's cut short is finished by its driver, under any number" {
   }
 }
 
+test "a session that finishes its driver's own charge is new, and leaves nothing owed" {
+  set_time_limit(120s)
+  for cut in every_cut(new_bench(), 7, session_ticks: 10) {
+    var bench = copy cut.bench
+    expect session(edit bench, 7).is_resumed == cut.has_moved
+    expect session(edit bench, 8).uses_left == 8
+  }
+}
+
 test "a use that another arm has resumed isn't taken up for a second procedure" {
   set_time_limit(120s)
   for cut in every_cut(new_bench(), 7, session_ticks: 10) {
