@@ -22,7 +22,7 @@
 - A session is successful when the driver first accepts motion. A tool that fails later has still been used.
 - The wrist has one cable on each disk, and three angles: pitch, yaw and grip.
 - The motors go limp after a failure, so a tool that's gripping lets go.
-- A tool's memory has 256 bytes, which hold up to 64 uses. tool.stet and tally.stet give the layout.
+- A tool's memory has 256 bytes, which hold up to 64 uses. tool.stet, receipt.stet and tally.stet give the layout.
 - The memory is read until two passes agree, five times at most. A byte that the charge checks is read until two reads in a row agree, also five times at most. The memory fails after 100 ticks with no successful transfer, or three writes of one byte that don't read back.
 - A tool with no uses left and no session to resume, or whose description is damaged or contradicts itself, is refused before any motor is powered.
 - So is one whose description allows a cable too stiff to test: one that stretches under 0.75 degrees from its pretension to the proof torque, or under 0.2 from slack to its pretension.
@@ -43,7 +43,7 @@
 - A procedure's number is from 0 to 4,294,967,295. The one that's given in the tick that a tool is attached holds until it's removed. With none, each attachment costs a use.
 - A tool that comes back under the number of its latest session resumes it, on any arm or driver, even with no uses left or after a failure. After a session under another number, or none, the earlier number costs a use again.
 - A stay that ends before its charge neither earns a return nor forfeits one.
-- A resumption has the whole start-up, and the status `charging` with its range of torque. It, or a charge, takes at most 200 ticks longer on the bench than a charge with no number. Nothing is written at any other stage.
+- A resumption has the whole start-up, and the status `charging` with its range of torque. It, or a charge, takes at most 200 ticks longer on the bench than the 17 of a tool that's never given a number. Nothing is written at any other stage.
 - If a resumption is cut short, the tool can still resume.
 - If a charge under another number, or none, is cut short, the earlier number may cost a use again. If it's still resumed for nothing, that charge had spent nothing.
 - If a charge is cut short during or after its last write, another driver may resume it under the same number. That's reported as resumed, although it's the first session. Once such a resumption has begun to write, the first driver may no longer take the use up.

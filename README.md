@@ -1,6 +1,6 @@
 # wrist
 
-A driver that couples four motors to a cable-driven tool, for a surgical robot's simulated bench. It reads the tool's memory, waits for the wrist to be held in its cannula, wiggles each disk until its peg catches, tensions the cables, measures their stretch and spends one of the tool's uses. Only then does it turn wrist angles into motor targets. A tool that fails gets a diagnosis, such as "disk 2: its peg never caught".
+A driver that couples four motors to a cable-driven tool, for a surgical robot's simulated bench. It reads the tool's memory, waits for the wrist to be held in its cannula, wiggles each disk until its peg catches, tensions the cables, measures their stretch and spends one of the tool's uses, which can last for a whole procedure. Only then does it turn wrist angles into motor targets. A tool that fails gets a diagnosis, such as "disk 2: its peg never caught".
 
 The driver does no input or output. Call `tick` a thousand times a second with what the sensors say, and do what it returns. Angles are whole millidegrees, and torques are mN·m.
 
@@ -30,22 +30,57 @@ With your own motors, keep one `Driver` for each arm, each with its own number, 
 
 | Each tick | |
 |-|-|
-| You give `Sensors` | Whether a tool is present, whether its wrist is held in its cannula, each motor's position and torque, and the reply to any memory transfer that has ended. When a tool is removed or the driver is replaced, abandon its transfer. |
+| You give `Sensors` | Whether a tool is present, whether its wrist is held in its cannula, any procedure's number, each motor's position and torque, and the reply to any memory transfer that has ended. When a tool is removed or the driver is replaced, abandon its transfer. |
 | You get an `Output` | Four `targets`, whether the motors are to be powered, a one-byte memory `transfer` to start, and whether the request was `refused`, `followed` or `scaled_back`. |
 
 **Start-up turns the disks through their whole travel, so the wrist has to be in its cannula.** Set `is_wrist_held` on every tick that it is. If you leave that out, it's false. Until it's true, a good tool is `waiting`, with its motors limp. If it's false for any tick of engaging or tensioning, the tool waits again, and then starts afresh. Once the use is being charged, it's ignored.
 
-Debounce `is_tool_present` too. One false tick ends a session, as replacing the `Driver` does, and the next session costs another use.
+Debounce `is_tool_present` too. One false tick ends a session, as replacing the `Driver` does, and the next session costs another use unless it's resumed (see below).
 
-On the bench, `attach` puts the wrist in its cannula, and it comes out as a session begins. `free_wrist` takes it out at any other time, and `hold_wrist` puts it back. That straightens a bent wrist, which turns limp motors and can overload powered ones.
+On the bench, `attach` puts the wrist in its cannula, and it comes out as a session begins. `free_wrist` takes it out at any other time, and `hold_wrist` puts it back. That straightens a bent wrist, which turns limp motors and can overload powered ones. **Your hardware has to let a limp motor turn that way.** If it doesn't, a tool whose wrist was bent can fail as overloaded as soon as it's held.
 
-`status()` gives the stage or the diagnosis (diagnosis.stet lists them), and `report()` a ready tool's uses and stretch. To make a tool of your own, fill in a `tool.Tool`, and write `tally.new_memory(tool)` to its memory.
+`status()` gives the stage or the diagnosis (diagnosis.stet lists them), and `report()` a ready tool's procedure, uses and stretch. To make a tool of your own, fill in a `tool.Tool`, and write `tally.new_memory(tool)` to its memory.
 
 On the bench, a tool is ready about 3 s after it's attached, or later if a peg is slow to catch. A tick then averages 25 to 40 ns on an x86-64 server. To time it on yours: `stet build timing/main.stet -o tmp/timing && tmp/timing`.
 
+## One use for a whole procedure
+Set `procedure` in `Sensors`, or on the bench, to a number from 0 to 4,294,967,295. A tool's first session under it costs one use. If the tool comes back under that number, it resumes the session for nothing, on any arm or driver, and even with no uses left:
+
+```stet
+import lab/wrist { Driver }
+import lab/wrist/bench { Bench, Specimen }
+import lab/wrist/catalog { forceps }
+
+fn main() {
+  var bench = Bench(Driver(arm: 1), Specimen(forceps()))
+  for number in [u32(7), 7, 8] {
+    bench.procedure = number
+    bench.attach()
+    if bench.start_up() is :failed(diagnosis) { fail diagnosis }
+    if bench.driver.report() is some(report) {
+      kind = if report.is_resumed { "resumed" } else { "new" }
+      Console.print("{number}: {kind}, with {report.uses_left} uses left")
+    }
+
+    bench.remove()
+  }
+}
+```
+```
+7: new, with 9 uses left
+7: resumed, with 9 uses left
+8: new, with 8 uses left
+```
+
+**Never reuse a number, since no driver can tell.** A tool whose last session had that number would get the new procedure for nothing, even if it's worn out. So keep numbers apart across restarts, and across all the hosts that share tools.
+
+The number that's given in the tick that a tool is attached holds until it's removed. If you leave it out, there's none, and each attachment costs a use. Only a tool's latest session can be resumed, and once a charge under another number, or none, has begun, the earlier number may cost a use again.
+
+A returning tool gets the whole start-up, including the status `charging`. On the bench, that status lasts up to 98 ticks for a charge, 10 for a resumption, and 17 for a tool that's never given a number. The number is kept in the tool, on the receipt that receipt.stet lays out.
+
 ## Limits
-- **Two reads that agree are believed.** Any one read of the memory may be wrong. But if a spent slot is misread as unused twice running, the tool gets a free session.
-- **A use can be lost if a tool fails or leaves during the write.** The write can't be called back once it has started, about 7 ticks before the session on the bench. The driver remembers that use, and the tool's next session on it takes the use up. It's lost if the tool never comes back, the driver is replaced first, or 16 other tools displace it, even with charges that cost them nothing. Meanwhile other arms count it as spent, and refuse a tool whose last use it was.
+- **Two reads that agree are believed.** Any one read of the memory may be wrong. But if a spent slot is misread as unused twice running, the tool gets a free session. The same in its receipt can give one too, or cost a use.
+- **A use can be lost if a tool fails or leaves during the write.** The write can't be called back once it has started, about 7 ticks before the session on the bench, or up to 70 under a number. The driver remembers that use, and the tool's next new session on it takes the use up, under any number. It's lost if the tool never comes back, the driver is replaced first, or 16 other tools displace it, even with charges that cost them nothing. Meanwhile other arms count it as spent, and refuse a tool whose last use it was. There's one exception: if the charge got as far as its last write, another driver may resume it under the same number. Once that resumption has begun to write, the use may have paid for a session, so the first driver may no longer take it up. If the resumption is cut short too, the use is lost unless the tool resumes before it's next charged.
 - **A peg that comes out on a rough face can go unnoticed until its disk turns back.** In a session, friction of a quarter of the pretension (25 mN·m for the forceps) passes for a cable's load, and requests are still `followed`. Keep a face's friction, with the sensor's noise, under that.
 - **A stop that's too rigid is taken for friction,** and its tool is refused. A stop has to keep a quarter of the proof torque through a retreat of half a degree. So its stiffness for each degree has to be under 1.5 times the proof torque, less 4 times the disk's friction: about 300 mN·m for the forceps. The bench's stops have 60, which is too rigid for a proof torque of about 40.
 - **A worn peg and a bump can imitate a very stiff cable.** If the peg comes out and slides onto a bump where the taut cable should be, only the stretch tells them apart. So set `min_stretch` above what any bump gives between the pretension and the proof torque. At the forceps' torques, the bench's bump gives 2 degrees. The forceps ask for 3 and refuse it, but a tool that allows 2 or less can become ready with its peg out.
@@ -68,6 +103,7 @@ These hold of `Driver.tick`, for any sensor readings and any requests. They're a
 - A bump on a disk's face can't stand in for the back stop or the cable. That assumes one bump, under 60 degrees wide, and a peg that stays in once it's caught.
 - No request is accepted until each cable has then been let down to half of its pretension, pulled up to the proof torque and released to the pretension. The stretch and the home that are reported come from those readings, and the stretch is in the tool's range.
 - Nothing that a disk showed before a tick of start-up in which the wrist wasn't held counts toward any of that.
+- All of that holds of a resumed session too.
 - A refused request changes nothing.
 
 **Moving** (laws/moving.stet, course.stet)
@@ -84,10 +120,14 @@ These hold of `Driver.tick`, for any sensor readings and any requests. They're a
 
 A cable is slack if its motor's torque is under a quarter of the pretension. Friction can hide a peg that has come out (see Limits).
 
-**Counting uses** (laws/counting.stet, laws/lifetime.stet)
-- Each time a tool is attached, its uses, counting one that the arm owes it, fall by exactly one if a request is accepted, and otherwise not at all. That holds however often it waits, and whenever it fails or is pulled out. After a session the arm owes it nothing, and `report()` gives the true count.
-- No session is ever free, over a tool's whole life, with any number of arms, other tools and restarts. Every use that's gone was a session or is still owed, except that one can be lost each time a driver restarts, or another tool comes to a driver that already remembers 16.
-- The memory is written only while a use is being charged, and only in one slot of the tally. A tool that's used up, or whose description is refused, is never powered.
+**Counting uses** (laws/counting.stet, laws/lifetime.stet, laws/procedures.stet)
+- Each time a tool is attached, its uses, counting one that the arm owes it, fall by exactly one if a request is accepted in a new session, and otherwise not at all. That holds however often it waits, and whenever it fails or is pulled out. After a new session the arm owes it nothing.
+- A session is resumed just when the tool was attached under its receipt's number, to an arm that doesn't owe it that use. `report()` says so, and gives that tick's number and the true count.
+- A new session leaves a receipt with its own number, or no receipt if it has none. A stay that ends before its charge changes nothing.
+- One use never pays for two procedures, or for a procedure and a session with no number. Over a tool's whole life, with any number of arms, other tools and restarts, it has spent a use for each session that had no number, or another than the session before.
+- Coming back under the number of its last session never costs a tool a use, however many resumptions were cut short, unless a charge under another number, or none, has begun since.
+- Every use that's gone was a session or is still owed, except that one can be lost each time a driver restarts, another tool comes to a driver that already remembers 16, or a resumption of a use that another arm owes is cut short.
+- The memory is written only while the status is `charging`. A charge changes only one slot of the tally, the receipt, and the arm's number in the slot of a session that was resumed. A resumption changes only one flag of the receipt. A tool that's used up with nothing to resume, or whose description is refused, is never powered.
 
 The count's proofs assume that arms have different numbers and tools different serials, that only drivers change a tool's memory, and that a restart ends a tool's stay as a removal does. They allow a write to leave any byte at its own address, and a read to give any wrong byte, but not the same one twice running from one address (eeprom.stet).
 
@@ -97,4 +137,6 @@ The count's proofs assume that arms have different numbers and tools different s
 - That the fixed-point matrix and its allowance for stretch are accurate, against a plain version in floats and on the bench.
 - That a tool that's used up or unreadable is refused without waiting, and that a good one gets as far as waiting.
 - That a description is decoded as tool.stet lays it out, and refused if it's damaged, contradicts itself or allows a cable too stiff to test. The proofs take the decoder's answer as given.
+- That a tool with no uses left isn't refused when it can resume, and how many ticks a charge takes.
+- That a tool from before there were receipts has nothing to resume, and that one that's never given a number has the same transfers as it had then.
 - That it's the oldest unconfirmed use which gives way to a seventeenth.
