@@ -41,6 +41,8 @@ pub fn bill_for(tool: Tool, memory: Memory, ledger: Ledger, procedure: Procedure
     Payment { start: memory, bill, arm: ledger.arm }.is_fitting()
   }
 
+  claim result?.first == :resuming or result?.slot == ledger.choose_slot(tool, memory)
+
   slot = ledger.choose_slot(tool, memory)
   var first: Step = if is_sealed(memory) { :unsealing } else { :signing }
   if receipt_in(memory) is some(last) {
