@@ -1,7 +1,7 @@
 # Notes
 
 ## Open questions
-1. **Will a driver from before procedures had numbers still share tools with these?** I take it that none will. Such a driver charges each attachment as it always did, but leaves the tool's receipt alone, so the last numbered session could still be resumed after one of its own.
+1. **May a session begin in the very tick of a spike?** I take it that it may, since that tick goes on like any other of the charge, and rule 9 then goes by the motor's last torque. So a true overload that starts in the charge's last tick gets a session of one tick, which costs a use. The other way is to hold that session back a tick.
 
 ## Rules that must always hold
 1. My requests move nothing until every disk has proved engagement in both directions, and every cable is tensioned.
@@ -12,10 +12,12 @@
 6. Every tick gives me four targets, whatever the sensors or the tool's memory say.
 7. Before the charge, no motor is powered in a tick in which the wrist isn't held in its cannula, and nothing shown before such a tick counts.
 8. Waiting for the wrist to be held, however often, never costs a use.
-9. No session begins with a cable outside half to one and a half times its pretension.
+9. No session begins with a cable outside half to one and a half times its pretension. In the tick of a spike, that goes by its motor's last torque.
 10. One use never pays for two procedures, or for a procedure and a session with no number, on any mix of arms, restarts and removals.
 11. Coming back under the number of its last session never costs a tool a use, unless another charge has begun since.
 12. A resumed session needs all the proof of engagement and tension that a new one does.
+13. A spike never ends a session, or changes its targets.
+14. A motor that reads over the overload in two ticks in a row is never powered in the second.
 
 ## Other rules
 - Every time and speed assumes 1,000 ticks a second.
@@ -35,7 +37,9 @@
 - A cable that snaps in that round's last retreat has lost tension. It's told from friction by a load that falls in one tick, by a quarter of the proof torque or more, and then stays under a quarter of it either way. If the sweep forward before that one met friction, it's still called friction.
 - A cable is refused if its stretch is outside the tool's range, or its friction is over a fifth of its pretension.
 - If several disks are bad, only the first to fail is named.
-- Whenever the motors are powered, one that's over the tool's overload torque, or more than 10 degrees from its target, stops the tool.
+- Whenever the motors are powered, one that's more than 10 degrees from its target stops the tool, spike or not. So does one that's over the tool's overload torque, unless that's a spike from the start of the charge on.
+- A spike is a torque reading over the overload, in either direction and of any size, when none of that motor's previous 100 readings was over it. Those go back no further than the tool's attachment, and include any that were taken while the motors were limp.
+- From the start of the charge on, a spike's tick goes on as though that motor had repeated its last torque. The charge's range and the count of slack ticks go by that torque, so a spike that follows ten slack ticks is the eleventh.
 - At every tick of the charge, each motor's torque has to be from half to one and a half times the pretension, both included. Otherwise the tool stops in that tick, and no further write starts. Under that range the cable has lost tension, and over it it's too tight. An overload or a stall, on any motor, is named first.
 - A cable that's under a quarter of its pretension stops the tool: at once while it's released from the proof torque, and after 11 ticks in a row once the driver is ready. A cable that breaks elsewhere in start-up is found by its next check.
 - A request is scaled back toward the straight wrist, grip included. The wrist moves to it in a straight line, with no disk faster than the tool allows.
@@ -48,6 +52,7 @@
 - If a charge under another number, or none, is cut short, the earlier number may cost a use again. If it's still resumed for nothing, that charge had spent nothing.
 - If a charge is cut short during or after its last write, another driver may resume it under the same number. That's reported as resumed, although it's the first session. Once such a resumption has begun to write, the first driver may no longer take the use up.
 - A tool that was written before procedures had numbers has nothing to resume. One that's never given a number has the same transfers, in the same ticks, as it had then.
+- Drivers from before procedures had numbers never share tools with these.
 
 The owner accepts these five limits, which README.md gives with their numbers:
 - Two reads that agree are believed.
