@@ -35,6 +35,7 @@ test "straightening a bent wrist turns the limp motors whose cables it draws out
 test "straightening a bent wrist against powered motors overloads them" {
   var bench = in_session(Pose { pitch: 30 * degree })
   bench.hold_wrist()
+  expect bench.tick(Pose { pitch: 30 * degree }).is_powered  // So far, it could be a spike.
   expect not bench.tick(Pose { pitch: 30 * degree }).is_powered
   expect bench.driver.status() == :failed(:disk(0, :overloaded))
 }

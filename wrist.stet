@@ -12,6 +12,7 @@ import ./bus
 import ./course { follows }
 import ./diagnosis
 import ./eeprom { Eeprom, Event }
+import ./history { History }
 import ./ledger { Ledger }
 import ./motion
 import ./reader { Reader }
@@ -98,7 +99,7 @@ type Phase =
   | powered(Session)
   | failed(Diagnosis)
 
-pub type Driver { ledger: Ledger, phase: Phase = :no_tool }
+pub type Driver { ledger: Ledger, phase: Phase = :no_tool, history: History = History() }
 
 // Keep one driver for as long as the arm runs, since it remembers any use that a removal cut short.
 pub fn Driver.new(arm: Arm) -> Driver { Driver { ledger: Ledger(arm) } }
@@ -189,6 +190,7 @@ pub fn Driver.tick(edit self, sensors: Sensors, request: Pose) -> Output {
     none
   }
 
+  @history.record(sensors.disks)
   @answer(request, sensors, transfer)
 }
 
@@ -228,14 +230,23 @@ fn Driver.advance(edit self, sensors: Sensors) -> Transfer? fails Diagnosis {
 
   match edit @phase {
     :powered(session) => {
-      if sensors.is_wrist_held or session.stage is :charging(_, _) | :ready(_) {
+      if session.stage is :charging(_, _) | :ready(_) {
+        samples = @history.without_spikes(sensors.disks, session.tool)
+        return session.advance(samples, sensors.reply, edit @ledger)
+      }
+
+      // The disks are being driven into their stops, so no spike is passed over.
+      if sensors.is_wrist_held {
         return session.advance(sensors.disks, sensors.reply, edit @ledger)
       }
 
       @phase =
         :waiting(Admitted { tool: session.tool, bill: session.bill, uses_left: session.uses_left })
     }
-    :no_tool => @phase = :reading(Reader(), sensors.procedure)
+    :no_tool => {
+      @phase = :reading(Reader(), sensors.procedure)
+      @history = History()
+    }
     :reading(reader, procedure) => {
       transfer = reader.step(sensors.reply) catch fault { fail :memory(fault) }
       if not reader.is_done { return transfer }

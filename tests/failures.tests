@@ -196,8 +196,9 @@ test "the charge allows from half to one and a half times the pretension" {
 
 test "an overload or a stall in the charge is named before any cable's tension" {
   var bench = charging_bench()
-  var sensors = bench.sense()
   index = each(0, 3)
+  tick_with_torque(edit bench, index, 401)  // An overload that follows this isn't a spike.
+  var sensors = bench.sense()
   sensors.disks[0].torque = each(49, 151)
   fault = each(DiskFault.overloaded, DiskFault.motor_stalled)
   if fault == :overloaded {
@@ -226,12 +227,13 @@ test "brief dips in a cable's load don't add up to a failure" {
   }
 }
 
-test "an overload stops the wrist in the same tick" {
+test "an overload stops the wrist in its second tick" {
   var bench = ready()
   var sensors = bench.sense()
   sensors.disks[3].torque = 400
   expect bench.driver.tick(sensors, Pose {}).is_powered
   sensors.disks[3].torque = each(401, -401, -32_768)
+  expect bench.driver.tick(sensors, Pose {}).is_powered
   expect not bench.driver.tick(sensors, Pose {}).is_powered
   expect_stopped(edit bench, :disk(3, :overloaded))
 }
@@ -243,6 +245,9 @@ test "an overload stops the motors at any tick of start-up, even the first that'
     sensors = bench.sense()
     var overloaded = copy bench.driver, readings = copy sensors
     readings.disks[index].torque = 401
+
+    // In the charge, the first such reading is a spike.
+    if overloaded.status() == :charging { expect overloaded.tick(readings, Pose {}).is_powered }
     expect not overloaded.tick(readings, Pose {}).is_powered
 
     output = bench.driver.tick(sensors, Pose {})

@@ -171,7 +171,7 @@ type Fault = overload | stall | slack | slipped | tight | silence
 
 test "a tool that fails at any tick of the charge, and is put back, loses one use" {
   fault = each(Fault.all)
-  var charging = attached(Specimen(forceps(rated_uses: 1)))
+  var charging = attached(Specimen(forceps(rated_uses: 1))), has_spiked = false
   run_until_charging(edit charging)
   while charging.driver.status() == :charging {
     var bench = copy charging
@@ -196,6 +196,11 @@ test "a tool that fails at any tick of the charge, and is put back, loses one us
     bench.remove()
     bench.attach()
     expect bench.start_up() == :failed(:used_up)
-    _ = charging.tick()
+
+    // After one spike, an overload stops the charge at once, even in its last tick.
+    var sensors = charging.sense()
+    if fault == :overload and not has_spiked { sensors.disks[2].torque = 401 }
+    has_spiked = true
+    charging.apply(charging.driver.tick(sensors, Pose {}))
   }
 }

@@ -1,0 +1,143 @@
+// From the start of the charge on, a spike on a torque sensor is passed over.
+
+import wrist { Diagnosis, Output, Pose, Status, degree }
+import ../bench { Bench }
+import ./helpers { attach_under, attached, charging_bench, ready, session }
+
+const request = Pose { pitch: 30 * degree }
+
+// A torque that a motor reads in place of the bench's own. Ticks are counted from 1.
+data Reading { tick: Int, motor: Int, torque: i16 }
+
+fn readings(motor: Int, torque: i16, ticks: [Int]) -> List<Reading> {
+  ticks.map(tick => Reading { tick, motor, torque })
+}
+
+// Returns forceps that have been holding the request.
+fn holding() -> Bench {
+  var bench = ready()
+  for _ in 0..199 { _ = bench.tick(request) }
+  bench
+}
+
+fn tick_with(edit bench: Bench, tick: Int, given: [Reading]) -> Output {
+  var sensors = bench.sense()
+  for reading in given {
+    if reading.tick == tick { sensors.disks[reading.motor].torque = reading.torque }
+  }
+
+  output = bench.driver.tick(sensors, request)
+  bench.apply(output)
+  output
+}
+
+// Each tick's output has to be that of a run with the bench's own readings.
+fn expect_unaffected(edit bench: Bench, given: [Reading], ticks: Int) {
+  var plain = copy bench
+  for tick in 1..=ticks {
+    output = tick_with(edit bench, tick, given)
+    expect output == plain.tick(request) and output.is_powered
+    expect output.motion == if bench.driver.status() == :ready { :followed } else { :refused }
+  }
+}
+
+fn expect_goes_on(take bench: Bench, given: [Reading]) {
+  expect_unaffected(edit bench, given, 500)
+  expect bench.driver.status() == :ready and bench.specimen.uses_left() == 9
+}
+
+fn expect_stops(edit bench: Bench, given: [Reading], tick: Int, diagnosis: Diagnosis) {
+  expect_unaffected(edit bench, given, tick - 1)
+  output = tick_with(edit bench, tick, given)
+  expect not output.is_powered and output.motion == :refused and output.transfer is none
+  expect bench.driver.status() == :failed(diagnosis)
+}
+
+test "a spike of any size changes nothing in a session" {
+  expect_goes_on(holding(), readings(2, each(401, -401, 32_767, -32_768), [1]))
+}
+
+test "each motor's spike is judged on its own" {
+  gap = each(0, 1)
+  given = [0, 1, 2, 3].map(motor => Reading { tick: 1 + gap * motor, motor, torque: 401 })
+  expect_goes_on(holding(), given)
+}
+
+test "a second reading over the overload stops the tool, in either direction" {
+  var bench = holding()
+  given = readings(2, 401, [1]) + readings(2, each(401, -401), [2])
+  expect_stops(edit bench, given, 2, :disk(2, :overloaded))
+}
+
+test "a reading at the overload isn't over it" {
+  expect_goes_on(holding(), readings(2, 400, [1]) + readings(2, 401, [2]))
+}
+
+test "a spike needs 100 readings since the last one" {
+  var bench = holding()
+  expect_goes_on(bench, readings(0, 401, [1, 102, 203]))
+  expect_stops(edit bench, readings(0, 401, [1, 101]), 101, :disk(0, :overloaded))
+}
+
+test "a spike doesn't hide a slack cable" {
+  var bench = holding()
+  spike_at = each(6, 11)
+  given = readings(1, 0, [1, 2, 3, 4, 5, 6, 7, 8, 9, 10, 11]) + readings(1, 401, [spike_at])
+  expect_stops(edit bench, given, 11, :disk(1, :tension_lost))
+}
+
+test "a backward spike isn't taken for slack" {
+  given = readings(1, -401, [1]) + readings(1, 0, [2, 3, 4, 5, 6, 7, 8, 9, 10, 11])
+  expect_goes_on(holding(), given)
+}
+
+test "a spike doesn't hide a stall" {
+  var bench = holding()
+  var sensors = bench.sense()
+  sensors.disks[3].torque = 401
+  sensors.disks[3].position += 11 * degree
+  expect not bench.driver.tick(sensors, request).is_powered
+  expect bench.driver.status() == :failed(:disk(3, :motor_stalled))
+}
+
+test "a spike isn't blamed for another motor's overload" {
+  var bench = holding()
+  given = readings(3, 401, [1, 2]) + readings(0, 401, [2])
+  expect_stops(edit bench, given, 2, :disk(3, :overloaded))
+}
+
+test "a spike at any tick of the charge changes nothing" {
+  expect_goes_on(charging_bench(), readings(0, each(401, -401), [each(1..=18)]))
+}
+
+test "the charge still stops for a true overload, or a cable that's too tight" {
+  var overloaded = charging_bench(), tight = copy overloaded
+  expect_stops(edit overloaded, readings(0, 401, [5, 6]), 6, :disk(0, :overloaded))
+  expect_stops(edit tight, readings(0, 151, [5]), 5, :disk(0, :too_tight))
+}
+
+test "a true overload that starts in the charge's last tick gets a session of one tick" {
+  var bench = charging_bench()
+  expect_stops(edit bench, readings(0, 401, [17, 18]), 18, :disk(0, :overloaded))
+  expect bench.specimen.uses_left() == 9
+  bench.remove()
+  expect session(edit bench, none).uses_left == 8
+}
+
+test "a spike at any tick of a resumption changes nothing" {
+  var bench = attached()
+  _ = session(edit bench, 7)
+  attach_under(edit bench, 7)
+  while bench.driver.status() is not (:charging | :failed(_)) { _ = bench.tick() }
+  expect_unaffected(edit bench, readings(0, 401, [each(1..=10)]), 10)
+  expect bench.driver.report() is some(report) and report.is_resumed and report.uses_left == 9
+  expect bench.specimen.uses_left() == 9
+}
+
+test "before the charge, the first reading over the overload stops the tool" {
+  stage = each(Status.engaging, Status.tensioning)
+  var bench = attached()
+  while bench.driver.status() != stage { _ = bench.tick() }
+  expect_stops(edit bench, readings(1, 401, [200]), 200, :disk(1, :overloaded))
+  expect bench.specimen.uses_left() == 10
+}
