@@ -1,7 +1,10 @@
 // From the start of the charge on, a spike on a torque sensor is passed over.
 
-import wrist { Diagnosis, Output, Pose, Status, degree }
-import ../bench { Bench }
+import wrist { Diagnosis, Output, Pose, Sample, Sensors, Status, degree }
+import ../bench { Bench, Specimen }
+import ../catalog { forceps }
+import ../tool { Cable, Tool }
+import ../units { DiskIndex }
 import ./helpers { attach_under, attached, charging_bench, ready, session }
 
 const request = Pose { pitch: 30 * degree }
@@ -20,12 +23,17 @@ fn holding() -> Bench {
   bench
 }
 
-fn tick_with(edit bench: Bench, tick: Int, given: [Reading]) -> Output {
+fn sense_with(edit bench: Bench, tick: Int, given: [Reading]) -> Sensors {
   var sensors = bench.sense()
   for reading in given {
     if reading.tick == tick { sensors.disks[reading.motor].torque = reading.torque }
   }
 
+  sensors
+}
+
+fn tick_with(edit bench: Bench, tick: Int, given: [Reading]) -> Output {
+  sensors = sense_with(edit bench, tick, given)
   output = bench.driver.tick(sensors, request)
   bench.apply(output)
   output
@@ -140,4 +148,105 @@ test "before the charge, the first reading over the overload stops the tool" {
   while bench.driver.status() != stage { _ = bench.tick() }
   expect_stops(edit bench, readings(1, 401, [200]), 200, :disk(1, :overloaded))
   expect bench.specimen.uses_left() == 10
+}
+
+test "an overload in one attachment doesn't count against the next" {
+  var bench = holding()
+  expect_stops(edit bench, readings(0, 401, [1, 2]), 2, :disk(0, :overloaded))
+  bench.remove()
+  bench.attach()
+  while bench.driver.status() is not (:charging | :failed(_)) { _ = bench.tick() }
+  expect_unaffected(edit bench, readings(0, 401, [1]), 200)
+}
+
+// No real motor moves like this. They're the fewest readings that take a short tool to its charge.
+fn rush_start_up(edit bench: Bench) {
+  engaging: List<(Int, Int)> = [
+    (3000, 220),
+    (2500, 100),
+    (-3000, -220),
+    (-2500, -100),
+    (3000, 220),
+    (2500, 100),
+  ]
+  tensioning: List<(Int, Int)> = [(0, 0), (0, 100), (3000, 220), (0, 100), (0, 100)]
+  for (position, torque) in [(0, 0)] + engaging + tensioning {
+    disks = [Sample { position, torque: i16(torque) }; 4]
+    _ = bench.driver.tick(Sensors { ..bench.sense(), is_wrist_held: true, disks }, request)
+  }
+
+  expect bench.driver.status() == :charging
+}
+
+test "a limp motor's readings count, even from before its tool's overload was known" {
+  cables = [Cable { ..forceps().cables[0], max_pay_out: degree }; 4]
+  var bench = attached(Specimen(Tool {
+    ..forceps(),
+    min_travel: 5 * degree,
+    max_stretch: 4 * degree,
+    cables,
+  }))
+
+  bench.free_wrist()
+  var waiting = copy bench, ticks_to_read = 0
+  while waiting.driver.status() != :waiting {
+    _ = waiting.tick()
+    ticks_to_read += 1
+  }
+
+  // The reading comes `gap` ticks before the charge's first, and start-up takes 12 of those.
+  gap = each(100, 101)
+  given = readings(2, 401, [ticks_to_read + each(-10, 0, 10)])
+  for tick in 1..given[0].tick + gap - 12 { _ = tick_with(edit bench, tick, given) }
+  rush_start_up(edit bench)
+
+  var disks = [Sample { position: 0, torque: 100 }; 4]
+  disks[2].torque = 401
+  _ = bench.driver.tick(Sensors { ..bench.sense(), disks }, request)
+  expect bench.driver.status()
+    == if gap == 100 { :failed(:disk(2, :overloaded)) } else { :charging }
+}
+
+type Pause = Int where 0 <= it <= 120
+type Length = Int where 1 <= it <= 12
+
+// After a pause, one motor reads a torque for some ticks, and then another torque once.
+data Upset { pause: Pause, motor: DiskIndex, length: Length, lead: i8, torque: i16 }
+
+test "a driver does what one would whose spikes were taken out for it" (
+  upsets: [Upset; 6],
+  starts_in_charge: Bool,
+) {
+  var given = List<Reading>(), end = 0
+  for upset in upsets {
+    end += upset.pause + upset.length
+    for tick in end - upset.length + 1..=end {
+      torque: i16 = if tick == end { upset.torque } else { upset.lead }
+      given.push(Reading { tick, motor: upset.motor, torque })
+    }
+  }
+
+  var bench = if starts_in_charge { charging_bench() } else { holding() }
+  var plain = copy bench.driver, seen = List.filled(4, List<Int>())
+
+  // Tick 0 has the bench's own readings, so that each motor has a last torque.
+  for tick in 0..=end {
+    sensors = sense_with(edit bench, tick, given)
+    var steady = copy sensors
+    for i, sample in sensors.disks {
+      is_spike = Int(sample.torque).abs() > 400
+        and seen[i].last_items(100).all(torque => torque.abs() <= 400)
+      if is_spike { steady.disks[i].torque = i16(seen[i][seen[i].size - 1]) }
+      seen[i].push(sample.torque)
+    }
+
+    output = bench.driver.tick(sensors, request)
+    if steady.disks.any(sample => Int(sample.torque).abs() > 400) {
+      expect not output.is_powered
+      return
+    }
+
+    expect output == plain.tick(steady, request) and bench.driver.status() == plain.status()
+    bench.apply(output)
+  }
 }
