@@ -2,8 +2,10 @@
 // or helper with the driver, so that one slip can't change both.
 
 import ./diagnosis { DiskFault }
+import ./history { History }
+import ./session { Samples }
 import ./tool { Tool }
-import ./units { Sample, Target, degree }
+import ./units { DiskIndex, Sample, Target, degree }
 
 pub spec fn is_under_a_quarter(sample: Sample, tool: Tool) -> Bool {
   4 * sample.torque < tool.torques.pretension
@@ -39,4 +41,26 @@ pub spec fn shows_in_charge(fault: DiskFault, sample: Sample, target: Target, to
     :too_tight => is_far and sample.torque > tool.torques.pretension
     else => shows(fault, sample, target, tool)
   }
+}
+
+// Whether a motor is overloaded, and none of its previous 100 readings was.
+pub spec fn is_spike(sample: Sample, disk: DiskIndex, history: History, tool: Tool) -> Bool {
+  is_overloaded(sample, tool) and every ticks in 1..=100 {
+    not is_overloaded(Sample { ..sample, torque: history.torque_before(disk, ticks) }, tool)
+  }
+}
+
+// A tick's samples, as though each motor with a spike had repeated its last torque.
+pub spec fn with_repeats(samples: Samples, history: History, tool: Tool) -> Samples {
+  [
+    with_repeat(samples[0], 0, history, tool),
+    with_repeat(samples[1], 1, history, tool),
+    with_repeat(samples[2], 2, history, tool),
+    with_repeat(samples[3], 3, history, tool),
+  ]
+}
+
+spec fn with_repeat(sample: Sample, disk: DiskIndex, history: History, tool: Tool) -> Sample {
+  if not is_spike(sample, disk, history, tool) { return sample }
+  Sample { ..sample, torque: history.torque_before(disk, 1) }
 }

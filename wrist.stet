@@ -17,8 +17,9 @@ import ./ledger { Ledger }
 import ./motion
 import ./reader { Reader }
 import ./receipt
-import ./session { Session, are_within_limits, at_rest }
+import ./session { Samples, Session, are_within_limits, at_rest }
 import ./stay { Stay }
+import ./symptoms { is_spike, with_repeats }
 import ./tally
 import ./tension
 import ./tool { Memory, Tool, Uses, decode }
@@ -166,7 +167,10 @@ pub fn Driver.tick(edit self, sensors: Sensors, request: Pose) -> Output {
   }
 
   claim if (old self).report() is some(report) and result.is_powered {
-    every sample in sensors.disks { Int(sample.torque).abs() <= report.tool.torques.overload }
+    every disk, sample in sensors.disks {
+      Int(sample.torque).abs() <= report.tool.torques.overload
+        or is_spike(sample, disk, old @history, report.tool)
+    }
   }
 
   // The use count stays accounted for. laws/counting.stet says what follows from that.
@@ -284,6 +288,18 @@ internal spec fn Driver.session(self) -> Session? {
 }
 
 internal spec fn Driver.ledger(self) -> Ledger { @ledger }
+
+internal spec fn Driver.history(self) -> History { @history }
+
+// What the next tick's samples should count as. Spikes are passed over from the start of the
+// charge.
+internal spec fn Driver.counted(self, samples: Samples) -> Samples {
+  if @session() is some(session) and @status() is :charging | :ready {
+    with_repeats(samples, @history, session.tool)
+  } else {
+    samples
+  }
+}
 
 // Whether the memory and the ledger are as this driver believes, in the middle of a tool's stay.
 internal spec fn Driver.agrees_with(self, eeprom: Eeprom, stay: Stay, has_moved: Bool) -> Bool {

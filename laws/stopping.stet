@@ -1,12 +1,15 @@
 // An overload, a stalled motor or a cable at the wrong tension stops the tool, and is named truly.
+// From the start of the charge on, a spike counts as its motor's last torque.
 
 part of proved
 
 // No motor is powered in a tick in which any is overloaded, at whatever stage.
 pub fn overload_is_never_powered(edit driver: Driver, tick: Tick) -> Output {
+  spec samples = (old driver).counted(tick.sensors.disks)
+
   claim if result.is_powered {
     driver.session() is some(session)
-      and every sample in tick.sensors.disks { not is_overloaded(sample, session.tool) }
+      and every sample in samples { not is_overloaded(sample, session.tool) }
   }
 
   driver.tick(tick.sensors, tick.request)
@@ -21,9 +24,9 @@ pub fn motor_fault_is_named(edit driver: Driver, first: Tick, second: Tick, disk
   // This tick goes back to waiting instead, as free_wrist_waits says.
   if not second.sensors.is_wrist_held and driver.status() is :engaging | :tensioning { return }
   spec session = driver.session()
+  spec samples = driver.counted(second.sensors.disks)
   output = driver.tick(second.sensors, second.request)
 
-  spec samples = second.sensors.disks
   holds(
     proof_only(
       session is some(powered)
@@ -39,10 +42,12 @@ pub fn motor_fault_is_named(edit driver: Driver, first: Tick, second: Tick, disk
 
 // No write is started, and no session begins, unless every cable is near its pretension.
 pub fn slipped_cable_stops_the_charge(edit driver: Driver, tick: Tick) -> Output {
+  spec samples = (old driver).counted(tick.sensors.disks)
+
   claim if result.transfer is some(:write(_, _))
       or (result.motion is not :refused and (old driver).status() is not :ready) {
     driver.session() is some(session)
-      and every sample in tick.sensors.disks { is_near_pretension(sample, session.tool) }
+      and every sample in samples { is_near_pretension(sample, session.tool) }
   }
 
   driver.tick(tick.sensors, tick.request)
@@ -53,7 +58,7 @@ pub fn slipped_cable_stops_the_charge(edit driver: Driver, tick: Tick) -> Output
 pub fn wrong_tension_is_named(edit driver: Driver, tick: Tick) -> Output {
   require driver.status() is :charging and tick.sensors.is_tool_present
 
-  spec samples = tick.sensors.disks
+  spec samples = (old driver).counted(tick.sensors.disks)
 
   claim if (old driver).session() is some(session)
       and any sample in samples { not is_near_pretension(sample, session.tool) } {
@@ -78,7 +83,7 @@ pub fn session_lasts_until_a_fault(arm: Arm, ticks: [Tick], disk: DiskIndex) {
       session.targets == last and session.slack_ticks(disk) == slack_ticks
     }
 
-    samples = tick.sensors.disks
+    spec samples = driver.counted(tick.sensors.disks)
     report = driver.report()
     output = driver.tick(tick.sensors, tick.request)
     spec is_slack = report is some(ready) and is_under_a_quarter(samples[disk], ready.tool)
