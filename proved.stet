@@ -4,6 +4,7 @@ part laws/counting
 part laws/lifetime
 part laws/moving
 part laws/procedures
+part laws/spikes
 part laws/starting
 part laws/stopping
 part laws/waiting
@@ -18,13 +19,14 @@ import ./receipt { receipt_at, receipt_in, resumed_address, set }
 import ./session { Calibrations, Samples, Targets, are_within_limits }
 import ./stay { Stay, described }
 import ./symptoms {
-  is_near_pretension, is_overloaded, is_stalled, is_under_a_quarter, shows, shows_in_charge,
+  is_near_pretension, is_overloaded, is_spike, is_stalled, is_under_a_quarter, shows,
+  shows_in_charge,
 }
 import ./tally {
   Slot, arm_address, differ_only_in, is_unused, mark_address, one_slot_is_one_use, uses_left,
 }
 import ./tool { Cable, Memory, Tool, Uses }
-import ./units { Direction, DiskIndex, Pose, degree, disk_count }
+import ./units { Direction, DiskIndex, Pose, Sample, degree, disk_count }
 import ./wrist { Arm, Driver, Fraction, Output, Procedure, Sensors }
 
 pub data Tick { sensors: Sensors, request: Pose }
