@@ -43,6 +43,13 @@ On the bench, `attach` puts the wrist in its cannula, and it comes out as a sess
 
 On the bench, a tool is ready about 3 s after it's attached, or later if a peg is slow to catch. A tick then averages 25 to 40 ns on an x86-64 server. To time it on yours: `stet build timing/main.stet -o tmp/timing && tmp/timing`.
 
+## Spikes on a torque sensor
+A *spike* is a torque reading over the tool's overload, in either direction and of any size, when none of that motor's previous 100 readings was over it. Cautery causes them. Each motor is judged on its own, and each attachment starts afresh.
+
+**From the start of the charge on, a spike is passed over,** in a resumption too and throughout a session. The tick goes on as though that motor had repeated its last torque, so if its cable was slack, it's slack for one more tick. You set nothing for this, and a spike isn't reported.
+
+Any other reading over the overload stops the tool in that tick, so a true overload is stopped in its second. If it starts in the charge's last tick, the tool gets a session of one tick, and its use is spent. Before the charge, the disks are being driven into their stops, so the first reading over the overload stops the tool. A motor that's more than 10 degrees from its target stops it at once, spike or not.
+
 ## One use for a whole procedure
 Set `procedure` in `Sensors`, or on the bench, to a number from 0 to 4,294,967,295. A tool's first session under it costs one use. If the tool comes back under that number, it resumes the session for nothing, on any arm or driver, and even with no uses left:
 
@@ -73,6 +80,8 @@ fn main() {
 ```
 
 **Never reuse a number, since no driver can tell.** A tool whose last session had that number would get the new procedure for nothing, even if it's worn out. So keep numbers apart across restarts, and across all the hosts that share tools.
+
+**Never share tools with a driver from before procedures had numbers.** It leaves a tool's receipt alone, so the last numbered session could still be resumed for nothing after one of its own.
 
 The number that's given in the tick that a tool is attached holds until it's removed. If you leave it out, there's none, and each attachment costs a use. Only a tool's latest session can be resumed, and once a charge under another number, or none, has begun, the earlier number may cost a use again.
 
@@ -111,7 +120,15 @@ These hold of `Driver.tick`, for any sensor readings and any requests. They're a
 - A request goes through the tool's matrix, with the measured stretch allowed for. If it's too large, all four offsets are scaled by the largest fraction that fits, and the tick returns that fraction. Any other request isn't scaled.
 - The targets start from home, and go to that goal in a straight line. While the goal stays the same, none is ever more than 0.011 degrees off that line, however slow the tool. The disk with the furthest to go moves at the tool's top speed, and the others in proportion, so the targets do arrive.
 
+**Spikes** (laws/spikes.stet, symptoms.stet)
+- A spike is judged by that motor's previous 100 readings, and by none from before its tool was attached.
+- From the start of the charge on, a tick with spikes gives the same output, and leaves the session in the same state, as if those motors had repeated their last torques. So the targets move just as they do in any tick (see Moving).
+- A spike ends no session. The request is accepted unless a motor has another fault: it's stalled, it's overloaded with no spike, or its cable has been slack for the last ten ticks.
+- A motor that reads over the overload in two ticks in a row is never powered in the second. Before the charge, it's never powered in the first.
+
 **Stopping** (laws/stopping.stet, symptoms.stet)
+
+From the start of the charge on, these take a motor's last torque in place of a spike.
 - The motors go limp in the tick of a removal or a failure, and a failure lasts until the tool is removed.
 - Whenever the motors are powered, an overloaded or stalled one stops the tool in that tick, and the diagnosis names a motor that has the fault. If the wrist has left its cannula in start-up, the tool waits instead.
 - No write starts, and no session begins, unless every motor's torque is from half to one and a half times the pretension. Any other torque stops the charge in that tick, and a cable that's then said to have lost tension, or to be too tight, is under or over that range.
