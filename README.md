@@ -97,21 +97,23 @@ A returning tool gets the whole start-up, including the status `charging`. On th
 ## What's proved
 These hold of `Driver.tick`, for any sensor readings and any requests. They're about what the sensors say, and not about the tool behind them. The claims are on `tick` itself, in proved.stet and in laws/.
 
+The *charge* is the last stage of start-up, in which a use is spent or a session resumed. A motor is *stalled* if it's more than 10 degrees from its target, so a stuck one goes unnoticed until its target is that far away. A cable is *slack* if its motor's torque is under a quarter of the pretension, so friction can hide a peg that has come out (see Limits) or a cable that has snapped (see REVIEWS.md).
+
 **Every tick**
 - It never panics, allocates or loops forever.
 
 **Waiting** (laws/waiting.stet)
 - Before the charge, no motor is powered in a tick in which the wrist isn't held. At no stage is a wrist that isn't held sent past its cables' limits.
-- A tool that's waiting, engaging or tensioning waits in any such tick, whatever its motors read. Nothing is written, and the request is refused.
-- Once the wrist is held, a waiting tool starts engaging from where its motors are, unless one is called overloaded.
-- From the start of the charge, and after a failure, the signal changes nothing.
+- A tool that's waiting, engaging or tensioning waits in any tick in which the wrist isn't held, whatever its motors read. Nothing is written, and the request is refused.
+- Once the wrist is held, a waiting tool starts engaging from where its motors are, or else fails as overloaded.
+- From the start of the charge, and after a failure, it makes no difference whether the wrist is held.
 
 **Starting up** (laws/starting.stet, evidence.stet)
 - No request is accepted until each disk has held forward, back and forward again, in three sweeps in a row, with the tool's travel between each. To hold is to carry the tool's proof torque, and then a quarter of it at every tick of a half-degree retreat.
 - Friction can't hold, however large it is. That assumes that it changes sides as the simulator's does, building up within half a degree, and that the sensor's noise is under a quarter of the proof torque.
 - A bump on a disk's face can't stand in for the back stop or the cable. That assumes one bump, under 60 degrees wide, and a peg that stays in once it's caught.
 - No request is accepted until each cable has then been let down to half of its pretension, pulled up to the proof torque and released to the pretension. The stretch and the home that are reported come from those readings, and the stretch is in the tool's range.
-- Nothing that a disk showed before a tick of start-up in which the wrist wasn't held counts toward any of that.
+- If the wrist isn't held for a tick before the charge, nothing that the disks have shown so far counts.
 - All of that holds of a resumed session too.
 - A refused request changes nothing.
 
@@ -122,38 +124,40 @@ These hold of `Driver.tick`, for any sensor readings and any requests. They're a
 
 **Spikes** (laws/spikes.stet, symptoms.stet)
 - A spike is judged by that motor's previous 100 readings, and by none from before its tool was attached.
-- From the start of the charge on, a tick with spikes gives the same output, and leaves the session in the same state, as if those motors had repeated their last torques. So the targets move just as they do in any tick (see Moving).
-- A spike ends no session. The request is accepted unless a motor has another fault: it's stalled, it's overloaded with no spike, or its cable has been slack for the last ten ticks.
+- From the start of the charge on, a tick with spikes gives the same output, and leaves the session in the same state, as if those motors had repeated their last torques.
+- A session goes on through a spike, unless a motor is stalled, is overloaded with no spike, or has had a slack cable for the last ten ticks. A spike after ten slack ticks counts as the eleventh, and ends the session even if the cable has just recovered.
 - A motor that reads over the overload in two ticks in a row is never powered in the second. Before the charge, it's never powered in the first.
 
 **Stopping** (laws/stopping.stet, symptoms.stet)
 
 From the start of the charge on, these take a motor's last torque in place of a spike.
 - The motors go limp in the tick of a removal or a failure, and a failure lasts until the tool is removed.
-- Whenever the motors are powered, an overloaded or stalled one stops the tool in that tick, and the diagnosis names a motor that has the fault. If the wrist has left its cannula in start-up, the tool waits instead.
-- No write starts, and no session begins, unless every motor's torque is from half to one and a half times the pretension. Any other torque stops the charge in that tick, and a cable that's then said to have lost tension, or to be too tight, is under or over that range.
+- Whenever the motors are powered, an overloaded or stalled one stops the tool in that tick, and the diagnosis names a motor that has the fault. If the wrist has left its cannula before the charge, the tool waits instead.
+- No write starts, and no session begins, unless every motor's torque is from half to one and a half times the pretension. Any other torque stops the charge in that tick. A cable is then only said to have lost tension if it's under that range, or to be too tight if it's over.
 - A session ends once a cable has been slack for 11 ticks in a row, and no cable is blamed for ending one sooner.
 - Nothing ends a session but an overload, a stall, a slack cable or a removal.
 
-A cable is slack if its motor's torque is under a quarter of the pretension. Friction can hide a peg that has come out (see Limits).
-
 **Counting uses** (laws/counting.stet, laws/lifetime.stet, laws/procedures.stet)
-- Each time a tool is attached, its uses, counting one that the arm owes it, fall by exactly one if a request is accepted in a new session, and otherwise not at all. That holds however often it waits, and whenever it fails or is pulled out. After a new session the arm owes it nothing.
-- A session is resumed just when the tool was attached under its receipt's number, to an arm that doesn't owe it that use. `report()` says so, and gives that tick's number and the true count.
-- A new session leaves a receipt with its own number, or no receipt if it has none. A stay that ends before its charge changes nothing.
+
+A tool's *receipt* is the number of the procedure that it was last charged for. An arm *owes* a tool a use if it spent one in a charge that was cut short, and still remembers it (see Limits).
+- Each time a tool is attached, its uses fall by exactly one if a new session begins, and otherwise not at all. A use that this arm owes it counts as one of them. That holds however often it waits, and whenever it fails or is pulled out. After a new session the arm owes it nothing.
+- A session is resumed just when the tool was attached under its receipt's number, to an arm that doesn't owe it that use. `report()` says so, and gives the number that it was attached under and its true count.
+- A new session leaves a receipt with its own number, or no receipt if it has none. A tool that leaves before its charge is unchanged.
 - One use never pays for two procedures, or for a procedure and a session with no number. Over a tool's whole life, with any number of arms, other tools and restarts, it has spent a use for each session that had no number, or another than the session before.
 - Coming back under the number of its last session never costs a tool a use, however many resumptions were cut short, unless a charge under another number, or none, has begun since.
 - Every use that's gone was a session or is still owed, except that one can be lost each time a driver restarts, another tool comes to a driver that already remembers 16, or a resumption of a use that another arm owes is cut short.
-- The memory is written only while the status is `charging`. A charge changes only one slot of the tally, the receipt, and the arm's number in the slot of a session that was resumed. A resumption changes only one flag of the receipt. A tool that's used up with nothing to resume, or whose description is refused, is never powered.
+- A write starts only while the status is `charging`. A charge changes only the record of its own use, the receipt and, if the last session was resumed, the record of which arm charged that. A resumption changes only one flag of the receipt.
+- A tool is never powered if its description is refused, or if it has no use left, none owed by this arm and nothing to resume.
 
-The count's proofs assume that arms have different numbers and tools different serials, that only drivers change a tool's memory, and that a restart ends a tool's stay as a removal does. They allow a write to leave any byte at its own address, and a read to give any wrong byte, but not the same one twice running from one address (eeprom.stet).
+The count's proofs assume that arms have different numbers and tools different serials, and that no procedure's number is reused. They assume that a tool's memory is changed only by this package's drivers, and never by older ones, and that a restart acts as a removal. They allow a write to leave any byte at its own address, but to change no other, and a read to give any wrong byte, but not the same one twice running from one address (eeprom.stet).
 
 ## What's only tested
 - That sound tools do get to be ready, with proof torques of 100 to 6,000, and that start-up ends if the wrist stays held. A driver that never became ready would meet the claims.
-- That the other faults get the right diagnosis, that a cable that snaps isn't put down to friction unless its disk has just met some, that a cable with too much friction is refused, and that tension and stretch are measured well. These were tried on the simulated bench alone, and never on hardware.
+- That the other faults get the right diagnosis, that a cable that snaps isn't put down to friction unless its disk has just met some, that a cable with too much friction is refused, and that tension and stretch are measured well. These were tried on the simulated bench alone, and never on hardware. **They don't always hold** (see REVIEWS.md). A very stiff cable can pass with enough friction to hide a later snap, and a stuck motor or a late peg can get the wrong diagnosis.
+- That a run with spikes goes on having the same targets as one without. What's proved is about the spike's own tick.
 - That the fixed-point matrix and its allowance for stretch are accurate, against a plain version in floats and on the bench.
 - That a tool that's used up or unreadable is refused without waiting, and that a good one gets as far as waiting.
 - That a description is decoded as tool.stet lays it out, and refused if it's damaged, contradicts itself or allows a cable too stiff to test. The proofs take the decoder's answer as given.
-- That a tool with no uses left isn't refused when it can resume, and how many ticks a charge takes.
+- That a tool with no uses left isn't refused when it can resume or is owed a use, and how many ticks a charge takes.
 - That a tool from before there were receipts has nothing to resume, and that one that's never given a number has the same transfers as it had then.
 - That it's the oldest unconfirmed use which gives way to a seventeenth.
