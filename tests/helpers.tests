@@ -1,9 +1,23 @@
-import wrist { Driver, Procedure, Report }
-import ../bench { Bench, Specimen }
+import wrist { Driver, Procedure, Report, degree }
+import ../bench { Bench, Build, Specimen }
 import ../catalog { forceps }
+import ../tool { Tool, Torques }
 
-pub fn attached(specimen: Specimen = Specimen(forceps())) -> Bench {
-  var bench = Bench(Driver(1), specimen)
+// Its cables stretch one degree, where the forceps' stretch six.
+pub fn stiff_tool() -> Specimen {
+  tool = Tool {
+    ..forceps(),
+    torques: Torques { pretension: 100, proof: 400, overload: 800 },
+    min_stretch: 750,
+    max_stretch: 2 * degree,
+  }
+
+  Specimen(tool, [Build { cable_stiffness: 300 }; 4])
+}
+
+// A bench gives each of its four disks the next seed, so these are spaced to share none.
+pub fn attached(specimen: Specimen = Specimen(forceps()), seed: Int = 0) -> Bench {
+  var bench = Bench(Driver(1), specimen, 4 * seed)
   bench.attach()
   bench
 }

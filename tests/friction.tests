@@ -1,0 +1,43 @@
+// A tool is refused if it could go on following requests with a snapped cable.
+
+import wrist { Pose, degree }
+import ../bench { Bench, Specimen }
+import ../catalog { forceps }
+import ./helpers { attached, stiff_tool }
+
+const request = Pose { pitch: 30 * degree }
+
+fn with_friction(take specimen: Specimen, friction: Int) -> Specimen {
+  specimen.builds[0].friction = friction
+  specimen
+}
+
+fn expect_refused(take bench: Bench) {
+  expect bench.start_up() == :failed(:disk(0, :cable_drags))
+  expect bench.specimen.uses_left() == 10
+}
+
+// The disk has last turned forward, which is when its friction looks most like a cable's load.
+fn expect_ready_until_a_snap(take bench: Bench) {
+  expect bench.start_up() == :ready and bench.specimen.uses_left() == 9
+  for _ in 0..200 { expect bench.tick(request).motion == :followed }
+  bench.disks[0].build.cable_stiffness = 0
+  for _ in 0..10 { expect bench.tick(request).motion == :followed }
+  expect not bench.tick(request).is_powered
+  expect bench.driver.status() == :failed(:disk(0, :tension_lost))
+}
+
+test "a stiff cable with too much friction is refused" {
+  expect_refused(attached(with_friction(stiff_tool(), each(25, 30, 35, 40)), each(0..100)))
+}
+
+test "a cable with less friction is accepted, and its snap stops the tool" {
+  specimen = each(
+    with_friction(stiff_tool(), 0),
+    with_friction(stiff_tool(), 8),
+    with_friction(stiff_tool(), 15),
+    with_friction(Specimen(forceps()), 17),
+  )
+
+  expect_ready_until_a_snap(attached(specimen, each(0..100)))
+}
