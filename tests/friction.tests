@@ -3,7 +3,7 @@
 import wrist { Pose, degree }
 import ../bench { Bench, Specimen }
 import ../catalog { forceps }
-import ./helpers { attached, stiff_tool }
+import ./helpers { Design, attached, stiff_tool }
 
 const request = Pose { pitch: 30 * degree }
 
@@ -40,4 +40,24 @@ test "a cable with less friction is accepted, and its snap stops the tool" {
   )
 
   expect_ready_until_a_snap(attached(specimen, each(0..100)))
+}
+
+type Percent = Int where 0 <= it <= 35
+
+test "at any strength and stiffness, a quarter's friction is refused, and a snap is never hidden" (
+  design: Design,
+  percent: Percent,
+  seed: u8,
+) {
+  specimen = design.specimen()
+  pretension = specimen.tool.torques.pretension
+  for friction in [pretension * percent / 100, pretension.ceil_div(4)] {
+    bench = attached(with_friction(specimen, friction), seed)
+    var trial = copy bench
+    if 4 * friction >= pretension or (6 * friction > pretension and trial.start_up() != :ready) {
+      expect_refused(bench)
+    } else {
+      expect_ready_until_a_snap(bench)
+    }
+  }
 }

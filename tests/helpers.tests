@@ -15,6 +15,34 @@ pub fn stiff_tool() -> Specimen {
   Specimen(tool, [Build { cable_stiffness: 300 }; 4])
 }
 
+// The bench's back stop is too stiff for a weaker tool, and gives too far for a stronger one.
+type Proof = Int where 100 <= it <= 6000
+type Ratio = Int where 2 <= it <= 40
+type Halvings = Int where 0 <= it <= 5
+type Stretch = Int where degree <= it <= 27 * degree
+type Leeway = Int where 10 <= it <= 300
+
+// What's drawn for a tool of any strength and stiffness. Halving the stretch favors stiff cables.
+pub data Design { proof: Proof, ratio: Ratio, stretch: Stretch, halvings: Halvings, leeway: Leeway }
+
+// Returns a sound tool, whose description allows `leeway` percent more stretch than it has.
+pub fn Design.specimen(self) -> Specimen {
+  pretension = max(@proof / @ratio, 20)
+  rise = @proof - pretension
+  min_stretch = max(750, (200 * rise).ceil_div(pretension))
+  cable_stiffness = (rise * degree).ceil_div(max(@stretch >> @halvings, min_stretch * 9 / 8))
+  tool = Tool {
+    ..forceps(),
+    torques: Torques { pretension, proof: @proof, overload: (3 * @proof).ceil_div(2) },
+    flex: 0,
+    max_travel: 300 * degree,
+    min_stretch,
+    max_stretch: min(rise * degree / cable_stiffness * (100 + @leeway) / 100, 30 * degree),
+  }
+
+  Specimen(tool, [Build { cable_stiffness, friction: pretension / 12, noise: pretension / 50 }; 4])
+}
+
 // A bench gives each of its four disks the next seed, so these are spaced to share none.
 pub fn attached(specimen: Specimen = Specimen(forceps()), seed: Int = 0) -> Bench {
   var bench = Bench(Driver(1), specimen, 4 * seed)
