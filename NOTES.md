@@ -35,7 +35,7 @@
 - One tick without `is_tool_present` is a removal. It ends a session, and clears a failure.
 - A disk gets a sweep forward, and then three rounds of a sweep back and a sweep forward. Three sweeps in a row have to hold (forward, back and forward), and the travel between each has to be in the tool's range. The diagnosis is that of the last round.
 - A cable that snaps in that round's last retreat has lost tension. It's told from friction by a load that falls in one tick, by a quarter of the proof torque or more, and then stays under a quarter of it either way. If the sweep forward before that one met friction, it's still called friction.
-- A cable is refused if its stretch is outside the tool's range, or its friction is over a fifth of its pretension.
+- A cable is refused if its stretch is outside the tool's range, or its friction is over a fifth of its pretension. Friction is measured with the cable slack, and again under load. That may blur the limit, but a quarter never passes, at any stiffness.
 - If several disks are bad, only the first to fail is named.
 - Whenever the motors are powered, one that's more than 10 degrees from its target stops the tool, spike or not. So does one that's over the tool's overload torque, unless that's a spike from the start of the charge on.
 - A spike is a torque reading over the overload, in either direction and of any size, when none of that motor's previous 100 readings was over it. Those go back no further than the tool's attachment, and include any that were taken while the motors were limp.

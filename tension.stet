@@ -1,12 +1,14 @@
 // Takes up one engaged cable's slack, and measures its stretch.
 //
-// The disk slackens the cable, pulls it past the pretension up to the proof torque, and releases it
-// to the pretension again. Friction adds to the torque on the way up and takes from it on the way
-// down. So it cancels out of the stretch, whose two ends are both met on the way up, and out of the
-// home position, which is midway between the two meetings with the pretension.
+// The disk slackens the cable and gauges its friction. It then pulls it past the pretension up to
+// the proof torque, and releases it to the pretension again. Friction adds to the torque on the way
+// up and takes from it on the way down. So it cancels out of the stretch, whose two ends are both
+// met on the way up, and out of the home position, which is midway between the two meetings with
+// the pretension.
 
 import ./diagnosis { DiskFault }
 import ./evidence { Frame, Pull, Round, frame_of, rises_to, stays_over, stays_under }
+import ./gauge { Gauge, top_speed }
 import ./symptoms { is_under_a_quarter }
 import ./tool { Stretch, Tool, Torques }
 import ./units { Nudge, Position, Sample, Target, degree }
@@ -23,6 +25,7 @@ pub data Calibration { home: Position, stretch: Stretch }
 data Rise { taut: Position, peak: Position }
 
 type Stage =
+  | gauging
   | slackening
   | taking_up
   | stretching(Position)
@@ -30,10 +33,10 @@ type Stage =
   | homing(Calibration)
   | tensioned(Calibration)
 
-pub type Tensioner { start: Target, stage: Stage = :slackening }
+pub type Tensioner { start: Target, gauge: Gauge, stage: Stage = :gauging }
 
 // The disk has to start with its cable at about the proof torque, as a probe leaves it.
-pub fn Tensioner.new(start: Target) -> Tensioner { Tensioner { start } }
+pub fn Tensioner.new(start: Target) -> Tensioner { Tensioner { start, gauge: Gauge(start) } }
 
 pub fn Tensioner.calibration(self) -> Calibration? {
   if @stage is :tensioned(calibration) { calibration } else { none }
@@ -53,7 +56,7 @@ pub spec fn Tensioner.is_backed_by(
   was_slack = pull.starts_slack(trace, round, tool)
   was_taut = was_slack and rises_to(trace, pull.slack, pull.taut, pretension)
   match @stage {
-    :slackening => 0 <= round.off_taut < trace.size
+    :gauging | :slackening => 0 <= round.off_taut < trace.size
     :taking_up => was_slack and stays_under(trace, pull.slack, trace.size, pretension)
     :stretching(taut) => was_taut
       and trace[pull.taut].position == taut
@@ -74,7 +77,7 @@ pub spec fn Tensioner.note(self, pull: Pull, now: Int) -> Pull {
     :taking_up => Pull { ..pull, taut: now }
     :stretching(_) => Pull { ..pull, peak: now }
     :releasing(_) => Pull { ..pull, released: now }
-    :homing(_) | :tensioned(_) => pull
+    :gauging | :homing(_) | :tensioned(_) => pull
   }
 }
 
@@ -98,13 +101,20 @@ pub fn Tensioner.step(edit self, sample: Sample, target: Target, tool: Tool) -> 
 
   torques = tool.torques
   match @stage {
+    :gauging => {
+      nudge = @gauge.step(sample, target, tool)
+      if @gauge.is_done() { @stage = :slackening }
+      nudge
+    }
     :slackening => {
       if sample.torque <= torques.pretension / 2 { @stage = :taking_up }
       -speed
     }
     :taking_up => {
       if sample.torque >= torques.pretension { @stage = :stretching(sample.position) }
-      speed
+
+      // The disk hurries through the slack, and has slowed down before the cable is half loaded.
+      ((@gauge.half_loaded - target) / 8).clamp(speed, top_speed)
     }
     :stretching(taut) => {
       if sample.torque >= torques.proof {
@@ -117,6 +127,8 @@ pub fn Tensioner.step(edit self, sample: Sample, target: Target, tool: Tool) -> 
       // A sound cable is released a little at a time, so it never falls this far.
       if is_slack(sample, torques) { fail :tension_lost }
       if sample.torque <= torques.pretension {
+        // The gauge is only believed now that the peg is known to have stayed in.
+        if @gauge.drags(torques) { fail :cable_drags }
         @stage = :homing(calibrate(rise, sample.position, tool))
       }
 
@@ -141,8 +153,9 @@ fn calibrate(rise: Rise, released: Position, tool: Tool) -> Calibration fails Di
   Calibration { home: (rise.taut + released) / 2, stretch }
 }
 
-// Whether friction is over a fifth of the pretension. The gap between the two meetings with the
-// pretension is what the cable stretches under twice the friction.
+// Whether friction under load is over a fifth of the pretension. The gap between the two meetings
+// with the pretension is what the cable stretches under twice the friction. On a stiff cable that's
+// only a few steps, and comes out too small.
 fn drags(gap: Target, stretch: Target, torques: Torques) -> Bool {
   5 * gap * (torques.proof - torques.pretension) > 2 * torques.pretension * stretch
 }

@@ -50,3 +50,25 @@ test "a ready driver reports the tool, its uses and each cable's stretch" {
     expect (report.cables[i].stretch - expected).abs() <= 200
   }
 }
+
+// No start-up is quick enough to show this in a charge, so it asks the driver's history.
+test "a limp motor's readings count, even from before its tool's overload was known" {
+  var bench = attached()
+  bench.free_wrist()
+  var waiting = copy bench, ticks_to_read = 0
+  while waiting.driver.status() != :waiting {
+    _ = waiting.tick()
+    ticks_to_read += 1
+  }
+
+  for _ in 1..ticks_to_read + each(-10, 0, 10) { _ = bench.tick() }
+  var sensors = bench.sense()
+  sensors.disks[2].torque = 401
+  bench.apply(bench.driver.tick(sensors, Pose {}))
+
+  // The same reading comes again `gap` ticks later.
+  gap = each(100, 101)
+  for _ in 1..gap { _ = bench.tick() }
+  counted = bench.driver.history.without_spikes(sensors.disks, forceps())
+  expect (counted[2].torque == 401) == (gap == 100)
+}

@@ -1,8 +1,9 @@
 // A tool is refused if it could go on following requests with a snapped cable.
 
 import wrist { Pose, degree }
-import ../bench { Bench, Specimen }
+import ../bench { Bench, Build, Specimen }
 import ../catalog { forceps }
+import ../tool { Tool, Torques }
 import ./helpers { Design, attached, stiff_tool }
 
 const request = Pose { pitch: 30 * degree }
@@ -60,4 +61,24 @@ test "at any strength and stiffness, a quarter's friction is refused, and a snap
       expect_ready_until_a_snap(bench)
     }
   }
+}
+
+// The softest cable that a description allows has the furthest to go before it's slack.
+test "gauging a cable's friction adds under half a second to start-up" {
+  soft = Tool {
+    ..forceps(),
+    torques: Torques { pretension: 148, proof: 296, overload: 450 },
+    max_travel: 300 * degree,
+    max_stretch: 30 * degree,
+  }
+
+  (specimen, ticks_without) = each(
+    (Specimen(forceps()), 2859),
+    (stiff_tool(), 2967),
+    (Specimen(soft, [Build { cable_stiffness: 5, friction: 0, noise: 0 }; 4]), 8544),
+  )
+
+  var bench = attached(specimen)
+  for _ in 0..ticks_without + 500 { _ = bench.tick() }
+  expect bench.driver.status() == :ready
 }

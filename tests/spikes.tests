@@ -1,9 +1,7 @@
 // From the start of the charge on, a spike on a torque sensor is passed over.
 
-import wrist { Diagnosis, Output, Pose, Sample, Sensors, Status, degree }
-import ../bench { Bench, Specimen }
-import ../catalog { forceps }
-import ../tool { Cable, Tool }
+import wrist { Diagnosis, Output, Pose, Sensors, Status, degree }
+import ../bench { Bench }
 import ../units { DiskIndex }
 import ./helpers { attach_under, attached, charging_bench, ready, session }
 
@@ -157,54 +155,6 @@ test "an overload in one attachment doesn't count against the next" {
   bench.attach()
   while bench.driver.status() is not (:charging | :failed(_)) { _ = bench.tick() }
   expect_unaffected(edit bench, readings(0, 401, [1]), 200)
-}
-
-// No real motor moves like this. They're the fewest readings that take a short tool to its charge.
-fn rush_start_up(edit bench: Bench) {
-  engaging: List<(Int, Int)> = [
-    (3000, 220),
-    (2500, 100),
-    (-3000, -220),
-    (-2500, -100),
-    (3000, 220),
-    (2500, 100),
-  ]
-  tensioning: List<(Int, Int)> = [(0, 0), (0, 100), (3000, 220), (0, 100), (0, 100)]
-  for (position, torque) in [(0, 0)] + engaging + tensioning {
-    disks = [Sample { position, torque: i16(torque) }; 4]
-    _ = bench.driver.tick(Sensors { ..bench.sense(), is_wrist_held: true, disks }, request)
-  }
-
-  expect bench.driver.status() == :charging
-}
-
-test "a limp motor's readings count, even from before its tool's overload was known" {
-  cables = [Cable { ..forceps().cables[0], max_pay_out: degree }; 4]
-  var bench = attached(Specimen(Tool {
-    ..forceps(),
-    min_travel: 5 * degree,
-    max_stretch: 4 * degree,
-    cables,
-  }))
-
-  bench.free_wrist()
-  var waiting = copy bench, ticks_to_read = 0
-  while waiting.driver.status() != :waiting {
-    _ = waiting.tick()
-    ticks_to_read += 1
-  }
-
-  // The reading comes `gap` ticks before the charge's first, and start-up takes 12 of those.
-  gap = each(100, 101)
-  given = readings(2, 401, [ticks_to_read + each(-10, 0, 10)])
-  for tick in 1..given[0].tick + gap - 12 { _ = tick_with(edit bench, tick, given) }
-  rush_start_up(edit bench)
-
-  var disks = [Sample { position: 0, torque: 100 }; 4]
-  disks[2].torque = 401
-  _ = bench.driver.tick(Sensors { ..bench.sense(), disks }, request)
-  expect bench.driver.status()
-    == if gap == 100 { :failed(:disk(2, :overloaded)) } else { :charging }
 }
 
 type Pause = Int where 0 <= it <= 120

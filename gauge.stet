@@ -1,0 +1,83 @@
+// Measures what a motor reads while its cable is slack, which is what it would read after a snap.
+//
+// The disk lets its cable down to half of the pretension, and then quickly on until it's slack.
+// There it makes one slow pass back and one forward. The readings are averaged over the middle of
+// each pass, so neither the cable's stiffness nor the sensor's noise blurs them much.
+
+import ./tool { Tool, Torques }
+import ./units { Extrapolated, Nudge, Sample, Target, degree }
+
+const speed = 20
+pub const top_speed = 400
+
+// Each pass leaves out half a degree at either end, where friction may still be changing sides.
+const margin_ticks = degree / 2 / speed
+const counted_ticks = 50
+const pass_ticks = counted_ticks + 2 * margin_ticks
+
+// How far a probe has retreated from the proof torque.
+const retreat = degree / 2
+
+type Distance = Int where -(1 << 43) <= it <= 1 << 43
+
+type Stage =
+  | unloading
+  | dropping(Extrapolated)  // To where the passes start.
+  | passing
+
+pub type Gauge {
+  start: Target,
+  stage: Stage = :unloading,
+  pub readonly half_loaded: Target,  // Where the torque fell to half of the pretension.
+  ticks: Int = 0,
+  back_total: Int = 0,
+  forward_total: Int = 0,
+}
+  where 0 <= ticks <= 2 * pass_ticks
+    and -32_768 * ticks <= back_total <= 32_768 * ticks
+    and -32_768 * ticks <= forward_total <= 32_768 * ticks
+
+// The disk has to start as a probe leaves it.
+pub fn Gauge.new(start: Target) -> Gauge { Gauge { start, half_loaded: start } }
+
+pub fn Gauge.is_done(self) -> Bool { @ticks == 2 * pass_ticks }
+
+// Takes one tick's sample and the motor's present target, and returns how far to move that.
+pub fn Gauge.step(edit self, sample: Sample, target: Target, tool: Tool) -> Nudge {
+  match @stage {
+    :unloading => {
+      if sample.torque <= tool.torques.pretension / 2 {
+        @half_loaded = target
+        @stage = :dropping(target - to_slack(@start + retreat - target, tool.torques))
+      }
+
+      -speed
+    }
+    :dropping(goal) => {
+      if target == goal { @stage = :passing }
+      (goal - target).clamp(-top_speed, top_speed)
+    }
+    :passing => @pass(sample)
+  }
+}
+
+// Takes how far the cable was let down from the proof torque, and returns how much further takes a
+// whole pretension off it. That's twice what it seems to carry, since friction hides some.
+fn to_slack(let_down: Distance, torques: Torques) -> Int {
+  let_down * torques.pretension / (torques.proof - torques.pretension)
+}
+
+fn Gauge.pass(edit self, sample: Sample) -> Nudge {
+  if @is_done() { return 0 }
+  is_back = @ticks < pass_ticks
+  is_counted = margin_ticks <= @ticks % pass_ticks < margin_ticks + counted_ticks
+  @ticks += 1
+  if is_counted and is_back { @back_total += sample.torque }
+  if is_counted and not is_back { @forward_total += sample.torque }
+  if is_back { -speed } else { speed }
+}
+
+// Whether friction is over a fifth of the pretension. It adds to one pass and takes from the other.
+pub fn Gauge.drags(self, torques: Torques) -> Bool {
+  5 * (@forward_total - @back_total) > 2 * torques.pretension * counted_ticks
+}
