@@ -1,0 +1,57 @@
+// A tool is refused unless each disk can pay its cable out to the limit, short of its back stop.
+
+import wrist { Pose, degree }
+import ../bench { Bench, Build, Specimen }
+import ../catalog { forceps }
+import ../tool { Tool, Torques }
+import ./helpers { attached }
+
+// A default disk is caught at 90 degrees, when it's 60 from its back stop.
+const back_stop = 30 * degree
+
+fn specimen_of(tool: Tool, cable_stiffness: Int, slack: Int) -> Specimen {
+  Specimen(tool, [Build { cable_stiffness, slack: slack * degree }; 4])
+}
+
+// The bench's stop gives 50 degrees under this proof torque, and all of that counts as travel.
+fn strong() -> Tool {
+  Tool { ..forceps(), torques: Torques { pretension: 600, proof: 3000, overload: 4500 } }
+}
+
+fn short() -> Tool { Tool { ..forceps(), min_travel: 90 * degree } }
+
+fn expect_refused(take bench: Bench) {
+  expect bench.start_up() is :failed(:disk(_, :jammed))
+  expect bench.specimen.uses_left() == 10
+}
+
+// Each of these poses is scaled back, until one of the disks has paid out all that it may.
+fn expect_reaches_its_limits(take bench: Bench, size: i32, ticks: Int) {
+  expect bench.start_up() == :ready and bench.specimen.uses_left() == 9
+  for (pitch, yaw) in [(size, size), (size, -size), (-size, size), (-size, -size)] {
+    for _ in 0..ticks {
+      expect bench.tick(Pose { pitch, yaw }).motion is :scaled_back(_)
+      expect bench.disks.all(disk => disk.position >= back_stop)
+    }
+  }
+}
+
+test "a tool with no room to pay a cable out is refused" {
+  specimen = each(
+    specimen_of(strong(), 400, 60),
+    specimen_of(strong(), 400, 70),
+    specimen_of(short(), 13, 71),
+  )
+
+  expect_refused(attached(specimen, each(0..100)))
+}
+
+test "a tool with room to spare reaches its limits" {
+  specimen = each(
+    specimen_of(strong(), 400, 90),
+    specimen_of(short(), 13, 85),
+    specimen_of(forceps(), 13, 95),
+  )
+
+  expect_reaches_its_limits(attached(specimen, each(0..100)), 60 * degree, 1000)
+}
