@@ -4,7 +4,8 @@ import wrist { Pose, degree }
 import ../bench { Bench, Build, Specimen }
 import ../catalog { forceps }
 import ../tool { Tool, Torques }
-import ./helpers { attached }
+import ../units { DiskIndex }
+import ./helpers { Design, attached }
 
 // A default disk is caught at 90 degrees, when it's 60 from its back stop.
 const back_stop = 30 * degree
@@ -54,4 +55,41 @@ test "a tool with room to spare reaches its limits" {
   )
 
   expect_reaches_its_limits(attached(specimen, each(0..100)), 60 * degree, 1000)
+}
+
+type PayOut = Int where 50 * degree <= it <= 80 * degree
+type Room = Int where -20 * degree <= it <= 20 * degree
+type Percent = Int where 0 <= it <= 10
+
+// One disk has `room` between its back stop and its cable's limit, and the others have plenty.
+test "whatever the tool, no accepted request drives a disk into its back stop" (
+  design: Design,
+  index: DiskIndex,
+  max_pay_out: PayOut,
+  room: Room,
+  noise: Percent,
+  seed: u8,
+) {
+  drawn = design.specimen()
+  var tool = Tool { ..drawn.tool, min_travel: max_pay_out + drawn.tool.max_stretch }
+  for edit cable in tool.cables { cable.max_pay_out = max_pay_out }
+
+  pretension = tool.torques.pretension
+  build = Build { ..drawn.builds[0], hole: back_stop, start: 0, noise: pretension * noise / 100 }
+  var specimen = Specimen(tool, [build; 4])
+  specimen.builds[index].slack = max_pay_out + room - pretension * degree / build.cable_stiffness
+
+  // This is the room that README.md asks for, from a home that the noise has moved. The travel has
+  // to be in range too, and the stop's give and the cable's stretch are part of that.
+  (proof, noise_load) = (tool.torques.proof, build.noise * degree)
+  give = proof * degree / 60 + (proof - pretension) * degree / build.cable_stiffness
+  is_roomy = room >= 2 * degree + 8 * noise_load / 60 + noise_load / build.cable_stiffness
+    and room + give / 2 >= tool.max_stretch
+  bench = attached(specimen, seed)
+  var trial = copy bench
+  if trial.start_up() == :ready or is_roomy {
+    expect_reaches_its_limits(bench, 300 * degree, 400)
+  } else {
+    expect_refused(bench)
+  }
 }
