@@ -43,6 +43,11 @@ On the bench, `attach` puts the wrist in its cannula, and it comes out as a sess
 
 On the bench, a tool is ready about 3 s after it's attached, or later if a peg is slow to catch. A tick then averages 25 to 40 ns on an x86-64 server. To time it on yours: `stet build timing/main.stet -o tmp/timing && tmp/timing`.
 
+## Room to pay a cable out
+**Leave 2 degrees between a disk's back stop and its cable's limit,** which is `max_pay_out` from home. Add what the stop gives under ten times the sensor's noise: a third of a degree on the bench, whose stops take 60 mN·m for each degree and whose noise is 2. Measure to where the disk first touches the stop. The description's travel is no guide, since it includes all that the stop gives under the proof torque.
+
+A tool with no room is refused before the charge, because that disk "stops short of its travel", and one with less than the above may be. The driver takes a stop for a spring, and traces it back from half of the proof torque, so leave more for one that's softer at first. Start-up also needs the cable to be slack for 3 degrees before the stop, and for what the stop gives under a third of the pretension besides.
+
 ## Spikes on a torque sensor
 A *spike* is a torque reading over the tool's overload, in either direction and of any size, when none of that motor's previous 100 readings was over it. Cautery causes them. Each motor is judged on its own, and each attachment starts afresh.
 

@@ -12,6 +12,7 @@
 // A cable that snaps in a retreat doesn't hold either. The next round finds that its disk turns too
 // far, but after the last one it has to be told from friction by how its load fell.
 
+import ./back_stop { BackStop }
 import ./diagnosis { DiskFault }
 import ./evidence { Frame, Round, frame_of, has_left, is_pushed }
 import ./tool { Tool }
@@ -51,6 +52,7 @@ pub type Probe {
   back_finding: Finding = :nothing,
   round: Int = 0,
   last_load: Load = 0,  // This skips a peak, so that the end of a one-tick spike isn't a fall.
+  pub readonly back_stop: BackStop = BackStop(),  // As this round's sweep back met it.
 } where 0 <= round <= max_rounds
 
 pub fn Probe.new() -> Probe { Probe {} }
@@ -115,6 +117,7 @@ pub fn Probe.step(edit self, sample: Sample, tool: Tool) -> Nudge fails DiskFaul
   proof = tool.torques.proof
   match @stage {
     :sweeping(swept) => {
+      if @direction is :back { @back_stop.record(sample, tool.torques) }
       if load >= proof {
         @stage = :easing(Retreat { peak: sample.position })
       } else if swept >= full_turn + tool.max_travel + sweep_margin {
@@ -165,7 +168,12 @@ fn sweep_speed(load: Load, tool: Tool) -> Nudge {
 
 fn Probe.end_sweep(edit self, finding: Finding, tool: Tool) fails DiskFault {
   if @direction is :back {
-    self = Probe { lead_finding: @lead_finding, back_finding: finding, round: @round }
+    self = Probe {
+      lead_finding: @lead_finding,
+      back_finding: finding,
+      round: @round,
+      back_stop: @back_stop,
+    }
   } else if round_fault(@lead_finding, @back_finding, finding, tool) is some(fault) {
     // The holds have to be in a row, since a peg that held earlier may have come out.
     if @round == max_rounds { fail fault }

@@ -4,6 +4,7 @@
 // There it makes one slow pass back and one forward. The readings are averaged over the middle of
 // each pass, so neither the cable's stiffness nor the sensor's noise blurs them much.
 
+import ./back_stop { BackStop }
 import ./tool { Tool, Torques }
 import ./units { Extrapolated, Nudge, Sample, Target, degree }
 
@@ -14,11 +15,10 @@ pub const top_speed = 400
 const margin_ticks = degree / 2 / speed
 const counted_ticks = 50
 const pass_ticks = counted_ticks + 2 * margin_ticks
+pub const pass_length = pass_ticks * speed
 
 // How far a probe has retreated from the proof torque.
 const retreat = degree / 2
-
-type Distance = Int where -(1 << 43) <= it <= 1 << 43
 
 type Stage =
   | unloading
@@ -27,18 +27,22 @@ type Stage =
 
 pub type Gauge {
   start: Target,
+  back_stop: BackStop,
   stage: Stage = :unloading,
   pub readonly half_loaded: Target,  // Where the torque fell to half of the pretension.
   ticks: Int = 0,
   back_total: Int = 0,
   forward_total: Int = 0,
+  back_highest: i16 = -32_768,
 }
   where 0 <= ticks <= 2 * pass_ticks
     and -32_768 * ticks <= back_total <= 32_768 * ticks
     and -32_768 * ticks <= forward_total <= 32_768 * ticks
 
 // The disk has to start as a probe leaves it.
-pub fn Gauge.new(start: Target) -> Gauge { Gauge { start, half_loaded: start } }
+pub fn Gauge.new(start: Target, back_stop: BackStop) -> Gauge {
+  Gauge { start, back_stop, half_loaded: start }
+}
 
 pub fn Gauge.is_done(self) -> Bool { @ticks == 2 * pass_ticks }
 
@@ -48,7 +52,7 @@ pub fn Gauge.step(edit self, sample: Sample, target: Target, tool: Tool) -> Nudg
     :unloading => {
       if sample.torque <= tool.torques.pretension / 2 {
         @half_loaded = target
-        @stage = :dropping(target - to_slack(@start + retreat - target, tool.torques))
+        @stage = :dropping(@passes_start(target, tool.torques))
       }
 
       -speed
@@ -61,10 +65,14 @@ pub fn Gauge.step(edit self, sample: Sample, target: Target, tool: Tool) -> Nudg
   }
 }
 
-// Takes how far the cable was let down from the proof torque, and returns how much further takes a
-// whole pretension off it. That's twice what it seems to carry, since friction hides some.
-fn to_slack(let_down: Distance, torques: Torques) -> Int {
-  let_down * torques.pretension / (torques.proof - torques.pretension)
+// Going by how far the cable has been let down, the passes start where it has lost another whole
+// pretension. That's twice what it seems to carry, since friction hides some. But they keep clear
+// of the back stop, which would lower the readings, and never pull harder than the probe did.
+fn Gauge.passes_start(self, half_loaded: Target, torques: Torques) -> Extrapolated {
+  let_down = @start + retreat - half_loaded
+  slack = half_loaded - let_down * torques.pretension / (torques.proof - torques.pretension)
+  clear = @back_stop.position_at(torques.pretension / 4, torques) + pass_length
+  min(max(slack, clear), @start)
 }
 
 fn Gauge.pass(edit self, sample: Sample) -> Nudge {
@@ -72,12 +80,25 @@ fn Gauge.pass(edit self, sample: Sample) -> Nudge {
   is_back = @ticks < pass_ticks
   is_counted = margin_ticks <= @ticks % pass_ticks < margin_ticks + counted_ticks
   @ticks += 1
-  if is_counted and is_back { @back_total += sample.torque }
-  if is_counted and not is_back { @forward_total += sample.torque }
+  if is_counted and is_back {
+    @back_total += sample.torque
+    @back_highest = max(@back_highest, sample.torque)
+  } else if is_counted {
+    @forward_total += sample.torque
+  }
+
   if is_back { -speed } else { speed }
 }
 
 // Whether friction is over a fifth of the pretension. It adds to one pass and takes from the other.
 pub fn Gauge.drags(self, torques: Torques) -> Bool {
   5 * (@forward_total - @back_total) > 2 * torques.pretension * counted_ticks
+}
+
+// Returns a position that's clear of the back stop. Tracing the stop back from its two points can
+// triple the sensor's noise, and one pass may not have shown all of that.
+pub fn Gauge.clear_of_stop(self, torques: Torques) -> Extrapolated {
+  unloaded = @back_total / counted_ticks
+  noise = @back_highest - unloaded
+  @back_stop.position_at(unloaded + 5 * noise, torques)
 }

@@ -206,7 +206,9 @@ pub fn Session.advance(edit self, samples: Samples, reply: Reply, edit ledger: L
   match edit @stage {
     :engaging(probes) => {
       engage(edit probes, edit @targets, samples, @tool)
-      if probes.all(probe => probe.is_engaged()) { @stage = :tensioning(tensioners_at(@targets)) }
+      if probes.all(probe => probe.is_engaged()) {
+        @stage = :tensioning(tensioners_after(probes, @targets, @tool))
+      }
     }
     :tensioning(tensioners) => {
       calibrations = tension(edit tensioners, edit @targets, samples, @tool) else return none
@@ -303,8 +305,17 @@ fn engage(edit probes: [Probe; disk_count], edit targets: Targets, samples: Samp
   }
 }
 
-fn tensioners_at(targets: Targets) -> [Tensioner; disk_count] {
-  [Tensioner(targets[0]), Tensioner(targets[1]), Tensioner(targets[2]), Tensioner(targets[3])]
+fn tensioners_after(
+  probes: [Probe; disk_count],
+  targets: Targets,
+  tool: Tool,
+) -> [Tensioner; disk_count] {
+  [
+    Tensioner(targets[0], probes[0].back_stop, tool.cables[0].max_pay_out),
+    Tensioner(targets[1], probes[1].back_stop, tool.cables[1].max_pay_out),
+    Tensioner(targets[2], probes[2].back_stop, tool.cables[2].max_pay_out),
+    Tensioner(targets[3], probes[3].back_stop, tool.cables[3].max_pay_out),
+  ]
 }
 
 // Returns the calibrations once all four cables are tensioned.

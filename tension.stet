@@ -6,17 +6,21 @@
 // met on the way up, and out of the home position, which is midway between the two meetings with
 // the pretension.
 
+import ./back_stop { BackStop }
 import ./diagnosis { DiskFault }
 import ./evidence { Frame, Pull, Round, frame_of, rises_to, stays_over, stays_under }
-import ./gauge { Gauge, top_speed }
+import ./gauge { Gauge, pass_length, top_speed }
 import ./symptoms { is_under_a_quarter }
-import ./tool { Stretch, Tool, Torques }
+import ./tool { Span, Stretch, Tool, Torques }
 import ./units { Nudge, Position, Sample, Target, degree }
 
 const speed = 20
 
 // A probe leaves the disk a little short of the proof torque.
 const overrun = degree
+
+// A disk that has paid its cable out to the limit is at least this far from its back stop.
+const clearance = degree / 2
 
 // Home is where the disk holds its cable at the pretension.
 pub data Calibration { home: Position, stretch: Stretch }
@@ -33,10 +37,12 @@ type Stage =
   | homing(Calibration)
   | tensioned(Calibration)
 
-pub type Tensioner { start: Target, gauge: Gauge, stage: Stage = :gauging }
+pub type Tensioner { start: Target, max_pay_out: Span, gauge: Gauge, stage: Stage = :gauging }
 
 // The disk has to start with its cable at about the proof torque, as a probe leaves it.
-pub fn Tensioner.new(start: Target) -> Tensioner { Tensioner { start, gauge: Gauge(start) } }
+pub fn Tensioner.new(start: Target, back_stop: BackStop, max_pay_out: Span) -> Tensioner {
+  Tensioner { start, max_pay_out, gauge: Gauge(start, back_stop) }
+}
 
 pub fn Tensioner.calibration(self) -> Calibration? {
   if @stage is :tensioned(calibration) { calibration } else { none }
@@ -127,9 +133,7 @@ pub fn Tensioner.step(edit self, sample: Sample, target: Target, tool: Tool) -> 
       // A sound cable is released a little at a time, so it never falls this far.
       if is_slack(sample, torques) { fail :tension_lost }
       if sample.torque <= torques.pretension {
-        // The gauge is only believed now that the peg is known to have stayed in.
-        if @gauge.drags(torques) { fail :cable_drags }
-        @stage = :homing(calibrate(rise, sample.position, tool))
+        @stage = :homing(@judge(rise, sample.position, tool))
       }
 
       -speed
@@ -140,6 +144,23 @@ pub fn Tensioner.step(edit self, sample: Sample, target: Target, tool: Tool) -> 
     }
     :tensioned(_) => 0
   }
+}
+
+// The gauge is only believed now that the peg is known to have stayed in.
+fn Tensioner.judge(self, rise: Rise, released: Position, tool: Tool) -> Calibration
+    fails DiskFault {
+  // A disk with no room even from its peak may have been gauged with its cable still taut.
+  @check_room(rise.peak, tool.torques)
+  if @gauge.drags(tool.torques) { fail :cable_drags }
+  calibration = calibrate(rise, released, tool)
+  @check_room(calibration.home, tool.torques)
+  calibration
+}
+
+// There has to have been room for the gauge's passes too.
+fn Tensioner.check_room(self, from: Position, torques: Torques) fails DiskFault {
+  furthest = from - max(@max_pay_out, pass_length)
+  if furthest < @gauge.clear_of_stop(torques) + clearance { fail :jammed }
 }
 
 // `released` is where the torque fell to the pretension again.

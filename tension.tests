@@ -10,7 +10,7 @@ fn engaged_disk(build: Build, seed: Int = 0) -> Disk {
 
 fn tension(edit disk: Disk) -> Calibration fails DiskFault {
   var target = disk.position
-  var tensioner = Tensioner(target)
+  var tensioner = Tensioner(target, BackStop(), 80 * degree)
   loop {
     if tensioner.calibration() is some(calibration) { return calibration }
     target += tensioner.step(disk.sense(), target, forceps())
@@ -52,7 +52,7 @@ test "a cable that breaks isn't pulled forever" {
 }
 
 fn tension_with_stuck_sensor() fails DiskFault {
-  var tensioner = Tensioner(0), position = 0
+  var tensioner = Tensioner(0, BackStop(), 80 * degree), position = 0
   while tensioner.calibration() is none {
     position += tensioner.step(Sample { position, torque: 150 }, position, forceps())
   }

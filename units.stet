@@ -16,7 +16,7 @@ pub type Position = Int where -(1 << 40) <= it <= 1 << 40
 pub type Target = Int where -(1 << 41) <= it <= 1 << 41
 
 // An angle that's worked out from readings. Wild ones can put it far out of a motor's range.
-internal type Extrapolated = Int where -(1 << 60) <= it <= 1 << 60
+internal type Extrapolated = Int where -(1 << 61) <= it <= 1 << 61
 
 // One motor's sensors at one tick. The torque is positive when the motor pushes forward.
 pub data Sample { position: Position, torque: i16 }

@@ -62,7 +62,7 @@ type Room = Int where -20 * degree <= it <= 20 * degree
 type Percent = Int where 0 <= it <= 10
 
 // One disk has `room` between its back stop and its cable's limit, and the others have plenty.
-test "whatever the tool, no accepted request drives a disk into its back stop" (
+fn expect_keeps_off_its_stop(
   design: Design,
   index: DiskIndex,
   max_pay_out: PayOut,
@@ -82,14 +82,37 @@ test "whatever the tool, no accepted request drives a disk into its back stop" (
   // This is the room that README.md asks for, from a home that the noise has moved. The travel has
   // to be in range too, and the stop's give and the cable's stretch are part of that.
   (proof, noise_load) = (tool.torques.proof, build.noise * degree)
-  give = proof * degree / 60 + (proof - pretension) * degree / build.cable_stiffness
-  is_roomy = room >= 2 * degree + 8 * noise_load / 60 + noise_load / build.cable_stiffness
+  stretch = (proof - pretension) * degree / build.cable_stiffness
+  give = proof * degree / 60 + stretch
+  is_roomy = room >= 2 * degree + 10 * noise_load / 60 + noise_load / build.cable_stiffness
     and room + give / 2 >= tool.max_stretch
   bench = attached(specimen, seed)
   var trial = copy bench
-  if trial.start_up() == :ready or is_roomy {
+  status = trial.start_up()
+
+  // Noise at both ends of the stretch can take a cable out of its range, whatever room it has.
+  blur = 2 * noise_load / build.cable_stiffness + degree / 20
+  if status is :failed(:disk(_, :too_stiff)) and stretch - blur < tool.min_stretch { return }
+  if status is :failed(:disk(_, :too_stretchy)) and stretch + blur > tool.max_stretch { return }
+  if status == :ready or is_roomy {
     expect_reaches_its_limits(bench, 300 * degree, 400)
   } else {
     expect_refused(bench)
   }
+}
+
+test "whatever the tool, no accepted request drives a disk into its back stop" (
+  design: Design,
+  index: DiskIndex,
+  max_pay_out: PayOut,
+  room: Room,
+  noise: Percent,
+  seed: u8,
+) {
+  expect_keeps_off_its_stop(design, index, max_pay_out, room, noise, seed)
+}
+
+test "noise that the gauge's pass doesn't all show makes no room where there's none" {
+  design = Design { proof: 5773, ratio: 2, stretch: 1000, halvings: 1, leeway: 12 }
+  expect_keeps_off_its_stop(design, 0, 65_385, 0, 10, 1)
 }
