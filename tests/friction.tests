@@ -1,6 +1,6 @@
 // A tool is refused if it could go on following requests with a snapped cable.
 
-import wrist { Pose, degree }
+import wrist { Diagnosis, Output, Pose, Status, degree }
 import ../bench { Bench, Build, Specimen }
 import ../catalog { forceps }
 import ../tool { Tool, Torques }
@@ -13,18 +13,32 @@ fn with_friction(take specimen: Specimen, friction: Int) -> Specimen {
   specimen
 }
 
-fn expect_refused(take bench: Bench) {
-  expect bench.start_up() == :failed(:disk(0, :cable_drags))
+// Motor 0's sensor reads `offset` too high.
+fn tick(edit bench: Bench, offset: Int) -> Output {
+  var sensors = bench.sense()
+  sensors.disks[0].torque += i16(offset)
+  output = bench.driver.tick(sensors, request)
+  bench.apply(output)
+  output
+}
+
+fn start_up(edit bench: Bench, offset: Int) -> Status {
+  while bench.driver.status() is not (:ready | :failed(_)) { _ = tick(edit bench, offset) }
+  bench.driver.status()
+}
+
+fn expect_refused(take bench: Bench, offset: Int = 0) {
+  expect start_up(edit bench, offset) == :failed(:disk(0, :cable_drags))
   expect bench.specimen.uses_left() == 10
 }
 
 // The disk has last turned forward, which is when its friction looks most like a cable's load.
-fn expect_ready_until_a_snap(take bench: Bench) {
-  expect bench.start_up() == :ready and bench.specimen.uses_left() == 9
-  for _ in 0..200 { expect bench.tick(request).motion == :followed }
+fn expect_ready_until_a_snap(take bench: Bench, offset: Int = 0) {
+  expect start_up(edit bench, offset) == :ready and bench.specimen.uses_left() == 9
+  for _ in 0..200 { expect tick(edit bench, offset).motion == :followed }
   bench.disks[0].build.cable_stiffness = 0
-  for _ in 0..10 { expect bench.tick(request).motion == :followed }
-  expect not bench.tick(request).is_powered
+  for _ in 0..10 { expect tick(edit bench, offset).motion == :followed }
+  expect not tick(edit bench, offset).is_powered
   expect bench.driver.status() == :failed(:disk(0, :tension_lost))
 }
 
@@ -41,6 +55,28 @@ test "a cable with less friction is accepted, and its snap stops the tool" {
   )
 
   expect_ready_until_a_snap(attached(specimen, each(0..100)))
+}
+
+test "a sensor that reads high enough to hide a snap is refused" {
+  expect_refused(attached(seed: each(0..100)), offset: each(20, 30, 40))
+}
+
+test "a sensor that reads a little high or low is accepted, and a snap stops the tool" {
+  expect_ready_until_a_snap(attached(seed: each(0..100)), offset: each(10, -10))
+}
+
+test "a noise of 10 is accepted, and one of 20 is at worst put down to friction or the sensor" {
+  noise = each(10, 20)
+  var bench = attached(Specimen(forceps(), [Build { noise }; 4]), each(0..100))
+  if bench.start_up() != :ready {
+    expect noise == 20 and bench.driver.status() is :failed(:disk(_, :cable_drags))
+    expect bench.specimen.uses_left() == 10
+  }
+}
+
+test "a cable isn't blamed for what may be its sensor" {
+  expect "{Diagnosis.disk(0, :cable_drags)}"
+    == "disk 0: its cable has too much friction, or its torque sensor is faulty"
 }
 
 type Percent = Int where 0 <= it <= 35
