@@ -80,21 +80,29 @@ test "a cable isn't blamed for what may be its sensor" {
 }
 
 type Percent = Int where 0 <= it <= 35
+type Offset = Int where -40 <= it <= 110
 
-test "at any strength and stiffness, a quarter's friction is refused, and a snap is never hidden" (
+// Friction and offset are in percent of the pretension. Between a sixth and a quarter, the tool may
+// be refused or accepted.
+test "on any tool, a quarter's friction is refused, and nothing that's accepted hides a snap" (
   design: Design,
-  percent: Percent,
+  drawn_friction: Percent,
+  drawn_offset: Offset,
   seed: u8,
 ) {
   specimen = design.specimen()
   pretension = specimen.tool.torques.pretension
-  for friction in [pretension * percent / 100, pretension.ceil_div(4)] {
-    bench = attached(with_friction(specimen, friction), seed)
-    var trial = copy bench
-    if 4 * friction >= pretension or (6 * friction > pretension and trial.start_up() != :ready) {
-      expect_refused(bench)
-    } else {
-      expect_ready_until_a_snap(bench)
+  quarter = pretension.ceil_div(4)
+  for friction in [pretension * drawn_friction / 100, quarter] {
+    for offset in [0, pretension * drawn_offset / 100, quarter - friction] {
+      bench = attached(with_friction(specimen, friction), seed)
+      var trial = copy bench
+      worst = friction + max(offset, 0)
+      if worst >= quarter or (6 * worst > pretension and start_up(edit trial, offset) != :ready) {
+        expect_refused(bench, offset)
+      } else {
+        expect_ready_until_a_snap(bench, offset)
+      }
     }
   }
 }
