@@ -19,6 +19,7 @@
 13. A spike never ends a session, or changes its targets.
 14. A motor that reads over the overload in two ticks in a row is never powered in the second.
 15. No accepted request drives a disk into its back stop.
+16. A cable that snaps in a session stops the tool, whatever steady friction and sensor offset start-up accepted.
 
 ## Other rules
 - Every time and speed assumes 1,000 ticks a second.
@@ -37,7 +38,8 @@
 - A disk gets a sweep forward, and then three rounds of a sweep back and a sweep forward. Three sweeps in a row have to hold (forward, back and forward), and the travel between each has to be in the tool's range. The diagnosis is that of the last round.
 - A cable that snaps in that round's last retreat has lost tension. It's told from friction by a load that falls in one tick, by a quarter of the proof torque or more, and then stays under a quarter of it either way. If the sweep forward before that one met friction, it's still called friction.
 - A cable is refused if its stretch is outside the tool's range, or its friction is over a fifth of its pretension. Friction is measured with the cable slack, and again under load. That may blur the limit, but a quarter never passes, at any stiffness.
-- A disk stops short of its travel if paying its cable out from home, by `max_pay_out` and by 2 degrees at least, would bring it within half a degree of where its back stop begins. That's judged at the end of tensioning, with an allowance for the sensor's noise.
+- So is one whose friction, plus its sensor's steady offset, is over a fifth of its pretension, with the same blur. Both are told as "its cable has too much friction, or its torque sensor is faulty". A sensor that reads low doesn't excuse friction.
+- A disk stops short of its travel if paying its cable out from home, by `max_pay_out` and by 2 degrees at least, would bring it within half a degree of where its back stop begins. That's judged at the end of tensioning, with an allowance for the sensor's noise. A sensor that reads low by about half of the proof torque hides where the stop begins, and gets the same diagnosis.
 - If several disks are bad, only the first to fail is named.
 - Whenever the motors are powered, one that's more than 10 degrees from its target stops the tool, spike or not. So does one that's over the tool's overload torque, unless that's a spike from the start of the charge on.
 - A spike is a torque reading over the overload, in either direction and of any size, when none of that motor's previous 100 readings was over it. Those go back no further than the tool's attachment, and include any that were taken while the motors were limp.

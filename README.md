@@ -43,6 +43,15 @@ On the bench, `attach` puts the wrist in its cannula, and it comes out as a sess
 
 On the bench, a tool is ready about 3 s after it's attached, or later if a peg is slow to catch. A tick then averages 25 to 40 ns on an x86-64 server. To time it on yours: `stet build timing/main.stet -o tmp/timing && tmp/timing`.
 
+## Friction and torque sensors
+**A sensor's noise may be up to a tenth of the pretension, and its steady offset up to a tenth either way.** That's 10 mN·m each for the forceps. Keep a cable's friction, plus the larger of the two, within a sixth. Noise at both ends of the stretch blurs it by up to a fifth, so allow for that in the tool's range.
+
+A snapped cable still shows its friction and its sensor's offset, and a quarter of the pretension would pass for a load. So start-up slackens each cable, and averages what its motor reads. The tool is refused before the charge if the friction, with or without the offset, is over a fifth of the pretension. The driver can't tell which is to blame, so it says "its cable has too much friction, or its torque sensor is faulty". A noisier sensor can get that answer too.
+
+A snap stops an accepted tool in its eleventh tick. If noise takes some of those readings up to a quarter of the pretension, it stops after the first 11 in a row that are under. A sensor that reads low hides nothing, but its cable is tightened by that much. At about half of the proof torque, the back stop can't be found, and the disk "stops short of its travel".
+
+**One wrong reading in tensioning can pass a bad cable, or condemn a sound one.** Readings within the overload are taken as they are, so filter any glitches before the driver sees them. One in the last sweep back of engaging can likewise misplace the back stop.
+
 ## Room to pay a cable out
 **Leave 2 degrees between a disk's back stop and its cable's limit,** which is `max_pay_out` from home. Add what the stop gives under ten times the sensor's noise: a third of a degree on the bench, whose stops take 60 mN·m for each degree and whose noise is 2. Measure to where the disk first touches the stop. The description's travel is no guide, since it includes all that the stop gives under the proof torque.
 

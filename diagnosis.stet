@@ -50,7 +50,7 @@ DiskFault is Shown {
       :stays_loaded => "its torque doesn't fall as its cable is paid out"
       :tension_lost => "its cable lost tension, so it has broken or the peg has come out"
       :too_tight => "its cable is too tight, so it has shifted since it was measured"
-      :cable_drags => "its cable has too much friction"
+      :cable_drags => "its cable has too much friction, or its torque sensor is faulty"
       :too_stretchy => "its cable stretches too much, and may be frayed"
       :too_stiff => "its cable stretches too little, and may be snagged"
       :overloaded => "its torque is over the tool's limit"

@@ -95,6 +95,13 @@ pub fn Gauge.drags(self, torques: Torques) -> Bool {
   5 * (@forward_total - @back_total) > 2 * torques.pretension * counted_ticks
 }
 
+// Whether a snapped cable could pass for a loaded one. Its disk would read the sensor's offset plus
+// the friction, as the pass forward did. A session's limit is a quarter, which leaves room for
+// noise.
+pub fn Gauge.would_hide_a_snap(self, torques: Torques) -> Bool {
+  5 * @forward_total > torques.pretension * counted_ticks
+}
+
 // Returns a position that's clear of the back stop. Tracing the stop back from its two points can
 // triple the sensor's noise, and one pass may not have shown all of that.
 pub fn Gauge.clear_of_stop(self, torques: Torques) -> Extrapolated {

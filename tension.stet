@@ -151,7 +151,7 @@ fn Tensioner.judge(self, rise: Rise, released: Position, tool: Tool) -> Calibrat
     fails DiskFault {
   // A disk with no room even from its peak may have been gauged with its cable still taut.
   @check_room(rise.peak, tool.torques)
-  if @gauge.drags(tool.torques) { fail :cable_drags }
+  if @gauge.drags(tool.torques) or @gauge.would_hide_a_snap(tool.torques) { fail :cable_drags }
   calibration = calibrate(rise, released, tool)
   @check_room(calibration.home, tool.torques)
   calibration
@@ -182,7 +182,8 @@ fn drags(gap: Target, stretch: Target, torques: Torques) -> Bool {
 }
 
 // Whether a cable in use has too little load. A sound one keeps half of its pretension at its limit
-// (see Tool.contradiction), and friction can hide a fifth, or show that much on a broken one.
+// (see Tool.contradiction), and friction can hide a fifth. On a broken one, it and the sensor's
+// offset show no more than that.
 pub fn is_slack(sample: Sample, torques: Torques) -> Bool {
   4 * Int(sample.torque) < torques.pretension
 }

@@ -107,6 +107,30 @@ test "on any tool, a quarter's friction is refused, and nothing that's accepted 
   }
 }
 
+type Tenth = Int where -10 <= it <= 10
+
+// Noise blurs the stretch by up to a fifth, so the cable is kept well within its range.
+test "a sensor with the noise and offset that README.md allows gets its session" (
+  design: Design,
+  noise: Tenth,
+  offset: Tenth,
+  seed: u8,
+) {
+  specimen = design.specimen()
+  tool = Tool { ..specimen.tool, max_stretch: 30 * degree }
+  (pretension, rise) = (tool.torques.pretension, tool.torques.proof - tool.torques.pretension)
+  stretch =
+    (rise * degree / specimen.builds[0].cable_stiffness).clamp(2 * tool.min_stretch, 22 * degree)
+  build = Build {
+    cable_stiffness: (rise * degree).ceil_div(stretch),
+    friction: pretension / 6 - pretension * max(noise.abs(), offset) / 100,
+    noise: pretension * noise.abs() / 100,
+  }
+
+  var bench = attached(Specimen(tool, [build; 4]), seed)
+  expect start_up(edit bench, pretension * offset / 100) == :ready
+}
+
 // The softest cable that a description allows has the furthest to go before it's slack.
 test "gauging a cable's friction adds under half a second to start-up" {
   soft = Tool {
