@@ -1,7 +1,9 @@
 // From the start of the charge on, a spike on a torque sensor is passed over.
 
-import wrist { Diagnosis, Output, Pose, Sensors, Status, degree }
-import ../bench { Bench }
+import wrist { Diagnosis, Driver, Output, Pose, Procedure, Sensors, Status, degree }
+import ../bench { Bench, Specimen }
+import ../catalog { forceps }
+import ../diagnosis { DiskFault }
 import ../units { DiskIndex }
 import ./helpers { attach_under, attached, charging_bench, ready, session }
 
@@ -112,8 +114,11 @@ test "a spike isn't blamed for another motor's overload" {
   expect_stops(edit bench, given, 2, :disk(3, :overloaded))
 }
 
-test "a spike at any tick of the charge changes nothing" {
-  expect_goes_on(charging_bench(), readings(0, each(401, -401), [each(1..=18)]))
+test "a spike at any tick of the charge but its last changes nothing" {
+  tick = each(1..=18)
+  if tick != 17 {
+    expect_goes_on(charging_bench(), readings(0, each(401, -401), [tick]))
+  }
 }
 
 test "the charge still stops for a true overload, or a cable that's too tight" {
@@ -122,20 +127,71 @@ test "the charge still stops for a true overload, or a cable that's too tight" {
   expect_stops(edit tight, readings(0, 151, [5]), 5, :disk(0, :too_tight))
 }
 
-test "a true overload that starts in the charge's last tick gets a session of one tick" {
-  var bench = charging_bench()
-  expect_stops(edit bench, readings(0, 401, [17, 18]), 18, :disk(0, :overloaded))
-  expect bench.specimen.uses_left() == 9
-  bench.remove()
-  expect session(edit bench, none).uses_left == 8
+// A charge with no number, one under a number, or a resumption of that.
+table Kind   | procedure: Procedure? {
+  unnumbered | none
+  numbered   | 7
+  resumed    | 7
 }
 
-test "a spike at any tick of a resumption changes nothing" {
-  var bench = attached()
-  _ = session(edit bench, 7)
-  attach_under(edit bench, 7)
+// Returns forceps whose status has just become `charging`.
+fn charging_as(kind: Kind) -> Bench {
+  var bench = Bench(Driver(1), Specimen(forceps()))
+  if kind == :resumed { _ = session(edit bench, 7) }
+  attach_under(edit bench, kind.procedure)
   while bench.driver.status() is not (:charging | :failed(_)) { _ = bench.tick() }
-  expect_unaffected(edit bench, readings(0, 401, [each(1..=10)]), 10)
+  bench
+}
+
+// Returns forceps whose session would begin in the next tick.
+fn about_to_begin(kind: Kind) -> Bench {
+  var bench = charging_as(kind), ahead = copy bench
+  _ = ahead.tick()
+  while ahead.driver.status() == :charging {
+    _ = bench.tick()
+    _ = ahead.tick()
+  }
+
+  expect ahead.driver.status() == :ready
+  bench
+}
+
+fn expect_held_back(edit bench: Bench, tick: Int, given: [Reading]) {
+  output = tick_with(edit bench, tick, given)
+  expect output.is_powered and output.motion == :refused and output.transfer is none
+  expect bench.driver.status() == :charging
+}
+
+test "a session is held back until a tick with no spike" {
+  kind = each(Kind.all)
+  spikes = each(1..=4)
+  torque: i16 = each(401, -401)
+  var bench = about_to_begin(kind)
+  given = [0, 1, 2, 3].map(motor => Reading { tick: 1 + motor, motor, torque })
+  for tick in 1..=spikes { expect_held_back(edit bench, tick, given) }
+  expect bench.tick(request).motion == :followed and bench.specimen.uses_left() == 9
+  expect bench.driver.report() is some(report)
+    and report.is_resumed == (kind == :resumed)
+    and report.uses_left == 9
+}
+
+test "a fault that starts in the charge's last tick gets no session, and costs no use" {
+  kind = each(Kind.all)
+  (torque, fault) =
+    each((401, DiskFault.overloaded), (151, DiskFault.too_tight), (49, DiskFault.tension_lost))
+  var bench = about_to_begin(kind)
+  given = readings(0, 401, [1]) + readings(0, i16(torque), [2])
+  expect_held_back(edit bench, 1, given)
+  output = tick_with(edit bench, 2, given)
+  expect not output.is_powered and output.motion == :refused
+  expect bench.driver.status() == :failed(:disk(0, fault))
+  bench.remove()
+  expect session(edit bench, kind.procedure).uses_left == 9
+}
+
+test "a spike at any earlier tick of a resumption changes nothing" {
+  var bench = charging_as(:resumed)
+  expect_unaffected(edit bench, readings(0, 401, [each(1..10)]), 10)
   expect bench.driver.report() is some(report) and report.is_resumed and report.uses_left == 9
   expect bench.specimen.uses_left() == 9
 }
