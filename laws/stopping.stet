@@ -44,10 +44,15 @@ pub fn motor_fault_is_named(edit driver: Driver, first: Tick, second: Tick, disk
 pub fn slipped_cable_stops_the_charge(edit driver: Driver, tick: Tick) -> Output {
   spec samples = (old driver).counted(tick.sensors.disks)
 
-  claim if result.transfer is some(:write(_, _))
-      or (result.motion is not :refused and (old driver).status() is not :ready) {
+  claim if result.transfer is some(:write(_, _)) {
     driver.session() is some(session)
       and every sample in samples { is_near_pretension(sample, session.tool) }
+  }
+
+  // A session goes by the sensors' own readings, whatever the driver takes for a spike.
+  claim if result.motion is not :refused and (old driver).status() is not :ready {
+    driver.session() is some(session)
+      and every sample in tick.sensors.disks { is_near_pretension(sample, session.tool) }
   }
 
   driver.tick(tick.sensors, tick.request)
