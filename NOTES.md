@@ -1,7 +1,7 @@
 # Notes
 
 ## Open questions
-1. **May a session begin in the very tick of a spike?** I take it that it may, since that tick goes on like any other of the charge, and rule 9 then goes by the motor's last torque. So a true overload that starts in the charge's last tick gets a session of one tick, which costs a use. The other way is to hold that session back a tick.
+None.
 
 ## Rules that must always hold
 1. My requests move nothing until every disk has proved engagement in both directions, and every cable is tensioned.
@@ -12,7 +12,7 @@
 6. Every tick gives me four targets, whatever the sensors or the tool's memory say.
 7. Before the charge, no motor is powered in a tick in which the wrist isn't held in its cannula, and nothing shown before such a tick counts.
 8. Waiting for the wrist to be held, however often, never costs a use.
-9. No session begins with a cable outside half to one and a half times its pretension. In the tick of a spike, that goes by its motor's last torque.
+9. No session begins unless all four real torque readings in that tick are from half to one and a half times the pretension.
 10. One use never pays for two procedures, or for a procedure and a session with no number, on any mix of arms, restarts and removals.
 11. Coming back under the number of its last session never costs a tool a use, unless another charge has begun since.
 12. A resumed session needs all the proof of engagement and tension that a new one does.
@@ -44,6 +44,7 @@
 - Whenever the motors are powered, one that's more than 10 degrees from its target stops the tool, spike or not. So does one that's over the tool's overload torque, unless that's a spike from the start of the charge on.
 - A spike is a torque reading over the overload, in either direction and of any size, when none of that motor's previous 100 readings was over it. Those go back no further than the tool's attachment, and include any that were taken while the motors were limp.
 - From the start of the charge on, a spike's tick goes on as though that motor had repeated its last torque. The charge's range and the count of slack ticks go by that torque, so a spike that follows ten slack ticks is the eleventh.
+- But no session begins in a spike's tick, whether new or resumed. That tick is still part of the charge, with the motors powered and the request refused, and a write may start in it. The session begins in the first later tick whose four real readings are in the charge's range. Until then the charge's checks go on, and a failure costs what one in its last tick does.
 - At every tick of the charge, each motor's torque has to be from half to one and a half times the pretension, both included. Otherwise the tool stops in that tick, and no further write starts. Under that range the cable has lost tension, and over it it's too tight. An overload or a stall, on any motor, is named first.
 - A cable that's under a quarter of its pretension stops the tool: at once while it's released from the proof torque, and after 11 ticks in a row once the driver is ready. A cable that breaks elsewhere in start-up is found by its next check.
 - A request is scaled back toward the straight wrist, grip included. The wrist moves to it in a straight line, with no disk faster than the tool allows.

@@ -62,7 +62,9 @@ A *spike* is a torque reading over the tool's overload, in either direction and 
 
 **From the start of the charge on, a spike is passed over,** in a resumption too and throughout a session. The tick goes on as though that motor had repeated its last torque, so if its cable was slack, it's slack for one more tick. You set nothing for this, and a spike isn't reported.
 
-Any other reading over the overload stops the tool in that tick, so a true overload is stopped in its second. If it starts in the charge's last tick, the tool gets a session of one tick, and its use is spent. Before the charge, the disks are being driven into their stops, so the first reading over the overload stops the tool. A motor that's more than 10 degrees from its target stops it at once, spike or not.
+But no session begins in a spike's tick. The status stays `charging`, with the motors powered and the request refused, until the first tick whose four real readings are all in the charge's range. That's four ticks later at most, and a failure meanwhile costs what one in the charge's last tick does.
+
+Any other reading over the overload stops the tool in that tick, so a true overload is stopped in its second. Before the charge, the disks are being driven into their stops, so the first reading over the overload stops the tool. A motor that's more than 10 degrees from its target stops it at once, spike or not.
 
 ## One use for a whole procedure
 Set `procedure` in `Sensors`, or on the bench, to a number from 0 to 4,294,967,295. A tool's first session under it costs one use. If the tool comes back under that number, it resumes the session for nothing, on any arm or driver, and even with no uses left:
@@ -138,7 +140,7 @@ The *charge* is the last stage of start-up, in which a use is spent or a session
 
 **Spikes** (laws/spikes.stet, symptoms.stet)
 - A spike is judged by that motor's previous 100 readings, and by none from before its tool was attached.
-- From the start of the charge on, a tick with spikes gives the same output, and leaves the session in the same state, as if those motors had repeated their last torques.
+- From the start of the charge on, a tick with spikes gives the same output, and leaves the session in the same state, as if those motors had repeated their last torques. The one exception is a tick that would then begin the session. That stays in the charge, with the motors powered and their targets unchanged, and the session begins in the first tick whose real readings are in range, with no motor stalled.
 - A session goes on through a spike, unless a motor is stalled, is overloaded with no spike, or has had a slack cable for the last ten ticks. A spike after ten slack ticks counts as the eleventh, and ends the session even if the cable has just recovered.
 - A motor that reads over the overload in two ticks in a row is never powered in the second. Before the charge, it's never powered in the first.
 
@@ -147,7 +149,7 @@ The *charge* is the last stage of start-up, in which a use is spent or a session
 From the start of the charge on, these take a motor's last torque in place of a spike.
 - The motors go limp in the tick of a removal or a failure, and a failure lasts until the tool is removed.
 - Whenever the motors are powered, an overloaded or stalled one stops the tool in that tick, and the diagnosis names a motor that has the fault. If the wrist has left its cannula before the charge, the tool waits instead.
-- No write starts, and no session begins, unless every motor's torque is from half to one and a half times the pretension. Any other torque stops the charge in that tick. A cable is then only said to have lost tension if it's under that range, or to be too tight if it's over.
+- No write starts, and no session begins, unless every motor's torque is from half to one and a half times the pretension. For a session, that's the real reading, so none begins in a spike's tick. Any other torque stops the charge in that tick. A cable is then only said to have lost tension if it's under that range, or to be too tight if it's over.
 - A session ends once a cable has been slack for 11 ticks in a row, and no cable is blamed for ending one sooner.
 - Nothing ends a session but an overload, a stall, a slack cable or a removal.
 

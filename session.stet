@@ -65,10 +65,8 @@ pub type Session {
     }
   }
 
-  claim if @stage is :charging(cables, charge) {
-    not charge.is_confirmed()
-      and cables.slack_ticks == [0, 0, 0, 0]
-      and cables.mover.places == [0, 0, 0, 0]
+  claim if @stage is :charging(cables, _) {
+    cables.slack_ticks == [0, 0, 0, 0] and cables.mover.places == [0, 0, 0, 0]
   }
 
 pub fn Session.new(tool: Tool, bill: Bill, uses_left: Uses, samples: Samples) -> Session
@@ -114,6 +112,11 @@ pub spec fn Session.agrees_with(self, eeprom: Eeprom, ledger: Ledger, stay: Stay
   }
 }
 
+// Whether the charge has read its last byte back. A spike may still be holding the session back.
+pub spec fn Session.is_paid(self) -> Bool {
+  @stage is :ready(_) or (@stage is :charging(_, charge) and charge.is_confirmed())
+}
+
 pub spec fn Session.calibrations(self) -> Calibrations? {
   if @stage is :charging(cables, _) | :ready(cables) { cables.calibrations } else { none }
 }
@@ -131,8 +134,14 @@ pub spec fn Session.slack_ticks(self, disk: DiskIndex) -> Int {
 }
 
 // Does all of a tick's work that doesn't depend on the request, and returns the transfer to start.
-pub fn Session.advance(edit self, samples: Samples, reply: Reply, edit ledger: Ledger) -> Transfer?
-    fails Diagnosis {
+// `has_spike` says that some sample has its motor's last torque, in place of the real one.
+pub fn Session.advance(
+  edit self,
+  samples: Samples,
+  has_spike: Bool,
+  reply: Reply,
+  edit ledger: Ledger,
+) -> Transfer? fails Diagnosis {
   // The disks' traces go on bearing out the session.
   claim every disk: DiskIndex, trace: [Frame], seen: Milestones, step: Int {
     // Once the session is ready, `follow` takes the step.
@@ -187,6 +196,10 @@ pub fn Session.advance(edit self, samples: Samples, reply: Reply, edit ledger: L
   }
 
   claim if @stage is :ready(_) and (old self).stage is not :ready(_) {
+    (old self).stage is :charging(_, _) and not has_spike
+  }
+
+  claim if succeeds and @is_paid() and not (old self).is_paid() {
     (old self).stage is :charging(_, _) and reply == :read(used)
   }
 
@@ -220,8 +233,13 @@ pub fn Session.advance(edit self, samples: Samples, reply: Reply, edit ledger: L
     :charging(cables, charge) => {
       // The wrist is still, so a dip isn't excused. Waiting one out could cost a broken tool a use.
       check_pretension(samples, @tool)
-      transfer = charge.step(reply) catch fault { fail :memory(fault) }
-      if not charge.is_confirmed() { return transfer }
+      if not charge.is_confirmed() {
+        transfer = charge.step(reply) catch fault { fail :memory(fault) }
+        if not charge.is_confirmed() { return transfer }
+      }
+
+      // A spike may be the start of a true overload. The use stays owed until that's known.
+      if has_spike { return none }
       if not @bill.is_resumption() { ledger.close(@tool.serial) }
       @stage = :ready(cables)
     }

@@ -152,10 +152,11 @@ pub fn Driver.tick(edit self, sensors: Sensors, request: Pose) -> Output {
       and follows(request, part, last.stand(), now.stand(), report.cables, report.tool)
   }
 
-  // The memory is only written while charging, and a session only begins with its mark read back,
-  // or a flag, which is the same byte.
+  // The memory is only written while charging, and a session only begins once its mark has been
+  // read back, or a flag, which is the same byte.
   claim if result.transfer is some(:write(_, _)) { @status() is :charging }
-  claim if @status() is :ready and (old self).status() is not :ready {
+  claim if @status() is :ready { (old self).status() is :charging | :ready and @is_paid() }
+  claim if @is_paid() and not (old self).is_paid() {
     (old self).status() is :charging and sensors.reply == :read(tally.used)
   }
 
@@ -236,12 +237,12 @@ fn Driver.advance(edit self, sensors: Sensors) -> Transfer? fails Diagnosis {
     :powered(session) => {
       if session.stage is :charging(_, _) | :ready(_) {
         samples = @history.without_spikes(sensors.disks, session.tool)
-        return session.advance(samples, sensors.reply, edit @ledger)
+        return session.advance(samples, samples != sensors.disks, sensors.reply, edit @ledger)
       }
 
       // The disks are being driven into their stops, so no spike is passed over.
       if sensors.is_wrist_held {
-        return session.advance(sensors.disks, sensors.reply, edit @ledger)
+        return session.advance(sensors.disks, has_spike: false, sensors.reply, edit @ledger)
       }
 
       @phase =
@@ -286,6 +287,8 @@ fn start_if_held(admitted: Admitted, sensors: Sensors) -> Phase fails Diagnosis 
 internal spec fn Driver.session(self) -> Session? {
   if @phase is :powered(session) { session } else { none }
 }
+
+internal spec fn Driver.is_paid(self) -> Bool { @session() is some(session) and session.is_paid() }
 
 internal spec fn Driver.ledger(self) -> Ledger { @ledger }
 

@@ -33,7 +33,8 @@ pub fn history_is_this_attachments(arm: Arm, ticks: [Tick], disk: DiskIndex) {
   holds(proof_only(remembers(driver, disk, readings)))
 }
 
-// From the start of the charge on, a tick with spikes does just what one with repeats would.
+// From the start of the charge on, a tick with spikes does just what one with repeats would,
+// unless that would begin the session. It then stays in the charge, with the same targets.
 pub fn spike_is_a_repeat(driver: Driver, tick: Tick, repeats: Samples) -> ProofOnly<Bool> {
   require driver.status() is :charging | :ready
   claim if repeats == driver.counted(tick.sensors.disks) { result }
@@ -42,11 +43,38 @@ pub fn spike_is_a_repeat(driver: Driver, tick: Tick, repeats: Samples) -> ProofO
   spiked_output = spiked.tick(tick.sensors, tick.request)
   steady_output = steady.tick(Sensors { ..tick.sensors, disks: repeats }, tick.request)
   proof_only(
-    spiked_output == steady_output
-      and spiked.status() == steady.status()
-      and identical(spiked.session(), steady.session())
-      and identical(spiked.ledger(), steady.ledger())
+    if repeats != tick.sensors.disks
+        and driver.status() is :charging
+        and steady.status() is :ready {
+      spiked.status() is :charging
+        and spiked.is_paid()
+        and spiked_output.is_powered
+        and spiked_output.motion is :refused
+        and spiked_output.transfer is none
+        and driver.session()?.targets == spiked_output.targets
+        and identical(spiked.ledger(), driver.ledger())
+    } else {
+      spiked_output == steady_output
+        and spiked.status() == steady.status()
+        and identical(spiked.session(), steady.session())
+        and identical(spiked.ledger(), steady.ledger())
+    }
   )
+}
+
+// A session that was held back begins in the first tick whose real readings are all in range.
+pub fn held_back_session_begins(edit driver: Driver, tick: Tick) -> Output {
+  require driver.status() is :charging and tick.sensors.is_tool_present
+
+  claim if (old driver).is_paid()
+      and (old driver).session() is some(session)
+      and every i, sample in tick.sensors.disks {
+        is_near_pretension(sample, session.tool) and not is_stalled(sample, session.targets[i])
+      } {
+    result.motion is not :refused
+  }
+
+  driver.tick(tick.sensors, tick.request)
 }
 
 // However many motors have a spike, the request is accepted, unless one has another fault: it's

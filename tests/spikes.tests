@@ -252,7 +252,15 @@ test "a driver does what one would whose spikes were taken out for it" (
       return
     }
 
-    expect output == plain.tick(steady, request) and bench.driver.status() == plain.status()
+    was_charging = plain.status() == :charging
+    expected = plain.tick(steady, request)
+    if was_charging and plain.status() == :ready and steady != sensors {
+      expect output.is_powered and output.motion == :refused and bench.driver.status() == :charging
+      plain = copy bench.driver
+    } else {
+      expect output == expected and bench.driver.status() == plain.status()
+    }
+
     bench.apply(output)
   }
 }
