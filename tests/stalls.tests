@@ -1,0 +1,49 @@
+// A motor that sticks in start-up is named, and its cable isn't blamed.
+
+import wrist { degree }
+import ../bench { Bench, Specimen }
+import ../catalog { forceps }
+import ../tool { Tool }
+import ./helpers { attached, stiff_tool }
+
+fn stretching_at_most(degrees: Int) -> Specimen {
+  Specimen(Tool { ..forceps(), max_stretch: degrees * degree })
+}
+
+fn tensioning(specimen: Specimen) -> Bench {
+  var bench = attached(specimen)
+  while bench.driver.status() is not (:tensioning | :failed(_)) { _ = bench.tick() }
+  expect bench.driver.status() == :tensioning
+  bench
+}
+
+test "a motor that sticks as its cable is stretched isn't following its target" {
+  var bench = tensioning(stretching_at_most(9))
+  while bench.disks[1].tension() > 100.0 { _ = bench.tick() }
+  while bench.disks[1].tension() < 200.0 { _ = bench.tick() }
+  bench.disks[1].build.is_motor_stuck = true
+  expect bench.start_up() == :failed(:disk(1, :motor_stalled))
+  expect bench.specimen.uses_left() == 10
+}
+
+test "a stuck motor and a snapped cable are told apart at every tick of tensioning" {
+  var sound = tensioning(each(stretching_at_most(9), stretching_at_most(7), stiff_tool()))
+  var late_ticks = 0
+  while sound.driver.status() == :tensioning {
+    var stuck = copy sound, snapped = copy sound
+    stuck.disks[1].build.is_motor_stuck = true
+    if stuck.start_up() == :ready {
+      late_ticks += 1
+    } else {
+      expect stuck.driver.status() == :failed(:disk(1, :motor_stalled))
+      expect stuck.specimen.uses_left() == 10 and late_ticks < 10
+    }
+
+    snapped.disks[1].build.cable_stiffness = 0
+    expect snapped.start_up() == :failed(:disk(1, :tension_lost))
+    expect snapped.specimen.uses_left() == 10
+    _ = sound.tick()
+  }
+
+  expect late_ticks <= 40
+}
