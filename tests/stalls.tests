@@ -4,7 +4,8 @@ import wrist { degree }
 import ../bench { Bench, Specimen }
 import ../catalog { forceps }
 import ../tool { Tool }
-import ./helpers { attached, stiff_tool }
+import ../units { DiskIndex }
+import ./helpers { Design, attached, stiff_tool }
 
 fn stretching_at_most(degrees: Int) -> Specimen {
   Specimen(Tool { ..forceps(), max_stretch: degrees * degree })
@@ -46,4 +47,31 @@ test "a stuck motor and a snapped cable are told apart at every tick of tensioni
   }
 
   expect late_ticks <= 40
+}
+
+type Phase = Int where 0 <= it < 50
+
+// A motor that's already about where it will stay gives nothing away until the wrist moves.
+test "whatever the tool, a motor that sticks in start-up is named, unless it's already home" (
+  design: Design,
+  index: DiskIndex,
+  phase: Phase,
+) {
+  var sound = attached(design.specimen())
+  pretension = F64(sound.specimen.tool.torques.pretension)
+  for _ in 0..phase { _ = sound.tick() }
+  while sound.driver.status() is not (:ready | :failed(_)) {
+    var stuck = copy sound
+    stuck.disks[index].build.is_motor_stuck = true
+    if stuck.start_up() == :ready {
+      expect (stuck.disks[index].tension() / pretension - 1.0).abs() <= 0.2
+    } else {
+      expect stuck.driver.status() == :failed(:disk(index, :motor_stalled))
+      expect stuck.specimen.uses_left() == 10
+    }
+
+    for _ in 0..50 { _ = sound.tick() }
+  }
+
+  expect sound.driver.status() == :ready
 }
