@@ -42,6 +42,7 @@ None.
 - A disk stops short of its travel if paying its cable out from home, by `max_pay_out` and by 2 degrees at least, would bring it within half a degree of where its back stop begins. That's judged at the end of tensioning, with an allowance for the sensor's noise. A sensor that reads low by about half of the proof torque hides where the stop begins, and gets the same diagnosis.
 - If several disks are bad, only the first to fail is named.
 - Whenever the motors are powered, one that's more than 10 degrees from its target stops the tool, spike or not. So does one that's over the tool's overload torque, unless that's a spike from the start of the charge on.
+- A motor that sticks in tensioning isn't following its target, whatever the tool's range of stretch. One that sticks so late that start-up finishes goes unnoticed until the wrist moves.
 - A spike is a torque reading over the overload, in either direction and of any size, when none of that motor's previous 100 readings was over it. Those go back no further than the tool's attachment, and include any that were taken while the motors were limp.
 - From the start of the charge on, a spike's tick goes on as though that motor had repeated its last torque. The charge's range and the count of slack ticks go by that torque, so a spike that follows ten slack ticks is the eleventh.
 - But no session begins in a spike's tick, whether new or resumed. That tick is still part of the charge, with the motors powered and the request refused, and a write may start in it. The session begins in the first later tick whose four real readings are in the charge's range. Until then the charge's checks go on, and a failure costs what one in its last tick does.

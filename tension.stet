@@ -102,8 +102,10 @@ pub fn Tensioner.step(edit self, sample: Sample, target: Target, tool: Tool) -> 
     fault is :tension_lost | :stays_loaded
   }
 
-  if target < @start - tool.max_travel { fail :stays_loaded }
-  if target > @start + tool.max_stretch + overrun { fail :tension_lost }
+  // A cable is only blamed for how far its motor has really turned. If that's stuck, the target
+  // goes on until the session sees a stall.
+  if sample.position < @start - tool.max_travel { fail :stays_loaded }
+  if sample.position > @start + tool.max_stretch + overrun { fail :tension_lost }
 
   torques = tool.torques
   match @stage {
