@@ -28,7 +28,7 @@ const slowest_sweep = 20
 const easing_speed = 20
 
 // This is well past the distance over which friction itself feels like a spring.
-const easing_distance = degree / 2
+pub const easing_distance = degree / 2
 
 // What one sweep found.
 type Finding = nothing | friction | held(Position) | let_go

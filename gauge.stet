@@ -5,6 +5,7 @@
 // each pass, so neither the cable's stiffness nor the sensor's noise blurs them much.
 
 import ./back_stop { BackStop }
+import ./engagement { easing_distance }
 import ./tool { Tool, Torques }
 import ./units { Extrapolated, Nudge, Sample, Target, degree }
 
@@ -16,9 +17,6 @@ const margin_ticks = degree / 2 / speed
 const counted_ticks = 50
 const pass_ticks = counted_ticks + 2 * margin_ticks
 pub const pass_length = pass_ticks * speed
-
-// How far a probe has retreated from the proof torque.
-const retreat = degree / 2
 
 type Stage =
   | unloading
@@ -69,7 +67,7 @@ pub fn Gauge.step(edit self, sample: Sample, target: Target, tool: Tool) -> Nudg
 // pretension. That's twice what it seems to carry, since friction hides some. But they keep clear
 // of the back stop, which would lower the readings, and never pull harder than the probe did.
 fn Gauge.passes_start(self, half_loaded: Target, torques: Torques) -> Extrapolated {
-  let_down = @start + retreat - half_loaded
+  let_down = @start + easing_distance - half_loaded
   slack = half_loaded - let_down * torques.pretension / (torques.proof - torques.pretension)
   clear = @back_stop.position_at(torques.pretension / 4, torques) + pass_length
   min(max(slack, clear), @start)

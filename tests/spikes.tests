@@ -222,6 +222,7 @@ data Upset { pause: Pause, motor: DiskIndex, length: Length, lead: i8, torque: i
 test "a driver does what one would whose spikes were taken out for it" (
   upsets: [Upset; 6],
   starts_in_charge: Bool,
+  is_last_tick_upset: Bool,
 ) {
   var given = List<Reading>(), end = 0
   for upset in upsets {
@@ -233,6 +234,10 @@ test "a driver does what one would whose spikes were taken out for it" (
   }
 
   var bench = if starts_in_charge { charging_bench() } else { holding() }
+  if starts_in_charge and is_last_tick_upset {
+    given.push(Reading { tick: 16, motor: upsets[0].motor, torque: upsets[0].torque })
+  }
+
   var plain = copy bench.driver, seen = List.filled(4, List<Int>())
 
   // Tick 0 has the bench's own readings, so that each motor has a last torque.
