@@ -39,7 +39,7 @@ None.
 - A cable that snaps in that round's last retreat has lost tension. It's told from friction by a load that falls in one tick, by a quarter of the proof torque or more, and then stays under a quarter of it either way. If the sweep forward before that one met friction, it's still called friction.
 - A cable is refused if its stretch is outside the tool's range, or its friction is over a fifth of its pretension. Friction is measured with the cable slack, and again under load. That may blur the limit, but a quarter never passes, at any stiffness.
 - So is one whose friction, plus its sensor's steady offset, is over a fifth of its pretension, with the same blur. Both are told as "its cable has too much friction, or its torque sensor is faulty". A sensor that reads low doesn't excuse friction.
-- A disk stops short of its travel if paying its cable out from home, by `max_pay_out` and by 2 degrees at least, would bring it within half a degree of where its back stop begins. That's judged at the end of tensioning, with an allowance for the sensor's noise. A sensor that reads low by about half of the proof torque hides where the stop begins, and gets the same diagnosis.
+- A disk stops short of its travel if paying its cable out from home, by `max_pay_out` and by 2 degrees at least, would bring it within half a degree of where its back stop begins. That's judged at the end of tensioning, with an allowance for the sensor's noise. A sensor that reads low by about half of the proof torque hides where the stop begins, and gets the same diagnosis. So may a disk with too little slack to gauge its cable, or else it gets that for friction.
 - If several disks are bad, only the first to fail is named.
 - Whenever the motors are powered, one that's more than 10 degrees from its target stops the tool, spike or not. So does one that's over the tool's overload torque, unless that's a spike from the start of the charge on.
 - A motor that sticks in tensioning isn't following its target, whatever the tool's range of stretch. One that sticks so late that start-up finishes goes unnoticed until the wrist moves.

@@ -55,7 +55,9 @@ A snap stops an accepted tool in its eleventh tick. If noise takes some of those
 ## Room to pay a cable out
 **Leave 2 degrees between a disk's back stop and its cable's limit,** which is `max_pay_out` from home. Add what the stop gives under ten times the sensor's noise: a third of a degree on the bench, whose stops take 60 mN·m for each degree and whose noise is 2. Measure to where the disk first touches the stop. The description's travel is no guide, since it includes all that the stop gives under the proof torque.
 
-A tool with no room is refused before the charge, because that disk "stops short of its travel", and one with less than the above may be. The driver takes a stop for a spring, and traces it back from half of the proof torque, so leave more for one that's softer at first. Start-up also needs the cable to be slack for 3 degrees before the stop, and for what the stop gives under a third of the pretension besides.
+A tool with no room is refused before the charge, because that disk "stops short of its travel", and one with less than the above may be. The driver takes a stop for a spring, and traces it back from half of the proof torque, so leave more for one that's softer at first.
+
+Start-up also needs room to gauge the slack cable. So however little a cable pays out, it has to be slack for 3 degrees before the stop, plus what the stop gives under the pretension. With less, the tool may be refused for its travel or its friction.
 
 ## Spikes on a torque sensor
 A *spike* is a torque reading over the tool's overload, in either direction and of any size, when none of that motor's previous 100 readings was over it. Cautery causes them. Each motor is judged on its own, and each attachment starts afresh.
@@ -113,7 +115,7 @@ A returning tool gets the whole start-up, including the status `charging`. On th
 ## What's proved
 These hold of `Driver.tick`, for any sensor readings and any requests. They're about what the sensors say, and not about the tool behind them. The claims are on `tick` itself, in proved.stet and in laws/.
 
-The *charge* is the last stage of start-up, in which a use is spent or a session resumed. A motor is *stalled* if it's more than 10 degrees from its target, so a stuck one goes unnoticed until its target is that far away. A cable is *slack* if its motor's torque is under a quarter of the pretension, so friction can hide a peg that has come out (see Limits) or a cable that has snapped (see REVIEWS.md).
+The *charge* is the last stage of start-up, in which a use is spent or a session resumed. A motor is *stalled* if it's more than 10 degrees from its target, so a stuck one goes unnoticed until its target is that far away. A cable is *slack* if its motor's torque is under a quarter of the pretension, so friction can hide a peg that has come out (see Limits). That start-up refuses whatever would hide a snap is only tested.
 
 **Every tick**
 - It never panics, allocates or loops forever.
@@ -134,7 +136,7 @@ The *charge* is the last stage of start-up, in which a use is spent or a session
 - A refused request changes nothing.
 
 **Moving** (laws/moving.stet, course.stet)
-- Once the driver is ready, every target is within its cable's limits, measured from its home.
+- Once the driver is ready, every target is within its cable's limits, measured from its home. That those are clear of the back stop is only tested.
 - A request goes through the tool's matrix, with the measured stretch allowed for. If it's too large, all four offsets are scaled by the largest fraction that fits, and the tick returns that fraction. Any other request isn't scaled.
 - The targets start from home, and go to that goal in a straight line. While the goal stays the same, none is ever more than 0.011 degrees off that line, however slow the tool. The disk with the furthest to go moves at the tool's top speed, and the others in proportion, so the targets do arrive.
 
@@ -146,7 +148,7 @@ The *charge* is the last stage of start-up, in which a use is spent or a session
 
 **Stopping** (laws/stopping.stet, symptoms.stet)
 
-From the start of the charge on, these take a motor's last torque in place of a spike.
+From the start of the charge on, these take a motor's last torque in place of a spike, except where they say otherwise.
 - The motors go limp in the tick of a removal or a failure, and a failure lasts until the tool is removed.
 - Whenever the motors are powered, an overloaded or stalled one stops the tool in that tick, and the diagnosis names a motor that has the fault. If the wrist has left its cannula before the charge, the tool waits instead.
 - No write starts, and no session begins, unless every motor's torque is from half to one and a half times the pretension. For a session, that's the real reading, so none begins in a spike's tick. Any other torque stops the charge in that tick. A cable is then only said to have lost tension if it's under that range, or to be too tight if it's over.
@@ -169,11 +171,12 @@ The count's proofs assume that arms have different numbers and tools different s
 
 ## What's only tested
 - That sound tools do get to be ready, with proof torques of 100 to 6,000, and that start-up ends if the wrist stays held. A driver that never became ready would meet the claims.
-- That the other faults get the right diagnosis, that a cable that snaps isn't put down to friction unless its disk has just met some, that a cable with too much friction is refused, and that tension and stretch are measured well. These were tried on the simulated bench alone, and never on hardware. **They don't always hold** (see REVIEWS.md). A very stiff cable can pass with enough friction to hide a later snap, and a stuck motor or a late peg can get the wrong diagnosis.
+- On drawn tools of any strength and stiffness: that a friction of a quarter of the pretension is refused, that no friction and offset that's accepted hides a snap, that a sensor within the limits above is accepted, that no accepted request drives a disk into its back stop, and that a motor that sticks in start-up is named unless it's already about home.
+- That the other faults get the right diagnosis, that a cable that snaps isn't put down to friction unless its disk has just met some, and that tension and stretch are measured well. These and those above were tried on the simulated bench alone, and never on hardware. **The diagnoses aren't always right** (see REVIEWS.md). A late peg can be said to slip, a bump over a peg's hole is called a broken cable, and start-up can overload a strong tool against a stiff back stop.
 - That a run with spikes goes on having the same targets as one without. What's proved is about the spike's own tick.
 - That the fixed-point matrix and its allowance for stretch are accurate, against a plain version in floats and on the bench.
 - That a tool that's used up or unreadable is refused without waiting, and that a good one gets as far as waiting.
 - That a description is decoded as tool.stet lays it out, and refused if it's damaged, contradicts itself or allows a cable too stiff to test. The proofs take the decoder's answer as given.
-- That a tool with no uses left isn't refused when it can resume or is owed a use, and how many ticks a charge takes.
+- That a tool with no uses left isn't refused when it can resume or is owed a use, and how many ticks a charge takes, or a spike holds a session back.
 - That a tool from before there were receipts has nothing to resume, and that one that's never given a number has the same transfers as it had then.
 - That it's the oldest unconfirmed use which gives way to a seventeenth.

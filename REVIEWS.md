@@ -89,3 +89,6 @@ Each of these was seen with the catalog's forceps.
 - **Scaling back changes the grip.** A grip of 20 degrees became 15.3 when pitch 60 and yaw 60 were asked for with it, so a move past a limit could drop what the jaws hold.
 - **A number that changes after a tool is attached is ignored, even while the tool waits.** A used-up tool that was attached under 7, and only held once the host had moved on to 8, resumed 7 for nothing. One that was given 7 a tick late paid a second use when it came back under 7.
 - **Two tools with one serial can give a free session,** and `forceps()` gives every tool the serial 1 by default. After one was pulled out as its charge began, a used-up one became ready on that arm.
+
+## Since those reviews
+The first review's bugs 1 and 2 and the second's bug 1 are fixed. No session begins in a spike's tick now, and a sensor whose offset would hide a snap is refused. README.md says how good a sensor has to be, and warns of one wrong reading. The other findings stand.
