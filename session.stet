@@ -134,7 +134,7 @@ pub spec fn Session.slack_ticks(self, disk: DiskIndex) -> Int {
 }
 
 // Does all of a tick's work that doesn't depend on the request, and returns the transfer to start.
-// `has_spike` says that some sample has its motor's last torque, in place of the real one.
+// In the charge, `has_spike` says that some sample has its motor's last torque for the real one.
 pub fn Session.advance(
   edit self,
   samples: Samples,

@@ -237,7 +237,10 @@ fn Driver.advance(edit self, sensors: Sensors) -> Transfer? fails Diagnosis {
     :powered(session) => {
       if session.stage is :charging(_, _) | :ready(_) {
         samples = @history.without_spikes(sensors.disks, session.tool)
-        return session.advance(samples, samples != sensors.disks, sensors.reply, edit @ledger)
+
+        // Only the charge asks, so a session's ticks are spared the comparison.
+        has_spike = session.stage is :charging(_, _) and samples != sensors.disks
+        return session.advance(samples, has_spike, sensors.reply, edit @ledger)
       }
 
       // The disks are being driven into their stops, so no spike is passed over.
