@@ -16,7 +16,7 @@ None.
 10. One use never pays for two procedures, or for a procedure and a session with no number, on any mix of arms, restarts and removals.
 11. Coming back under the number of its last session never costs a tool a use, unless another charge has begun since.
 12. A resumed session needs all the proof of engagement and tension that a new one does.
-13. A spike never ends a session, or changes its targets.
+13. A spike never changes a session's targets, and never ends it, except that a spike after ten slack ticks is the eleventh.
 14. A motor that reads over the overload in two ticks in a row is never powered in the second.
 15. No accepted request drives a disk into its back stop.
 16. A cable that snaps in a session stops the tool, whatever steady friction and sensor offset start-up accepted.
