@@ -1,9 +1,8 @@
-import ./catalog { forceps }
+import ./tests/helpers { attached }
 import ./units { degree }
 
 fn in_session(request: Pose) -> Bench {
-  var bench = Bench(Driver(1), Specimen(forceps()))
-  bench.attach()
+  var bench = attached()
   expect bench.sense().is_wrist_held and bench.start_up() == :ready
   for _ in 0..200 { _ = bench.tick(request) }
   bench

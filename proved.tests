@@ -1,13 +1,12 @@
 // The laws would hold of a memory on which no session could ever begin. This shows that one does.
 
-import ./bench { Bench, Specimen }
 import ./catalog { forceps }
 import ./tally { new_memory }
+import ./tests/helpers { attached }
 
 // Returns what the bench's sensors and memory did, up to the tick in which the driver was ready.
 fn record_start_up() -> List<AttachedTick> {
-  var bench = Bench(Driver(1), Specimen(forceps())), ticks = List<AttachedTick>()
-  bench.attach()
+  var bench = attached(), ticks = List<AttachedTick>()
   while bench.driver.status() is not (:ready | :failed(_)) {
     written = if bench.specimen.chip.in_flight is some(:write(_, byte)) { byte } else { u8(0) }
     sensors = bench.sense()

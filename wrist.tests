@@ -1,11 +1,6 @@
 import ./bench { Bench, Build, Specimen }
 import ./catalog { forceps }
-
-fn attached(specimen: Specimen = Specimen(forceps())) -> Bench {
-  var bench = Bench(Driver(1), specimen)
-  bench.attach()
-  bench
-}
+import ./tests/helpers { attached, bench_at }
 
 test "a sound tool goes through each stage, and loses one use" {
   var bench = attached(), seen: List<Status> = [bench.driver.status()]
@@ -29,8 +24,7 @@ test "a request is followed, or scaled back" {
 }
 
 test "removing the tool stops the motors in the same tick" {
-  var bench = attached()
-  expect bench.start_up() == :ready
+  var bench = bench_at(:ready)
   sensors = Sensors { ..bench.sense(), is_tool_present: false }
   output = bench.driver.tick(sensors, Pose { yaw: 10 * degree })
   expect not output.is_powered and output.motion == :refused
@@ -56,11 +50,12 @@ test "a limp motor's readings count, even from before its tool's overload was kn
   var bench = attached()
   bench.free_wrist()
   var waiting = copy bench, ticks_to_read = 0
-  while waiting.driver.status() != :waiting {
+  while waiting.driver.status() is :no_tool | :reading {
     _ = waiting.tick()
     ticks_to_read += 1
   }
 
+  expect waiting.driver.status() == :waiting
   for _ in 1..ticks_to_read + each(-10, 0, 10) { _ = bench.tick() }
   var sensors = bench.sense()
   sensors.disks[2].torque = 401

@@ -3,7 +3,7 @@
 import wrist { Driver, Pose, Sensors, degree }
 import ../bench { Bench, Build, Specimen }
 import ../catalog { forceps }
-import ./helpers { attached, charging_bench, ready }
+import ./helpers { attached, bench_at }
 
 // Runs a forceps' driver until it's ready. Each disk has to carry the proof torque forward, back
 // and forward again before it's tensioned.
@@ -66,7 +66,7 @@ test "a host that doesn't say hasn't said that the wrist is held" {
 }
 
 test "a free wrist isn't swept when the presence signal drops, or the driver is replaced" {
-  var bench = ready()
+  var bench = bench_at(:ready)
   request = Pose { pitch: 30 * degree }
   for _ in 0..200 { _ = bench.tick(request) }
   if each(true, false) {
@@ -86,9 +86,8 @@ test "a free wrist isn't swept when the presence signal drops, or the driver is 
 test "one tick out of the cannula, anywhere in engaging or tensioning, starts every disk afresh" {
   set_time_limit(120s)
   is_only_the_signal = each(true, false)
-  var steady = attached()
-  while steady.driver.status() != :engaging { _ = steady.tick() }
-  while steady.driver.status() != :charging {
+  var steady = bench_at(:engaging)
+  while steady.driver.status() is :engaging | :tensioning {
     var bench = copy steady
     if not is_only_the_signal { bench.free_wrist() }
     expect_waiting(edit bench, Sensors { ..bench.sense(), is_wrist_held: false })
@@ -97,10 +96,12 @@ test "one tick out of the cannula, anywhere in engaging or tensioning, starts ev
     expect bench.specimen.uses_left() == 9
     _ = steady.tick()
   }
+
+  expect steady.driver.status() == :charging
 }
 
 test "from the start of the charge, it makes no difference whether the wrist is held" {
-  var bench = charging_bench()
+  var bench = bench_at(:charging)
   for _ in 0..100 {
     sensors = bench.sense()
     var other = copy bench.driver

@@ -6,7 +6,7 @@ import ../catalog { forceps }
 import ../diagnosis { DiskFault }
 import ../tally { mark_address, used }
 import ../tool { Tool, Torques }
-import ./helpers { attached, charging_bench, ready }
+import ./helpers { attached, bench_at, run_until_pulled }
 
 fn expect_stopped(edit bench: Bench, diagnosis: Diagnosis) {
   expect bench.driver.status() == :failed(diagnosis)
@@ -84,7 +84,7 @@ test "a bad memory is named" {
 }
 
 test "a cable that snaps, or a peg that comes out, stops the wrist within eleven ticks" {
-  var bench = ready()
+  var bench = bench_at(:ready)
   index = each(0..4)
   bench.disks[index].build = each(Build { cable_stiffness: 0 }, Build { pops_out_at: 10 })
   _ = bench.tick()  // The peg comes out as the motor is next driven.
@@ -93,12 +93,8 @@ test "a cable that snaps, or a peg that comes out, stops the wrist within eleven
 }
 
 test "a cable that snaps at the height of its pull isn't said to drag" {
-  var bench = attached()
-  while bench.driver.status() != :tensioning or bench.disks[0].tension() > 100.0 {
-    _ = bench.tick()
-  }
-
-  while bench.disks[0].tension() < 210.0 { _ = bench.tick() }
+  var bench = bench_at(:tensioning)
+  run_until_pulled(edit bench, 0, 210.0)
   for _ in 0..20 { _ = bench.tick() }
   bench.disks[0].build.cable_stiffness = 0
   expect bench.start_up() == :failed(:disk(0, :tension_lost))
@@ -111,7 +107,7 @@ test "whenever in start-up a cable snaps or a peg comes out, the diagnosis says 
   )
 
   var sound = attached()
-  while sound.driver.status() is not (:charging | :ready) {
+  while sound.driver.status() is not (:charging | :ready | :failed(_)) {
     var bench = copy sound
     bench.disks[1].build = broken
     :failed(:disk(1, fault)) = bench.start_up() else panic("it's {bench.driver.status()}")
@@ -120,14 +116,15 @@ test "whenever in start-up a cable snaps or a peg comes out, the diagnosis says 
     expect bench.specimen.uses_left() == 10
     for _ in 0..5 { _ = sound.tick() }
   }
+
+  expect sound.driver.status() == :charging
 }
 
 test "a cable that snaps at any tick of engaging is named, even in the last round" {
   set_time_limit(120s)
   var specimen = Specimen(forceps())
   specimen.builds[2] = Build { misses: 6 }
-  var sound = attached(specimen)
-  while sound.driver.status() != :engaging { _ = sound.tick() }
+  var sound = bench_at(:engaging, specimen)
   while sound.driver.status() == :engaging {
     var bench = copy sound
     bench.disks[2].build.cable_stiffness = 0
@@ -141,8 +138,7 @@ test "a cable that snaps at any tick of engaging is named, even in the last roun
 
 test "a cable that snaps during the charge stops the tool at once, and costs it no use" {
   index = each(0..4)
-  var charging = attached(), is_marking = false
-  while charging.driver.status() != :charging { _ = charging.tick() }
+  var charging = bench_at(:charging), is_marking = false
   while charging.driver.status() == :charging {
     var bench = copy charging
     bench.disks[index].build.cable_stiffness = 0
@@ -162,7 +158,7 @@ test "a cable that snaps during the charge stops the tool at once, and costs it 
 }
 
 test "a cable that has slipped since it was measured is refused, and costs no use" {
-  var bench = charging_bench()
+  var bench = bench_at(:charging)
   (slack, fault) = each((123, DiskFault.tension_lost), (116, DiskFault.too_tight))
   bench.disks[2].build.slack = slack * degree
   _ = bench.tick()
@@ -171,7 +167,7 @@ test "a cable that has slipped since it was measured is refused, and costs no us
 }
 
 test "a cable that has only slipped a degree gets its session" {
-  var bench = charging_bench()
+  var bench = bench_at(:charging)
   bench.disks[2].build.slack = each(121, 119) * degree
   expect bench.start_up() == :ready and bench.specimen.uses_left() == 9
 }
@@ -185,7 +181,7 @@ fn tick_with_torque(edit bench: Bench, index: Int, torque: i16) {
 test "the charge allows from half to one and a half times the pretension" {
   (pretension, torque) = each((100, 50), (100, 150), (101, 51), (101, 151))
   tool = Tool { ..forceps(), torques: Torques { ..forceps().torques, pretension } }
-  var bench = charging_bench(Specimen(tool)), beyond = copy bench
+  var bench = bench_at(:charging, Specimen(tool)), beyond = copy bench
   while bench.driver.status() == :charging { tick_with_torque(edit bench, 0, i16(torque)) }
   expect bench.driver.status() == :ready
 
@@ -195,7 +191,7 @@ test "the charge allows from half to one and a half times the pretension" {
 }
 
 test "an overload or a stall in the charge is named before any cable's tension" {
-  var bench = charging_bench()
+  var bench = bench_at(:charging)
   index = each(0, 3)
   tick_with_torque(edit bench, index, 401)  // An overload that follows this isn't a spike.
   var sensors = bench.sense()
@@ -212,14 +208,14 @@ test "an overload or a stall in the charge is named before any cable's tension" 
 }
 
 test "in a session, tissue may take a cable's load far from its pretension" {
-  var bench = ready()
+  var bench = bench_at(:ready)
   torque: i16 = each(30, 390)
   for _ in 0..1000 { tick_with_torque(edit bench, 0, torque) }
   expect bench.driver.status() == :ready
 }
 
 test "brief dips in a cable's load don't add up to a failure" {
-  var bench = ready()
+  var bench = bench_at(:ready)
   for tick in 0..100 {
     var sensors = bench.sense()
     if tick % 11 > 0 { sensors.disks[0].torque = 0 }
@@ -228,7 +224,7 @@ test "brief dips in a cable's load don't add up to a failure" {
 }
 
 test "an overload stops the wrist in its second tick" {
-  var bench = ready()
+  var bench = bench_at(:ready)
   var sensors = bench.sense()
   sensors.disks[3].torque = 400
   expect bench.driver.tick(sensors, Pose {}).is_powered
@@ -242,6 +238,7 @@ test "an overload stops the motors at any tick of start-up, even the first that'
   index = each(0..4)
   var bench = attached()
   while bench.driver.status() != :ready {
+    expect bench.driver.status() is not :failed(_)
     sensors = bench.sense()
     var overloaded = copy bench.driver, readings = copy sensors
     readings.disks[index].torque = 401
@@ -260,7 +257,7 @@ test "an overload stops the motors at any tick of start-up, even the first that'
 }
 
 test "a motor that stalls in use is noticed" {
-  var bench = ready()
+  var bench = bench_at(:ready)
   bench.disks[2].build.is_motor_stuck = true
   for _ in 0..25 { _ = bench.tick(Pose { yaw: 40 * degree }) }
   expect_stopped(edit bench, :disk(2, :motor_stalled))

@@ -1,7 +1,8 @@
-import wrist { Driver, Procedure, Report, degree }
+import wrist { Driver, Pose, Procedure, Report, Status, degree }
 import ../bench { Bench, Build, Specimen }
 import ../catalog { forceps }
 import ../tool { Tool, Torques }
+import ../units { DiskIndex }
 
 // Its cables stretch one degree, where the forceps' stretch six.
 pub fn stiff_tool() -> Specimen {
@@ -44,23 +45,50 @@ pub fn Design.specimen(self) -> Specimen {
 }
 
 // A bench gives each of its four disks the next seed, so these are spaced to share none.
+pub fn new_bench(specimen: Specimen = Specimen(forceps()), seed: Int = 0) -> Bench {
+  Bench(Driver(1), specimen, 4 * seed)
+}
+
 pub fn attached(specimen: Specimen = Specimen(forceps()), seed: Int = 0) -> Bench {
-  var bench = Bench(Driver(1), specimen, 4 * seed)
+  var bench = new_bench(specimen, seed)
   bench.attach()
   bench
 }
 
-pub fn ready(specimen: Specimen = Specimen(forceps())) -> Bench {
-  var bench = attached(specimen)
-  expect bench.start_up() == :ready
+// No start-up takes longer than this, unless it waits for its wrist to be held.
+pub const longest_start_up = 200_000
+
+// Ticks until the driver has a status. The test fails if the tool fails in any other way first, if
+// the status never comes, or if a request is accepted on the way to an earlier one than `ready`.
+pub fn run_until(edit bench: Bench, goal: Status) {
+  for _ in 0..longest_start_up {
+    if bench.driver.status() == goal or bench.driver.status() is :failed(_) { break }
+    if goal == :ready {
+      _ = bench.tick()
+    } else {
+      expect bench.tick(Pose { yaw: degree }).motion == :refused
+    }
+  }
+
+  expect bench.driver.status() == goal
+}
+
+// Returns a bench whose driver has just come to a status.
+pub fn bench_at(goal: Status, specimen: Specimen = Specimen(forceps()), seed: Int = 0) -> Bench {
+  var bench = attached(specimen, seed)
+  run_until(edit bench, goal)
   bench
 }
 
-pub fn charging_bench(specimen: Specimen = Specimen(forceps())) -> Bench {
-  var bench = attached(specimen)
-  while bench.driver.status() is not (:charging | :failed(_)) { _ = bench.tick() }
-  expect bench.driver.status() == :charging
-  bench
+// Ticks through tensioning, until a cable has been let down and then pulled up to a load.
+pub fn run_until_pulled(edit bench: Bench, disk: DiskIndex, load: F64) {
+  pretension = F64(bench.specimen.tool.torques.pretension)
+  var was_let_down = false
+  while not was_let_down or bench.disks[disk].tension() < load {
+    expect bench.driver.status() == :tensioning
+    _ = bench.tick()
+    if bench.disks[disk].tension() <= pretension { was_let_down = true }
+  }
 }
 
 pub fn attach_under(edit bench: Bench, procedure: Procedure?) {

@@ -3,7 +3,7 @@
 import wrist { Driver, Pose, Procedure }
 import ../bench { Bench, Specimen }
 import ../catalog { forceps }
-import ./helpers { attach_under, session }
+import ./helpers { attach_under, new_bench, run_until, session }
 
 // A bench whose tool has just been pulled out, and whether it had accepted a request.
 data Cut { bench: Bench, has_moved: Bool }
@@ -12,7 +12,7 @@ data Cut { bench: Bench, has_moved: Bool }
 // torn to each byte. Cuts that leave the same memory and the same driver are only returned once.
 fn every_cut(take bench: Bench, procedure: Procedure?, session_ticks: Int) -> List<Cut> {
   attach_under(edit bench, procedure)
-  while bench.driver.status() != :charging { _ = bench.tick() }
+  run_until(edit bench, :charging)
 
   var cuts = List<Cut>(), moves = 0
   while bench.driver.status() == :charging or 0 < moves <= session_ticks {
@@ -50,8 +50,6 @@ fn left_after(bench: Bench, arm: Int, sessions: [(Int, Procedure?)]) -> Int {
 
   specimen.uses_left()
 }
-
-fn new_bench() -> Bench { Bench(Driver(1), Specimen(forceps())) }
 
 test "a charge that's cut short is finished by its driver, under any number" {
   set_time_limit(120s)
@@ -109,7 +107,11 @@ test "a tool whose resumption is cut short can still resume, on either arm" {
 fn resumed_elsewhere() -> (Bench, Bench) {
   var first = new_bench()
   attach_under(edit first, 7)
-  while first.specimen.chip.memory[102] != 0x5a { expect first.tick().motion == :refused }
+  run_until(edit first, :charging)
+  while first.specimen.chip.memory[102] != 0x5a {
+    expect first.tick().motion == :refused and first.driver.status() == :charging
+  }
+
   first.remove()
   var second = Bench(Driver(2), first.specimen)
   expect session(edit second, 7).is_resumed
@@ -196,7 +198,7 @@ test "on any mix of arms, restarts and removals, no procedure is free and every 
     procedure = numbers[visit.number]
     bench.specimen = specimen
     attach_under(edit bench, procedure)
-    while bench.driver.status() is not (:charging | :failed(_)) { _ = bench.tick() }
+    run_until(edit bench, :charging)
     for _ in 0..visit.ticks { _ = bench.tick() }
     expect bench.driver.status() is :charging | :ready
     has_moved = bench.driver.status() == :ready

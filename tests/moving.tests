@@ -5,7 +5,7 @@ import ../bench { Bench, Build, Specimen }
 import ../catalog { forceps }
 import ../simulation/disk { Disk }
 import ../tool { Load, Tool, Torques }
-import ./helpers { attached, ready }
+import ./helpers { attached, bench_at, longest_start_up, new_bench, run_until }
 
 type AnyAngle = Int where 0 <= it < 360 * degree
 type AnyStart = Int where 0 <= it <= 120 * degree
@@ -63,7 +63,7 @@ test "no request has any effect until every disk has been loaded both ways" (
 test "the cables' far ends go where the matrix says, whatever they stretch" (
   disks: [SoundDisk; 4],
 ) {
-  var bench = ready(sound_tool(disks))
+  var bench = bench_at(:ready, sound_tool(disks))
   for _ in 0..200 {
     _ = bench.tick(Pose { pitch: 40 * degree, yaw: 35 * degree, grip: 10 * degree })
   }
@@ -78,7 +78,7 @@ test "no run of requests strains or slackens a sound tool" (
   disks: [SoundDisk; 4],
   requests: [Pose; 6],
 ) {
-  var bench = ready(sound_tool(disks))
+  var bench = bench_at(:ready, sound_tool(disks))
   for request in requests {
     for _ in 0..350 {
       expect bench.tick(request).motion != :refused
@@ -89,7 +89,7 @@ test "no run of requests strains or slackens a sound tool" (
 
 // Each column of the forceps' matrix adds up to 0, so a sum that doesn't is cables fighting.
 test "a slow tool's cables don't pull against each other on the way" {
-  var bench = ready(Specimen(Tool { ..forceps(), flex: 0, max_step: 20 }))
+  var bench = bench_at(:ready, Specimen(Tool { ..forceps(), flex: 0, max_step: 20 }))
   at_home = bench.tick().targets.sum()
   for _ in 0..4000 {
     output = bench.tick(Pose { pitch: 34 * degree, yaw: 26 * degree, grip: 50 * degree })
@@ -139,11 +139,11 @@ test "a sound tool of any strength is tensioned, unless it's refused as too stif
     }
 
     var bench = attached(tool_with(pretension, proof, build))
-    while bench.driver.status() is not (:charging | :failed(_)) { _ = bench.tick() }
+    while bench.driver.status() is :no_tool | :reading { _ = bench.tick() }
     if bench.driver.status() == :failed(:description(:bad_setting(:stretch))) {
       expect stretch < 850 or pretension * degree / build.cable_stiffness < degree / 4
     } else {
-      expect bench.driver.status() == :charging
+      run_until(edit bench, :charging)
       expect bench.disks.all(disk => (disk.tension() / F64(pretension) - 1.0).abs() <= 0.1)
       expect bench.start_up() == :ready
     }
@@ -151,7 +151,7 @@ test "a sound tool of any strength is tensioned, unless it's refused as too stif
 }
 
 test "a motor may start far from its encoder's zero" {
-  var bench = Bench(wrist.Driver(1), Specimen(forceps()))
+  var bench = new_bench()
   bench.disks = [Disk(Build {}, each(-1, 1) * ((1 << 40) - 1000 * degree)); 4]
   bench.attach()
   expect bench.start_up() == :ready
@@ -196,7 +196,7 @@ test "whatever the torques are, start-up ends within 200 seconds" (
   hold: u8,
 ) {
   var bench = attached(), targets = bench.tick().targets
-  for tick in 0..200_000 {
+  for tick in 0..longest_start_up {
     var sensors = bench.sense()
     pattern = if torques.is_empty() {
       [i8(0); 4]
@@ -219,6 +219,6 @@ test "whatever the torques are, start-up ends within 200 seconds" (
 
 test "friction just under the proof torque is the slowest case, and still ends" {
   var bench = attached(Specimen(forceps(), [Build { face_friction: 215, misses: 99 }; 4]))
-  for _ in 0..200_000 { _ = bench.tick() }
+  for _ in 0..longest_start_up { _ = bench.tick() }
   expect bench.driver.status() is :failed(:disk(_, :not_caught))
 }

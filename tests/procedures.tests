@@ -4,9 +4,7 @@ import wrist { Driver, Pose, Procedure, Sensors, Status, Transfer, degree }
 import ../bench { Bench, Build, Specimen }
 import ../catalog { forceps }
 import ../tool { Uses }
-import ./helpers { attach_under, ready, session }
-
-fn new_bench(rated_uses: Uses = 10) -> Bench { Bench(Driver(1), Specimen(forceps(1, rated_uses))) }
+import ./helpers { attach_under, bench_at, new_bench, run_until, session }
 
 fn expect_new(edit bench: Bench, procedure: Procedure?, left: Uses) {
   report = session(edit bench, procedure)
@@ -26,7 +24,7 @@ fn expect_used_up(edit bench: Bench, procedure: Procedure?) {
 }
 
 test "a host that doesn't say gives no number" {
-  expect ready().driver.report() is some(report) and report.procedure is none
+  expect bench_at(:ready).driver.report() is some(report) and report.procedure is none
 }
 
 test "the number that's given as a tool is attached holds until it's removed, even through a wait" {
@@ -35,7 +33,7 @@ test "the number that's given as a tool is attached holds until it's removed, ev
   attach_under(edit bench, first)
   _ = bench.tick()
   bench.procedure = each(none, 8)
-  while bench.driver.status() != :tensioning { _ = bench.tick() }
+  run_until(edit bench, :tensioning)
   bench.free_wrist()
   expect bench.start_up() == :waiting
   bench.hold_wrist()
@@ -81,7 +79,7 @@ test "after the presence signal drops, a tool waits for its cannula and resumes"
 }
 
 test "a tool with no uses left can resume, and is refused under any other number" {
-  var bench = new_bench(rated_uses: 1)
+  var bench = new_bench(Specimen(forceps(rated_uses: 1)))
   expect_new(edit bench, 7, 0)
   expect_used_up(edit bench, 8)
   expect_used_up(edit bench, none)
@@ -110,7 +108,7 @@ test "a memory from before there were receipts keeps its count, and has nothing 
 }
 
 test "a tool with 64 uses lasts for 64 procedures" {
-  var bench = new_bench(rated_uses: 64)
+  var bench = new_bench(Specimen(forceps(rated_uses: 64)))
   for done in 0..64 {
     expect_new(edit bench, u32(done), 63 - done)
     expect_resumed(edit bench, u32(done), 63 - done)
@@ -119,19 +117,11 @@ test "a tool with 64 uses lasts for 64 procedures" {
   expect_used_up(edit bench, 64)
 }
 
-// Runs a stay until it comes to a status, with every request refused.
-fn run_refused(edit bench: Bench, goal: Status) {
-  while bench.driver.status() != goal {
-    expect bench.driver.status() is not :failed(_)
-    expect bench.tick(Pose { yaw: degree }).motion == :refused
-  }
-}
-
 test "a stay that ends before its charge neither earns a return nor forfeits one" {
   var bench = new_bench()
   bench.specimen.builds[2] = Build { misses: 99 }
   attach_under(edit bench, 7)
-  run_refused(edit bench, :failed(:disk(2, :not_caught)))
+  run_until(edit bench, :failed(:disk(2, :not_caught)))
   bench.remove()
   expect bench.specimen.uses_left() == 10
   bench.specimen.builds[2] = Build {}
@@ -140,12 +130,12 @@ test "a stay that ends before its charge neither earns a return nor forfeits one
 
   bench.specimen.builds[2] = Build { cable_stiffness: 0 }
   attach_under(edit bench, 7)
-  run_refused(edit bench, :failed(:disk(2, :cable_loose)))
+  run_until(edit bench, :failed(:disk(2, :cable_loose)))
   bench.remove()
   bench.specimen.builds[2] = Build {}
 
   attach_under(edit bench, 7)
-  run_refused(edit bench, :charging)
+  run_until(edit bench, :charging)
   var sensors = bench.sense()
   sensors.disks[0].torque = 151
   expect bench.driver.tick(sensors, Pose {}).motion == :refused
@@ -154,12 +144,12 @@ test "a stay that ends before its charge neither earns a return nor forfeits one
 
   attach_under(edit bench, 7)
   bench.free_wrist()
-  run_refused(edit bench, :waiting)
+  run_until(edit bench, :waiting)
   for _ in 0..5000 { expect not bench.tick().is_powered }
   bench.remove()
 
   attach_under(edit bench, 8)
-  run_refused(edit bench, :tensioning)
+  run_until(edit bench, :tensioning)
   bench.remove(torn: 0xff)
   expect bench.specimen.chip.memory == memory
   expect_resumed(edit bench, 7, 9)
@@ -169,7 +159,7 @@ test "every tick of a resumption has the charge's range of torque, even with not
   var steady = new_bench()
   for _ in 0..each(1, 2) { _ = session(edit steady, 7) }
   attach_under(edit steady, 7)
-  run_refused(edit steady, :charging)
+  run_until(edit steady, :charging)
   (torque, status) =
     each((49, Status.failed(:disk(0, :tension_lost))), (151, Status.failed(:disk(0, :too_tight))))
   while steady.driver.status() == :charging {
@@ -201,7 +191,7 @@ test "a tool that failed in its session resumes, and is measured afresh" {
 // Runs a session, and returns the transfer that each tick of its charge started.
 fn charge_transfers(edit bench: Bench, procedure: Procedure?) -> List<Transfer?> {
   attach_under(edit bench, procedure)
-  run_refused(edit bench, :charging)
+  run_until(edit bench, :charging)
   var transfers = List<Transfer?>()
   while bench.driver.status() == :charging { transfers.push(bench.tick().transfer) }
   expect bench.driver.status() == :ready

@@ -5,7 +5,7 @@ import ../bench { Bench, Specimen }
 import ../catalog { forceps }
 import ../diagnosis { DiskFault }
 import ../units { DiskIndex }
-import ./helpers { attach_under, attached, charging_bench, ready, session }
+import ./helpers { attach_under, bench_at, new_bench, run_until, session }
 
 const request = Pose { pitch: 30 * degree }
 
@@ -18,7 +18,7 @@ fn readings(motor: Int, torque: i16, ticks: [Int]) -> List<Reading> {
 
 // Returns forceps that have been holding the request.
 fn holding() -> Bench {
-  var bench = ready()
+  var bench = bench_at(:ready)
   for _ in 0..199 { _ = bench.tick(request) }
   bench
 }
@@ -117,12 +117,12 @@ test "a spike isn't blamed for another motor's overload" {
 test "a spike at any tick of the charge but its last changes nothing" {
   tick = each(1..=18)
   if tick != 17 {
-    expect_goes_on(charging_bench(), readings(0, each(401, -401), [tick]))
+    expect_goes_on(bench_at(:charging), readings(0, each(401, -401), [tick]))
   }
 }
 
 test "the charge still stops for a true overload, or a cable that's too tight" {
-  var overloaded = charging_bench(), tight = copy overloaded
+  var overloaded = bench_at(:charging), tight = copy overloaded
   expect_stops(edit overloaded, readings(0, 401, [5, 6]), 6, :disk(0, :overloaded))
   expect_stops(edit tight, readings(0, 151, [5]), 5, :disk(0, :too_tight))
 }
@@ -134,18 +134,19 @@ table Kind   | procedure: Procedure? {
   resumed    | 7
 }
 
-// Returns forceps whose status has just become `charging`.
-fn charging_as(kind: Kind) -> Bench {
-  var bench = Bench(Driver(1), Specimen(forceps()))
+// Returns forceps that have just been attached for that kind of charge.
+fn attached_for(kind: Kind) -> Bench {
+  var bench = new_bench()
   if kind == :resumed { _ = session(edit bench, 7) }
   attach_under(edit bench, kind.procedure)
-  while bench.driver.status() is not (:charging | :failed(_)) { _ = bench.tick() }
   bench
 }
 
 // Returns forceps whose session would begin in the next tick.
 fn about_to_begin(kind: Kind) -> Bench {
-  var bench = charging_as(kind), ahead = copy bench
+  var bench = attached_for(kind)
+  run_until(edit bench, :charging)
+  var ahead = copy bench
   _ = ahead.tick()
   while ahead.driver.status() == :charging {
     _ = bench.tick()
@@ -190,16 +191,15 @@ test "a fault that starts in the charge's last tick gets no session, and costs n
 }
 
 test "a spike at any earlier tick of a resumption changes nothing" {
-  var bench = charging_as(:resumed)
+  var bench = attached_for(:resumed)
+  run_until(edit bench, :charging)
   expect_unaffected(edit bench, readings(0, 401, [each(1..10)]), 10)
   expect bench.driver.report() is some(report) and report.is_resumed and report.uses_left == 9
   expect bench.specimen.uses_left() == 9
 }
 
 test "before the charge, the first reading over the overload stops the tool" {
-  stage = each(Status.engaging, Status.tensioning)
-  var bench = attached()
-  while bench.driver.status() != stage { _ = bench.tick() }
+  var bench = bench_at(each(Status.engaging, Status.tensioning))
   expect_stops(edit bench, readings(1, 401, [200]), 200, :disk(1, :overloaded))
   expect bench.specimen.uses_left() == 10
 }
@@ -209,7 +209,7 @@ test "an overload in one attachment doesn't count against the next" {
   expect_stops(edit bench, readings(0, 401, [1, 2]), 2, :disk(0, :overloaded))
   bench.remove()
   bench.attach()
-  while bench.driver.status() is not (:charging | :failed(_)) { _ = bench.tick() }
+  run_until(edit bench, :charging)
   expect_unaffected(edit bench, readings(0, 401, [1]), 200)
 }
 
@@ -233,7 +233,7 @@ test "a driver does what one would whose spikes were taken out for it" (
     }
   }
 
-  var bench = if starts_in_charge { charging_bench() } else { holding() }
+  var bench = if starts_in_charge { bench_at(:charging) } else { holding() }
   if starts_in_charge and is_last_tick_upset {
     given.push(Reading { tick: 16, motor: upsets[0].motor, torque: upsets[0].torque })
   }

@@ -5,30 +5,23 @@ import ../bench { Bench, Specimen }
 import ../catalog { forceps }
 import ../tool { Tool }
 import ../units { DiskIndex }
-import ./helpers { Design, attached, stiff_tool }
+import ./helpers { Design, attached, bench_at, run_until_pulled, stiff_tool }
 
 fn stretching_at_most(degrees: Int) -> Specimen {
   Specimen(Tool { ..forceps(), max_stretch: degrees * degree })
 }
 
-fn tensioning(specimen: Specimen) -> Bench {
-  var bench = attached(specimen)
-  while bench.driver.status() is not (:tensioning | :failed(_)) { _ = bench.tick() }
-  expect bench.driver.status() == :tensioning
-  bench
-}
-
 test "a motor that sticks as its cable is stretched isn't following its target" {
-  var bench = tensioning(stretching_at_most(9))
-  while bench.disks[1].tension() > 100.0 { _ = bench.tick() }
-  while bench.disks[1].tension() < 200.0 { _ = bench.tick() }
+  var bench = bench_at(:tensioning, stretching_at_most(9))
+  run_until_pulled(edit bench, 1, 200.0)
   bench.disks[1].build.is_motor_stuck = true
   expect bench.start_up() == :failed(:disk(1, :motor_stalled))
   expect bench.specimen.uses_left() == 10
 }
 
 test "a stuck motor and a snapped cable are told apart at every tick of tensioning" {
-  var sound = tensioning(each(stretching_at_most(9), stretching_at_most(7), stiff_tool()))
+  var sound =
+    bench_at(:tensioning, each(stretching_at_most(9), stretching_at_most(7), stiff_tool()))
   var late_ticks = 0
   while sound.driver.status() == :tensioning {
     var stuck = copy sound, snapped = copy sound

@@ -4,14 +4,10 @@ import wrist { Driver, Pose, degree }
 import ../bench { Bench, Specimen }
 import ../catalog { forceps }
 import ../tally
-import ./helpers { attached, charging_bench }
-
-fn run_until_charging(edit bench: Bench) {
-  while bench.driver.status() is not (:charging | :ready | :failed(_)) { _ = bench.tick() }
-}
+import ./helpers { attached, bench_at, new_bench, run_until }
 
 test "a tool gives exactly its rated sessions" {
-  var bench = Bench(Driver(1), Specimen(forceps(rated_uses: 3)))
+  var bench = new_bench(Specimen(forceps(rated_uses: 3)))
   for left in [2, 1, 0] {
     bench.attach()
     expect bench.start_up() == :ready
@@ -28,6 +24,7 @@ test "a tool that's removed before the charge is untouched" {
   var bench = attached()
   while bench.driver.status() != :charging {
     expect bench.tick().transfer is not some(:write(_, _))
+    expect bench.driver.status() is not :failed(_)
   }
 
   bench.remove(torn: 0)
@@ -36,8 +33,7 @@ test "a tool that's removed before the charge is untouched" {
 
 test "a tool that's pulled out at any tick of the charge, and put back, loses one use" {
   rated = each(1, 10)
-  var charging = attached(Specimen(forceps(rated_uses: rated)))
-  run_until_charging(edit charging)
+  var charging = bench_at(:charging, Specimen(forceps(rated_uses: rated)))
 
   tears: [u8?; 4] = [none, 0xff, tally.unused, tally.used]
   while charging.driver.status() == :charging {
@@ -55,8 +51,7 @@ test "a tool that's pulled out at any tick of the charge, and put back, loses on
 }
 
 test "a driver's restart during the charge costs one use at most, and gives none away" {
-  var charging = attached()
-  run_until_charging(edit charging)
+  var charging = bench_at(:charging)
   while charging.driver.status() == :charging {
     var bench = copy charging
     bench.remove(torn: 0xff)
@@ -81,7 +76,7 @@ type Visits = List<Visit> where it.size <= 8
 fn visit(edit bench: Bench, edit specimen: Specimen, ticks: Int, torn: u8?) -> Bool {
   bench.specimen = specimen
   bench.attach()
-  run_until_charging(edit bench)
+  run_until(edit bench, :charging)
   var has_moved = false
   for _ in 0..ticks { has_moved = bench.tick().motion != :refused or has_moved }
   bench.remove(torn)
@@ -136,7 +131,7 @@ fn charge_with_misreads(edit bench: Bench, reads: [Int], byte: u8) {
 }
 
 test "whichever read of the charge is garbled, to whatever byte, the session costs one use" {
-  charging = charging_bench()
+  charging = bench_at(:charging)
   for read in 0..8 {
     for byte in 0..256 {
       var bench = copy charging
@@ -148,7 +143,7 @@ test "whichever read of the charge is garbled, to whatever byte, the session cos
 }
 
 test "a garbled read doesn't hide a mark that wasn't kept" {
-  var charging = charging_bench()
+  var charging = bench_at(:charging)
   charging.specimen.chip.memory[tally.arm_address(0)] = 1
   charging.specimen.chip.condition = :write_protected
   for read in 0..10 {
@@ -159,7 +154,7 @@ test "a garbled read doesn't hide a mark that wasn't kept" {
 }
 
 test "a mark that's misread as used twice running is still written" {
-  charging = charging_bench()
+  charging = bench_at(:charging)
   for read in 0..8 {
     var bench = copy charging
     charge_with_misreads(edit bench, [read, read + 1], tally.used)
@@ -171,8 +166,7 @@ type Fault = overload | stall | slack | slipped | tight | silence
 
 test "a tool that fails at any tick of the charge, and is put back, loses one use" {
   fault = each(Fault.all)
-  var charging = attached(Specimen(forceps(rated_uses: 1))), has_spiked = false
-  run_until_charging(edit charging)
+  var charging = bench_at(:charging, Specimen(forceps(rated_uses: 1))), has_spiked = false
   while charging.driver.status() == :charging {
     var bench = copy charging
     while bench.driver.status() == :charging {
