@@ -1,6 +1,6 @@
-import ./bench { Bench, Build, Specimen }
+import ./bench { Specimen }
 import ./catalog { forceps }
-import ./tests/helpers { attached, bench_at }
+import ./tests/helpers { attached, bench_at, sense_with }
 
 test "a sound tool goes through each stage, and loses one use" {
   var bench = attached(), seen: List<Status> = [bench.driver.status()]
@@ -57,8 +57,7 @@ test "a limp motor's readings count, even from before its tool's overload was kn
 
   expect waiting.driver.status() == :waiting
   for _ in 1..ticks_to_read + each(-10, 0, 10) { _ = bench.tick() }
-  var sensors = bench.sense()
-  sensors.disks[2].torque = 401
+  sensors = sense_with(edit bench, [:torque(2, 401)])
   bench.apply(bench.driver.tick(sensors, Pose {}))
 
   // The same reading comes again `gap` ticks later.

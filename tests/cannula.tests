@@ -3,7 +3,7 @@
 import wrist { Driver, Pose, Sensors, degree }
 import ../bench { Bench, Build, Specimen }
 import ../catalog { forceps }
-import ./helpers { attached, bench_at }
+import ./helpers { attached, bench_at, sense_with }
 
 // Runs a forceps' driver until it's ready. Each disk has to carry the proof torque forward, back
 // and forward again before it's tensioned.
@@ -43,8 +43,12 @@ test "a tool waits for its wrist to be held, however its motors are handled" {
 
   for tick in 0..10_000 {
     if tick >= 3000 { bench.disks[1].drive(50 * degree) }
-    var sensors = bench.sense()
-    if 3000 <= tick < 4000 { sensors.disks[1].torque = 500 }
+    sensors = if 3000 <= tick < 4000 {
+      sense_with(edit bench, [:torque(1, 500)])
+    } else {
+      bench.sense()
+    }
+
     expect_waiting(edit bench, sensors)
   }
 

@@ -1,29 +1,13 @@
 // A tool that fails is stopped, and its diagnosis says which part failed and how.
 
-import wrist { Diagnosis, Pose, Sensors, degree }
-import ../bench { Bench, Build, Specimen }
+import wrist { Diagnosis, Pose, degree }
+import ../bench { Build, Specimen }
 import ../catalog { forceps }
 import ../diagnosis { DiskFault }
 import ../tally { mark_address, used }
 import ../tool { Tool, Torques }
-import ./helpers { attached, bench_at, run_until_pulled }
-
-fn expect_stopped(edit bench: Bench, diagnosis: Diagnosis) {
-  expect bench.driver.status() == :failed(diagnosis)
-  for _ in 0..50 {
-    output = bench.tick(Pose { pitch: 20 * degree })
-    expect output.motion == :refused and not output.is_powered and output.transfer is none
-    for i, disk in bench.disks { expect output.targets[i] == disk.position }
-  }
-
-  expect bench.driver.status() == :failed(diagnosis)
-}
-
-fn expect_refused(specimen: Specimen, diagnosis: Diagnosis) {
-  var bench = attached(specimen)
-  _ = bench.start_up()
-  expect_stopped(edit bench, diagnosis)
-  expect bench.specimen.chip.memory == specimen.chip.memory
+import ./helpers {
+  Misreading, attached, bench_at, expect_stopped, refusal, run_until_pulled, tick_with,
 }
 
 const bad_disks: List<(Build, DiskFault)> = [
@@ -45,42 +29,40 @@ test "one bad disk is named, and costs no use" {
   index = each(0..4)
   var specimen = Specimen(forceps())
   specimen.builds[index] = build
-  expect_refused(specimen, :disk(index, fault))
+  expect refusal(attached(specimen)) == :disk(index, fault)
 }
 
 // As this friction changes sides, it briefly pushes against the motor's retreat, as a stop would.
 test "friction over the proof torque on pegs that never catch isn't engagement" {
   builds = [Build { face_friction: 300, misses: 99 }; 4]
-  expect_refused(Specimen(forceps(), builds), :disk(0, :only_friction))
+  expect refusal(attached(Specimen(forceps(), builds))) == :disk(0, :only_friction)
 }
 
 // The peg meets the bump, and is caught on its way to the cable, a sound disk's travel further on.
 test "a bump doesn't stand in for the back stop of a disk that's jammed" {
   var specimen = Specimen(forceps())
   specimen.builds[0] = Build { face: :bump(-40 * degree), hole: 80 * degree, slack: 70 * degree }
-  expect_refused(specimen, :disk(0, :jammed))
+  expect refusal(attached(specimen)) == :disk(0, :jammed)
 }
 
 test "a bad memory is named" {
   var specimen = Specimen(forceps())
   specimen.chip.condition = :dead
-  expect_refused(specimen, :memory(:silent))
+  expect refusal(attached(specimen)) == :memory(:silent)
   specimen.chip.condition = :noisy(9999)
-  expect_refused(specimen, :memory(:unsteady))
+  expect refusal(attached(specimen)) == :memory(:unsteady)
   specimen.chip.condition = :write_protected
-  expect_refused(specimen, :memory(:ignores_writes))
+  expect refusal(attached(specimen)) == :memory(:ignores_writes)
 
   specimen.chip.condition = :sound
   specimen.chip.memory[40] ^= 1
-  expect_refused(specimen, :description(:bad_checksum))
+  expect refusal(attached(specimen)) == :description(:bad_checksum)
   specimen.chip.memory.fill(0xff)
-  expect_refused(specimen, :description(:unknown_format))
+  expect refusal(attached(specimen)) == :description(:unknown_format)
 
-  expect_refused(
-    Specimen(Tool { ..forceps(), flex: 700 }),
-    :description(:bad_setting(:cable_limits)),
-  )
-  expect_refused(Specimen(forceps(rated_uses: 0)), :used_up)
+  expect refusal(attached(Specimen(Tool { ..forceps(), flex: 700 })))
+    == :description(:bad_setting(:cable_limits))
+  expect refusal(attached(Specimen(forceps(rated_uses: 0)))) == :used_up
 }
 
 test "a cable that snaps, or a peg that comes out, stops the wrist within eleven ticks" {
@@ -172,65 +154,54 @@ test "a cable that has only slipped a degree gets its session" {
   expect bench.start_up() == :ready and bench.specimen.uses_left() == 9
 }
 
-fn tick_with_torque(edit bench: Bench, index: Int, torque: i16) {
-  var sensors = bench.sense()
-  sensors.disks[index].torque = torque
-  bench.apply(bench.driver.tick(sensors, Pose {}))
-}
-
 test "the charge allows from half to one and a half times the pretension" {
   (pretension, torque) = each((100, 50), (100, 150), (101, 51), (101, 151))
   tool = Tool { ..forceps(), torques: Torques { ..forceps().torques, pretension } }
   var bench = bench_at(:charging, Specimen(tool)), beyond = copy bench
-  while bench.driver.status() == :charging { tick_with_torque(edit bench, 0, i16(torque)) }
+  while bench.driver.status() == :charging { _ = tick_with(edit bench, [:torque(0, i16(torque))]) }
   expect bench.driver.status() == :ready
 
   is_low = torque < pretension
-  tick_with_torque(edit beyond, 0, i16(if is_low { torque - 1 } else { torque + 1 }))
+  _ = tick_with(edit beyond, [:torque(0, i16(if is_low { torque - 1 } else { torque + 1 }))])
   expect_stopped(edit beyond, :disk(0, if is_low { :tension_lost } else { :too_tight }))
 }
 
 test "an overload or a stall in the charge is named before any cable's tension" {
   var bench = bench_at(:charging)
   index = each(0, 3)
-  tick_with_torque(edit bench, index, 401)  // An overload that follows this isn't a spike.
-  var sensors = bench.sense()
-  sensors.disks[0].torque = each(49, 151)
+  _ = tick_with(edit bench, [:torque(index, 401)])  // An overload that follows this isn't a spike.
   fault = each(DiskFault.overloaded, DiskFault.motor_stalled)
-  if fault == :overloaded {
-    sensors.disks[index].torque = each(401, -401)
+  symptom: Misreading = if fault == :overloaded {
+    :torque(index, each(401, -401))
   } else {
-    sensors.disks[index].position += 11 * degree
+    :position_off_by(index, 11 * degree)
   }
 
-  bench.apply(bench.driver.tick(sensors, Pose {}))
+  _ = tick_with(edit bench, [:torque(0, each(49, 151)), symptom])
   expect_stopped(edit bench, :disk(index, fault))
 }
 
 test "in a session, tissue may take a cable's load far from its pretension" {
   var bench = bench_at(:ready)
   torque: i16 = each(30, 390)
-  for _ in 0..1000 { tick_with_torque(edit bench, 0, torque) }
+  for _ in 0..1000 { _ = tick_with(edit bench, [:torque(0, torque)]) }
   expect bench.driver.status() == :ready
 }
 
 test "brief dips in a cable's load don't add up to a failure" {
   var bench = bench_at(:ready)
   for tick in 0..100 {
-    var sensors = bench.sense()
-    if tick % 11 > 0 { sensors.disks[0].torque = 0 }
-    expect bench.driver.tick(sensors, Pose {}).motion == :followed
+    output = if tick % 11 > 0 { tick_with(edit bench, [:torque(0, 0)]) } else { bench.tick() }
+    expect output.motion == :followed
   }
 }
 
 test "an overload stops the wrist in its second tick" {
   var bench = bench_at(:ready)
-  var sensors = bench.sense()
-  sensors.disks[3].torque = 400
-  expect bench.driver.tick(sensors, Pose {}).is_powered
-  sensors.disks[3].torque = each(401, -401, -32_768)
-  expect bench.driver.tick(sensors, Pose {}).is_powered
-  expect not bench.driver.tick(sensors, Pose {}).is_powered
+  expect tick_with(edit bench, [:torque(3, 400)]).is_powered
+  overload = Misreading.torque(3, each(401, -401, -32_768))
+  expect tick_with(edit bench, [overload]).is_powered
+  expect not tick_with(edit bench, [overload]).is_powered
   expect_stopped(edit bench, :disk(3, :overloaded))
 }
 
@@ -239,20 +210,17 @@ test "an overload stops the motors at any tick of start-up, even the first that'
   var bench = attached()
   while bench.driver.status() != :ready {
     expect bench.driver.status() is not :failed(_)
-    sensors = bench.sense()
-    var overloaded = copy bench.driver, readings = copy sensors
-    readings.disks[index].torque = 401
+    var overloaded = copy bench
 
     // In the charge, the first such reading is a spike.
-    if overloaded.status() == :charging { expect overloaded.tick(readings, Pose {}).is_powered }
-    expect not overloaded.tick(readings, Pose {}).is_powered
-
-    output = bench.driver.tick(sensors, Pose {})
-    if output.is_powered {
-      expect overloaded.status() == :failed(:disk(index, :overloaded))
+    if bench.driver.status() == :charging {
+      expect tick_with(edit overloaded, [:torque(index, 401)]).is_powered
     }
 
-    bench.apply(output)
+    expect not tick_with(edit overloaded, [:torque(index, 401)]).is_powered
+    if bench.tick().is_powered {
+      expect overloaded.driver.status() == :failed(:disk(index, :overloaded))
+    }
   }
 }
 

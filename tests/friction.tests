@@ -1,10 +1,10 @@
 // A tool is refused if it could go on following requests with a snapped cable.
 
-import wrist { Diagnosis, Output, Pose, Status, degree }
+import wrist { Diagnosis, Pose, degree }
 import ../bench { Bench, Build, Specimen }
 import ../catalog { forceps }
 import ../tool { Tool, Torques }
-import ./helpers { Design, attached, stiff_tool }
+import ./helpers { Design, Misreading, attached, refusal, start_up_with, stiff_tool, tick_with }
 
 const request = Pose { pitch: 30 * degree }
 
@@ -13,37 +13,28 @@ fn with_friction(take specimen: Specimen, friction: Int) -> Specimen {
   specimen
 }
 
-// Motor 0's sensor reads `offset` too high.
-fn tick(edit bench: Bench, offset: Int) -> Output {
-  var sensors = bench.sense()
-  sensors.disks[0].torque += i16(offset)
-  output = bench.driver.tick(sensors, request)
-  bench.apply(output)
-  output
-}
-
-fn start_up(edit bench: Bench, offset: Int) -> Status {
-  while bench.driver.status() is not (:ready | :failed(_)) { _ = tick(edit bench, offset) }
-  bench.driver.status()
-}
-
-fn expect_refused(take bench: Bench, offset: Int = 0) {
-  expect start_up(edit bench, offset) == :failed(:disk(0, :cable_drags))
-  expect bench.specimen.uses_left() == 10
-}
+// Motor 0's sensor reads this much too high.
+fn high_by(offset: Int) -> [Misreading; 1] { [:torque_off_by(0, offset)] }
 
 // The disk has last turned forward, which is when its friction looks most like a cable's load.
-fn expect_ready_until_a_snap(take bench: Bench, offset: Int = 0) {
-  expect start_up(edit bench, offset) == :ready and bench.specimen.uses_left() == 9
-  for _ in 0..200 { expect tick(edit bench, offset).motion == :followed }
+fn expect_ready_until_a_snap(take bench: Bench, sensor: [Misreading] = []) {
+  expect start_up_with(edit bench, sensor, request) == :ready and bench.specimen.uses_left() == 9
+  for _ in 0..200 {
+    expect tick_with(edit bench, sensor, request).motion == :followed
+  }
+
   bench.disks[0].build.cable_stiffness = 0
-  for _ in 0..10 { expect tick(edit bench, offset).motion == :followed }
-  expect not tick(edit bench, offset).is_powered
+  for _ in 0..10 {
+    expect tick_with(edit bench, sensor, request).motion == :followed
+  }
+
+  expect not tick_with(edit bench, sensor, request).is_powered
   expect bench.driver.status() == :failed(:disk(0, :tension_lost))
 }
 
 test "a stiff cable with too much friction is refused" {
-  expect_refused(attached(with_friction(stiff_tool(), each(25, 30, 35, 40)), each(0..100)))
+  bench = attached(with_friction(stiff_tool(), each(25, 30, 35, 40)), each(0..100))
+  expect refusal(bench) == :disk(0, :cable_drags)
 }
 
 test "a cable with less friction is accepted, and its snap stops the tool" {
@@ -58,11 +49,11 @@ test "a cable with less friction is accepted, and its snap stops the tool" {
 }
 
 test "a sensor that reads high enough to hide a snap is refused" {
-  expect_refused(attached(seed: each(0..100)), offset: each(20, 30, 40))
+  expect refusal(attached(seed: each(0..100)), high_by(each(20, 30, 40))) == :disk(0, :cable_drags)
 }
 
 test "a sensor that reads a little high or low is accepted, and a snap stops the tool" {
-  expect_ready_until_a_snap(attached(seed: each(0..100)), offset: each(10, -10))
+  expect_ready_until_a_snap(attached(seed: each(0..100)), high_by(each(10, -10)))
 }
 
 test "a noise of 10 is accepted, and one of 20 is at worst put down to friction or the sensor" {
@@ -96,12 +87,14 @@ test "on any tool, a quarter's friction is refused, and nothing that's accepted 
   for friction in [pretension * drawn_friction / 100, quarter] {
     for offset in [0, pretension * drawn_offset / 100, quarter - friction] {
       bench = attached(with_friction(specimen, friction), seed)
+      sensor = high_by(offset)
       var trial = copy bench
       worst = friction + max(offset, 0)
-      if worst >= quarter or (6 * worst > pretension and start_up(edit trial, offset) != :ready) {
-        expect_refused(bench, offset)
+      if worst >= quarter
+          or (6 * worst > pretension and start_up_with(edit trial, sensor) != :ready) {
+        expect refusal(bench, sensor) == :disk(0, :cable_drags)
       } else {
-        expect_ready_until_a_snap(bench, offset)
+        expect_ready_until_a_snap(bench, sensor)
       }
     }
   }
@@ -128,7 +121,7 @@ test "a sensor with the noise and offset that README.md allows gets its session"
   }
 
   var bench = attached(Specimen(tool, [build; 4]), seed)
-  expect start_up(edit bench, pretension * offset / 100) == :ready
+  expect start_up_with(edit bench, high_by(pretension * offset / 100), request) == :ready
 }
 
 // The softest cable that a description allows has the furthest to go before it's slack.

@@ -1,4 +1,4 @@
-import wrist { Driver, Pose, Procedure, Report, Status, degree }
+import wrist { Diagnosis, Driver, Output, Pose, Procedure, Report, Sensors, Status, degree }
 import ../bench { Bench, Build, Specimen }
 import ../catalog { forceps }
 import ../tool { Tool, Torques }
@@ -89,6 +89,71 @@ pub fn run_until_pulled(edit bench: Bench, disk: DiskIndex, load: F64) {
     _ = bench.tick()
     if bench.disks[disk].tension() <= pretension { was_let_down = true }
   }
+}
+
+// What the sensors say in place of the bench's own reading.
+pub type Misreading =
+  | torque(DiskIndex, i16)
+  | torque_off_by(DiskIndex, Int)
+  | position_off_by(DiskIndex, Int)
+  | no_reply
+
+pub fn sense_with(edit bench: Bench, misreadings: [Misreading]) -> Sensors {
+  var sensors = bench.sense()
+  for misreading in misreadings {
+    match misreading {
+      :torque(disk, torque) => sensors.disks[disk].torque = torque
+      :torque_off_by(disk, offset) => sensors.disks[disk].torque += i16(offset)
+      :position_off_by(disk, offset) => sensors.disks[disk].position += offset
+      :no_reply => sensors.reply = :pending
+    }
+  }
+
+  sensors
+}
+
+pub fn tick_with(edit bench: Bench, misreadings: [Misreading], request: Pose = Pose {}) -> Output {
+  sensors = sense_with(edit bench, misreadings)
+  output = bench.driver.tick(sensors, request)
+  bench.apply(output)
+  output
+}
+
+// Ticks until the driver is ready or has failed, with the same misreadings at every tick.
+pub fn start_up_with(
+  edit bench: Bench,
+  misreadings: [Misreading],
+  request: Pose = Pose {},
+) -> Status {
+  for _ in 0..longest_start_up {
+    if bench.driver.status() is :ready | :failed(_) { break }
+    _ = tick_with(edit bench, misreadings, request)
+  }
+
+  bench.driver.status()
+}
+
+// The tool has to have failed in this way, and to stay stopped whatever it's asked.
+pub fn expect_stopped(edit bench: Bench, diagnosis: Diagnosis) {
+  expect bench.driver.status() == :failed(diagnosis)
+  for _ in 0..50 {
+    output = bench.tick(Pose { pitch: 20 * degree })
+    expect output.motion == :refused and not output.is_powered and output.transfer is none
+    for i, disk in bench.disks { expect output.targets[i] == disk.position }
+  }
+
+  expect bench.driver.status() == :failed(diagnosis)
+}
+
+// Returns why start-up refuses the bench's tool. That has to leave its memory, and so its uses, as
+// they were.
+pub fn refusal(take bench: Bench, misreadings: [Misreading] = []) -> Diagnosis {
+  memory = bench.specimen.chip.memory
+  status = start_up_with(edit bench, misreadings)
+  :failed(diagnosis) = status else panic("the tool isn't refused, and its status is {status}")
+  expect_stopped(edit bench, diagnosis)
+  expect bench.specimen.chip.memory == memory
+  diagnosis
 }
 
 pub fn attach_under(edit bench: Bench, procedure: Procedure?) {

@@ -1,7 +1,7 @@
 // The wrist moves only once it's ready, goes where it's asked, and survives any input.
 
 import wrist { Output, Pose, Sample, Sensors, degree }
-import ../bench { Bench, Build, Specimen }
+import ../bench { Build, Specimen }
 import ../catalog { forceps }
 import ../simulation/disk { Disk }
 import ../tool { Load, Tool, Torques }

@@ -1,10 +1,10 @@
 // One use pays for a whole procedure.
 
-import wrist { Driver, Pose, Procedure, Sensors, Status, Transfer, degree }
+import wrist { Driver, Pose, Procedure, Sensors, Status, Transfer }
 import ../bench { Bench, Build, Specimen }
 import ../catalog { forceps }
 import ../tool { Uses }
-import ./helpers { attach_under, bench_at, new_bench, run_until, session }
+import ./helpers { attach_under, bench_at, new_bench, run_until, session, tick_with }
 
 fn expect_new(edit bench: Bench, procedure: Procedure?, left: Uses) {
   report = session(edit bench, procedure)
@@ -136,9 +136,7 @@ test "a stay that ends before its charge neither earns a return nor forfeits one
 
   attach_under(edit bench, 7)
   run_until(edit bench, :charging)
-  var sensors = bench.sense()
-  sensors.disks[0].torque = 151
-  expect bench.driver.tick(sensors, Pose {}).motion == :refused
+  expect tick_with(edit bench, [:torque(0, 151)]).motion == :refused
   expect bench.driver.status() == :failed(:disk(0, :too_tight))
   bench.remove()
 
@@ -164,9 +162,7 @@ test "every tick of a resumption has the charge's range of torque, even with not
     each((49, Status.failed(:disk(0, :tension_lost))), (151, Status.failed(:disk(0, :too_tight))))
   while steady.driver.status() == :charging {
     var bench = copy steady
-    var sensors = bench.sense()
-    sensors.disks[0].torque = i16(torque)
-    output = bench.driver.tick(sensors, Pose {})
+    output = tick_with(edit bench, [:torque(0, i16(torque))])
     expect bench.driver.status() == status and not output.is_powered and output.transfer is none
     bench.remove(torn: 0xff)
     expect_resumed(edit bench, 7, 9)

@@ -5,7 +5,7 @@ import ../bench { Bench, Build, Specimen }
 import ../catalog { forceps }
 import ../tool { Tool, Torques }
 import ../units { DiskIndex }
-import ./helpers { Design, attached }
+import ./helpers { Design, attached, refusal }
 
 // A default disk is caught at 90 degrees, when it's 60 from its back stop.
 const back_stop = 30 * degree
@@ -20,11 +20,6 @@ fn strong() -> Tool {
 }
 
 fn short() -> Tool { Tool { ..forceps(), min_travel: 90 * degree } }
-
-fn expect_refused(take bench: Bench) {
-  expect bench.start_up() is :failed(:disk(_, :jammed))
-  expect bench.specimen.uses_left() == 10
-}
 
 // Each of these poses is scaled back, until one of the disks has paid out all that it may.
 fn expect_reaches_its_limits(take bench: Bench, size: i32, ticks: Int) {
@@ -44,7 +39,7 @@ test "a tool with no room to pay a cable out is refused" {
     specimen_of(short(), 13, 71),
   )
 
-  expect_refused(attached(specimen, each(0..100)))
+  expect refusal(attached(specimen, each(0..100))) is :disk(_, :jammed)
 }
 
 test "a tool with room to spare reaches its limits" {
@@ -97,7 +92,7 @@ fn expect_keeps_off_its_stop(
   if status == :ready or is_roomy {
     expect_reaches_its_limits(bench, 300 * degree, 400)
   } else {
-    expect_refused(bench)
+    expect refusal(bench) is :disk(_, :jammed)
   }
 }
 

@@ -1,11 +1,12 @@
 // From the start of the charge on, a spike on a torque sensor is passed over.
 
-import wrist { Diagnosis, Driver, Output, Pose, Procedure, Sensors, Status, degree }
-import ../bench { Bench, Specimen }
-import ../catalog { forceps }
+import wrist { Diagnosis, Pose, Procedure, Status, degree }
+import ../bench { Bench }
 import ../diagnosis { DiskFault }
 import ../units { DiskIndex }
-import ./helpers { attach_under, bench_at, new_bench, run_until, session }
+import ./helpers {
+  Misreading, attach_under, bench_at, new_bench, run_until, sense_with, session, tick_with,
+}
 
 const request = Pose { pitch: 30 * degree }
 
@@ -23,27 +24,17 @@ fn holding() -> Bench {
   bench
 }
 
-fn sense_with(edit bench: Bench, tick: Int, given: [Reading]) -> Sensors {
-  var sensors = bench.sense()
-  for reading in given {
-    if reading.tick == tick { sensors.disks[reading.motor].torque = reading.torque }
-  }
-
-  sensors
-}
-
-fn tick_with(edit bench: Bench, tick: Int, given: [Reading]) -> Output {
-  sensors = sense_with(edit bench, tick, given)
-  output = bench.driver.tick(sensors, request)
-  bench.apply(output)
-  output
+fn due_at(tick: Int, given: [Reading]) -> List<Misreading> {
+  given
+    .filter(reading => reading.tick == tick)
+    .map(reading => Misreading.torque(reading.motor, reading.torque))
 }
 
 // Each tick's output has to be that of a run with the bench's own readings.
 fn expect_unaffected(edit bench: Bench, given: [Reading], ticks: Int) {
   var plain = copy bench
   for tick in 1..=ticks {
-    output = tick_with(edit bench, tick, given)
+    output = tick_with(edit bench, due_at(tick, given), request)
     expect output == plain.tick(request) and output.is_powered
     expect output.motion == if bench.driver.status() == :ready { :followed } else { :refused }
   }
@@ -56,7 +47,7 @@ fn expect_goes_on(take bench: Bench, given: [Reading]) {
 
 fn expect_stops(edit bench: Bench, given: [Reading], tick: Int, diagnosis: Diagnosis) {
   expect_unaffected(edit bench, given, tick - 1)
-  output = tick_with(edit bench, tick, given)
+  output = tick_with(edit bench, due_at(tick, given), request)
   expect not output.is_powered and output.motion == :refused and output.transfer is none
   expect bench.driver.status() == :failed(diagnosis)
 }
@@ -101,10 +92,8 @@ test "a backward spike isn't taken for slack" {
 
 test "a spike doesn't hide a stall" {
   var bench = holding()
-  var sensors = bench.sense()
-  sensors.disks[3].torque = 401
-  sensors.disks[3].position += 11 * degree
-  expect not bench.driver.tick(sensors, request).is_powered
+  output = tick_with(edit bench, [:torque(3, 401), :position_off_by(3, 11 * degree)], request)
+  expect not output.is_powered
   expect bench.driver.status() == :failed(:disk(3, :motor_stalled))
 }
 
@@ -158,7 +147,7 @@ fn about_to_begin(kind: Kind) -> Bench {
 }
 
 fn expect_held_back(edit bench: Bench, tick: Int, given: [Reading]) {
-  output = tick_with(edit bench, tick, given)
+  output = tick_with(edit bench, due_at(tick, given), request)
   expect output.is_powered and output.motion == :refused and output.transfer is none
   expect bench.driver.status() == :charging
 }
@@ -183,7 +172,7 @@ test "a fault that starts in the charge's last tick gets no session, and costs n
   var bench = about_to_begin(kind)
   given = readings(0, 401, [1]) + readings(0, i16(torque), [2])
   expect_held_back(edit bench, 1, given)
-  output = tick_with(edit bench, 2, given)
+  output = tick_with(edit bench, due_at(2, given), request)
   expect not output.is_powered and output.motion == :refused
   expect bench.driver.status() == :failed(:disk(0, fault))
   bench.remove()
@@ -242,7 +231,7 @@ test "a driver does what one would whose spikes were taken out for it" (
 
   // Tick 0 has the bench's own readings, so that each motor has a last torque.
   for tick in 0..=end {
-    sensors = sense_with(edit bench, tick, given)
+    sensors = sense_with(edit bench, due_at(tick, given))
     var steady = copy sensors
     for i, sample in sensors.disks {
       is_spike = Int(sample.torque).abs() > 400

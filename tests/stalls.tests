@@ -1,7 +1,7 @@
 // A motor that sticks in start-up is named, and its cable isn't blamed.
 
 import wrist { degree }
-import ../bench { Bench, Specimen }
+import ../bench { Specimen }
 import ../catalog { forceps }
 import ../tool { Tool }
 import ../units { DiskIndex }

@@ -1,10 +1,10 @@
 // A tool's use count falls exactly once for each successful session.
 
-import wrist { Driver, Pose, degree }
+import wrist { Driver, Output, Pose, degree }
 import ../bench { Bench, Specimen }
 import ../catalog { forceps }
 import ../tally
-import ./helpers { attached, bench_at, new_bench, run_until }
+import ./helpers { attached, bench_at, new_bench, run_until, tick_with }
 
 test "a tool gives exactly its rated sessions" {
   var bench = new_bench(Specimen(forceps(rated_uses: 3)))
@@ -164,25 +164,23 @@ test "a mark that's misread as used twice running is still written" {
 
 type Fault = overload | stall | slack | slipped | tight | silence
 
+fn tick_with_fault(edit bench: Bench, fault: Fault) -> Output {
+  match fault {
+    :overload => tick_with(edit bench, [:torque(2, 401)])
+    :stall => tick_with(edit bench, [:position_off_by(2, 11 * degree)])
+    :slack => tick_with(edit bench, [:torque(2, 24)])
+    :slipped => tick_with(edit bench, [:torque(2, 49)])
+    :tight => tick_with(edit bench, [:torque(2, 151)])
+    :silence => tick_with(edit bench, [:no_reply])
+  }
+}
+
 test "a tool that fails at any tick of the charge, and is put back, loses one use" {
   fault = each(Fault.all)
   var charging = bench_at(:charging, Specimen(forceps(rated_uses: 1))), has_spiked = false
   while charging.driver.status() == :charging {
     var bench = copy charging
-    while bench.driver.status() == :charging {
-      var sensors = bench.sense()
-      match fault {
-        :overload => sensors.disks[2].torque = 401
-        :stall => sensors.disks[2].position += 11 * degree
-        :slack => sensors.disks[2].torque = 24
-        :slipped => sensors.disks[2].torque = 49
-        :tight => sensors.disks[2].torque = 151
-        :silence => sensors.reply = :pending
-      }
-
-      bench.apply(bench.driver.tick(sensors, Pose {}))
-    }
-
+    while bench.driver.status() == :charging { _ = tick_with_fault(edit bench, fault) }
     expect bench.driver.status() is :failed(_)
     bench.remove(torn: 0xff)
     bench.attach()
@@ -192,9 +190,8 @@ test "a tool that fails at any tick of the charge, and is put back, loses one us
     expect bench.start_up() == :failed(:used_up)
 
     // After one spike, an overload stops the charge at once, even in its last tick.
-    var sensors = charging.sense()
-    if fault == :overload and not has_spiked { sensors.disks[2].torque = 401 }
+    is_spiking = fault == :overload and not has_spiked
+    _ = if is_spiking { tick_with_fault(edit charging, fault) } else { charging.tick() }
     has_spiked = true
-    charging.apply(charging.driver.tick(sensors, Pose {}))
   }
 }
