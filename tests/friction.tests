@@ -111,7 +111,7 @@ test "a sensor with the noise and offset that README.md allows gets its session"
 ) {
   specimen = design.specimen()
   tool = Tool { ..specimen.tool, max_stretch: 30 * degree }
-  (pretension, rise) = (tool.torques.pretension, tool.torques.proof - tool.torques.pretension)
+  (pretension, rise) = (design.rating.pretension(), design.rating.rise())
   stretch =
     (rise * degree / specimen.builds[0].cable_stiffness).clamp(2 * tool.min_stretch, 22 * degree)
   build = Build {

@@ -1,7 +1,7 @@
 import wrist { Diagnosis, Driver, Output, Pose, Procedure, Report, Sensors, Status, degree }
 import ../bench { Bench, Build, Specimen }
 import ../catalog { forceps }
-import ../tool { Tool, Torques }
+import ../tool { Load, Tool, Torques }
 import ../units { DiskIndex }
 
 // Its cables stretch one degree, where the forceps' stretch six.
@@ -19,29 +19,46 @@ pub fn stiff_tool() -> Specimen {
 // The bench's back stop is too stiff for a weaker tool, and gives too far for a stronger one.
 type Proof = Int where 100 <= it <= 6000
 type Ratio = Int where 2 <= it <= 40
+
+// How strong a tool is: its proof torque, and how many times its pretension that is.
+pub data Rating { proof: Proof, ratio: Ratio }
+
+pub fn Rating.pretension(self) -> Load { max(@proof / @ratio, 20) }
+
+// The load that a cable's stretch is measured under.
+pub fn Rating.rise(self) -> Int { @proof - @pretension() }
+
+// Describes a tool of this strength, with travel enough for all that its stop and cable give.
+pub fn Rating.tool(self, min_stretch: Int, max_stretch: Int) -> Tool {
+  Tool {
+    ..forceps(),
+    torques: Torques {
+      pretension: @pretension(),
+      proof: @proof,
+      overload: (3 * @proof).ceil_div(2),
+    },
+    flex: 0,
+    max_travel: 300 * degree,
+    min_stretch,
+    max_stretch,
+  }
+}
+
 type Halvings = Int where 0 <= it <= 5
 type Stretch = Int where degree <= it <= 27 * degree
 type Leeway = Int where 10 <= it <= 300
 
 // What's drawn for a tool of any strength and stiffness. Halving the stretch favors stiff cables.
-pub data Design { proof: Proof, ratio: Ratio, stretch: Stretch, halvings: Halvings, leeway: Leeway }
+pub data Design { rating: Rating, stretch: Stretch, halvings: Halvings, leeway: Leeway }
 
 // Returns a sound tool, whose description allows `leeway` percent more stretch than it has.
 pub fn Design.specimen(self) -> Specimen {
-  pretension = max(@proof / @ratio, 20)
-  rise = @proof - pretension
+  (pretension, rise) = (@rating.pretension(), @rating.rise())
   min_stretch = max(750, (200 * rise).ceil_div(pretension))
   cable_stiffness = (rise * degree).ceil_div(max(@stretch >> @halvings, min_stretch * 9 / 8))
-  tool = Tool {
-    ..forceps(),
-    torques: Torques { pretension, proof: @proof, overload: (3 * @proof).ceil_div(2) },
-    flex: 0,
-    max_travel: 300 * degree,
-    min_stretch,
-    max_stretch: min(rise * degree / cable_stiffness * (100 + @leeway) / 100, 30 * degree),
-  }
-
-  Specimen(tool, [Build { cable_stiffness, friction: pretension / 12, noise: pretension / 50 }; 4])
+  max_stretch = min(rise * degree / cable_stiffness * (100 + @leeway) / 100, 30 * degree)
+  build = Build { cable_stiffness, friction: pretension / 12, noise: pretension / 50 }
+  Specimen(@rating.tool(min_stretch, max_stretch), [build; 4])
 }
 
 // A bench gives each of its four disks the next seed, so these are spaced to share none.

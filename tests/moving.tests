@@ -4,8 +4,8 @@ import wrist { Output, Pose, Sample, Sensors, degree }
 import ../bench { Build, Specimen }
 import ../catalog { forceps }
 import ../simulation/disk { Disk }
-import ../tool { Load, Tool, Torques }
-import ./helpers { attached, bench_at, longest_start_up, new_bench, run_until }
+import ../tool { Tool }
+import ./helpers { Rating, attached, bench_at, longest_start_up, new_bench, run_until }
 
 type AnyAngle = Int where 0 <= it < 360 * degree
 type AnyStart = Int where 0 <= it <= 120 * degree
@@ -98,47 +98,34 @@ test "a slow tool's cables don't pull against each other on the way" {
 }
 
 // Returns a sound tool, whose cables stretch what its description says, give or take a tenth.
-fn tool_with(pretension: Load, proof: Load, build: Build) -> Specimen {
-  stretch = (proof - pretension) * degree / build.cable_stiffness
-  tool = Tool {
-    ..forceps(),
-    torques: Torques { pretension, proof, overload: (3 * proof).ceil_div(2) },
-    flex: 0,
-    max_travel: 300 * degree,
-    min_stretch: stretch * 9 / 10,
-    max_stretch: stretch * 11 / 10,
-  }
-
-  Specimen(tool, [build; 4])
+fn described_truly(rating: Rating, build: Build) -> Specimen {
+  stretch = rating.rise() * degree / build.cable_stiffness
+  Specimen(rating.tool(stretch * 9 / 10, stretch * 11 / 10), [build; 4])
 }
 
 test "a strong tool with stiff cables isn't rammed past its overload" {
   build = Build { cable_stiffness: 2400, slack: 120 * degree + each(0..8) * 50 }
-  var bench = attached(tool_with(600, 3000, build))
+  var bench = attached(described_truly(Rating { proof: 3000, ratio: 5 }, build))
   expect bench.start_up() == :ready
 }
 
-// The bench's back stop is too stiff for a weaker tool, and gives too far for a stronger one.
-type Proof = Int where 100 <= it <= 6000
-type Ratio = Int where 2 <= it <= 40
 type Percent = Int where 0 <= it <= 10
 
 test "a sound tool of any strength is tensioned, unless it's refused as too stiff to test" (
-  proof: Proof,
-  ratio: Ratio,
+  rating: Rating,
   friction: Percent,
   slack: u8,
 ) {
-  pretension = max(proof / ratio, 20)
+  pretension = rating.pretension()
   for stretch in [200, 500, 850, 1200, 3000, 8000, 25_000] {
     build = Build {
-      cable_stiffness: ((proof - pretension) * degree).ceil_div(stretch),
+      cable_stiffness: (rating.rise() * degree).ceil_div(stretch),
       friction: pretension * friction / 100,
       noise: pretension / 50,
       slack: 120 * degree + 2 * Int(slack),
     }
 
-    var bench = attached(tool_with(pretension, proof, build))
+    var bench = attached(described_truly(rating, build))
     while bench.driver.status() is :no_tool | :reading { _ = bench.tick() }
     if bench.driver.status() == :failed(:description(:bad_setting(:stretch))) {
       expect stretch < 850 or pretension * degree / build.cable_stiffness < degree / 4

@@ -5,7 +5,7 @@ import ../bench { Bench, Build, Specimen }
 import ../catalog { forceps }
 import ../tool { Tool, Torques }
 import ../units { DiskIndex }
-import ./helpers { Design, attached, refusal }
+import ./helpers { Design, Rating, attached, refusal }
 
 // A default disk is caught at 90 degrees, when it's 60 from its back stop.
 const back_stop = 30 * degree
@@ -108,6 +108,12 @@ test "whatever the tool, no accepted request drives a disk into its back stop" (
 }
 
 test "noise that the gauge's pass doesn't all show makes no room where there's none" {
-  design = Design { proof: 5773, ratio: 2, stretch: 1000, halvings: 1, leeway: 12 }
+  design = Design {
+    rating: Rating { proof: 5773, ratio: 2 },
+    stretch: 1000,
+    halvings: 1,
+    leeway: 12,
+  }
+
   expect_keeps_off_its_stop(design, 0, 65_385, 0, 10, 1)
 }
