@@ -1,7 +1,8 @@
 // From the start of the charge on, a spike on a torque sensor is passed over.
 
 import wrist { Diagnosis, Pose, Procedure, Status, degree }
-import ../bench { Bench }
+import ../bench { Bench, Specimen }
+import ../catalog { forceps }
 import ../diagnosis { DiskFault }
 import ../units { DiskIndex }
 import ./helpers {
@@ -131,9 +132,8 @@ fn attached_for(kind: Kind) -> Bench {
   bench
 }
 
-// Returns forceps whose session would begin in the next tick.
-fn about_to_begin(kind: Kind) -> Bench {
-  var bench = attached_for(kind)
+// Ticks until the session would begin in the next tick.
+fn run_until_about_to_begin(edit bench: Bench) {
   run_until(edit bench, :charging)
   var ahead = copy bench
   _ = ahead.tick()
@@ -143,7 +143,6 @@ fn about_to_begin(kind: Kind) -> Bench {
   }
 
   expect ahead.driver.status() == :ready
-  bench
 }
 
 fn expect_held_back(edit bench: Bench, tick: Int, given: [Reading]) {
@@ -156,7 +155,8 @@ test "a session is held back until a tick with no spike" {
   kind = each(Kind.all)
   spikes = each(1..=4)
   torque: i16 = each(401, -401)
-  var bench = about_to_begin(kind)
+  var bench = attached_for(kind)
+  run_until_about_to_begin(edit bench)
   given = [0, 1, 2, 3].map(motor => Reading { tick: 1 + motor, motor, torque })
   for tick in 1..=spikes { expect_held_back(edit bench, tick, given) }
   expect bench.tick(request).motion == :followed and bench.specimen.uses_left() == 9
@@ -169,7 +169,8 @@ test "a fault that starts in the charge's last tick gets no session, and costs n
   kind = each(Kind.all)
   (torque, fault) =
     each((401, DiskFault.overloaded), (151, DiskFault.too_tight), (49, DiskFault.tension_lost))
-  var bench = about_to_begin(kind)
+  var bench = attached_for(kind)
+  run_until_about_to_begin(edit bench)
   given = readings(0, 401, [1]) + readings(0, i16(torque), [2])
   expect_held_back(edit bench, 1, given)
   output = tick_with(edit bench, due_at(2, given), request)
@@ -177,6 +178,21 @@ test "a fault that starts in the charge's last tick gets no session, and costs n
   expect bench.driver.status() == :failed(:disk(0, fault))
   bench.remove()
   expect session(edit bench, kind.procedure).uses_left == 9
+}
+
+test "a tool that's pulled out while it's held back is still owed its last use" {
+  numbers: [(Procedure?, Procedure?); 3] = [(none, none), (7, 7), (7, 8)]
+  (first, next) = numbers[each(0..3)]
+  var bench = new_bench(Specimen(forceps(rated_uses: 1)), each(0..100))
+  attach_under(edit bench, first)
+  run_until_about_to_begin(edit bench)
+  expect_held_back(edit bench, 1, readings(0, 401, [1]))
+  expect bench.specimen.uses_left() == 0
+  bench.remove()
+
+  expect not session(edit bench, next).is_resumed
+  attach_under(edit bench, none)
+  expect bench.start_up() == :failed(:used_up)
 }
 
 test "a spike at any earlier tick of a resumption changes nothing" {
