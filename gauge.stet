@@ -89,7 +89,7 @@ fn Gauge.pass(edit self, sample: Sample) -> Nudge {
 }
 
 // Whether friction is over a fifth of the pretension. It adds to one pass and takes from the other.
-pub fn Gauge.drags(self, torques: Torques) -> Bool {
+pub fn Gauge.drags_when_slack(self, torques: Torques) -> Bool {
   5 * (@forward_total - @back_total) > 2 * torques.pretension * counted_ticks
 }
 

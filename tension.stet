@@ -148,38 +148,38 @@ pub fn Tensioner.step(edit self, sample: Sample, target: Target, tool: Tool) -> 
   }
 }
 
-// The gauge is only believed now that the peg is known to have stayed in.
+// Gives the verdict on a cable that has been measured, and names the first fault in this order.
+// `released` is where the torque fell to the pretension again. The gauge is only believed now that
+// the peg is known to have stayed in.
 fn Tensioner.judge(self, rise: Rise, released: Position, tool: Tool) -> Calibration
     fails DiskFault {
-  // A disk with no room even from its peak may have been gauged with its cable still taut.
-  @check_room(rise.peak, tool.torques)
-  if @gauge.drags(tool.torques) or @gauge.would_hide_a_snap(tool.torques) { fail :cable_drags }
-  calibration = calibrate(rise, released, tool)
-  @check_room(calibration.home, tool.torques)
-  calibration
-}
-
-// There has to have been room for the gauge's passes too.
-fn Tensioner.check_room(self, from: Position, torques: Torques) fails DiskFault {
-  furthest = from - max(@max_pay_out, pass_length)
-  if furthest < @gauge.clear_of_stop(torques) + clearance { fail :jammed }
-}
-
-// `released` is where the torque fell to the pretension again.
-fn calibrate(rise: Rise, released: Position, tool: Tool) -> Calibration fails DiskFault {
+  torques = tool.torques
   stretch = rise.peak - rise.taut
+  home = (rise.taut + released) / 2
 
-  // This comes first, since heavy friction spoils the measurement of stretch.
-  if drags(released - rise.taut, stretch, tool.torques) { fail :cable_drags }
+  // A disk with no room even from its peak may have been gauged with its cable still taut.
+  if not @has_room(rise.peak, torques) { fail :jammed }
+
+  // Heavy friction spoils the measurements of stretch and home.
+  if @gauge.drags_when_slack(torques) or @gauge.would_hide_a_snap(torques) { fail :cable_drags }
+  if drags_under_load(released - rise.taut, stretch, torques) { fail :cable_drags }
+
   if stretch < tool.min_stretch { fail :too_stiff }
   if stretch > tool.max_stretch { fail :too_stretchy }
-  Calibration { home: (rise.taut + released) / 2, stretch }
+  if not @has_room(home, torques) { fail :jammed }
+  Calibration { home, stretch }
+}
+
+// Whether the disk can pay its cable out from a position, and stay clear of its back stop. There
+// has to have been room for the gauge's passes too.
+fn Tensioner.has_room(self, from: Position, torques: Torques) -> Bool {
+  from - max(@max_pay_out, pass_length) >= @gauge.clear_of_stop(torques) + clearance
 }
 
 // Whether friction under load is over a fifth of the pretension. The gap between the two meetings
 // with the pretension is what the cable stretches under twice the friction. On a stiff cable that's
-// only a few steps, and comes out too small.
-fn drags(gap: Target, stretch: Target, torques: Torques) -> Bool {
+// only a few steps, and comes out too small, which is why the gauge measures friction too.
+fn drags_under_load(gap: Target, stretch: Target, torques: Torques) -> Bool {
   5 * gap * (torques.proof - torques.pretension) > 2 * torques.pretension * stretch
 }
 

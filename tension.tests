@@ -62,15 +62,31 @@ test "a cable whose torque never falls isn't paid out forever" {
   expect tension_with_stuck_sensor() fails :stays_loaded
 }
 
+// Judges a forceps' cable whose gauge found no friction, and whose limit is 80 degrees from home.
+fn verdict(rise: Rise, released: Position, back_stop: Position = -90 * degree) -> Calibration
+    fails DiskFault {
+  var stop = BackStop()
+  stop.record(Sample { position: back_stop, torque: 0 }, forceps().torques)
+  Tensioner(0, stop, 80 * degree).judge(rise, released, forceps())
+}
+
 test "the limits on stretch and friction, worked by hand" {
   // This cable takes 20 mN·m for each degree, so a gap of 2 degrees is 20 mN·m of friction.
   rise = Rise { taut: 1000, peak: 7000 }
-  expect calibrate(rise, 3000, forceps()) == Calibration { home: 2000, stretch: 6000 }
-  expect calibrate(rise, 3001, forceps()) fails :cable_drags
+  expect verdict(rise, 3000) == Calibration { home: 2000, stretch: 6000 }
+  expect verdict(rise, 3001) fails :cable_drags
 
-  expect calibrate(Rise { taut: 0, peak: 2999 }, 0, forceps()) fails :too_stiff
-  expect calibrate(Rise { taut: 0, peak: each(3000, 10_000) }, 0, forceps()) succeeds
-  expect calibrate(Rise { taut: 0, peak: 10_001 }, 0, forceps()) fails :too_stretchy
+  expect verdict(Rise { taut: 0, peak: 2999 }, 0) fails :too_stiff
+  expect verdict(Rise { taut: 0, peak: each(3000, 10_000) }, 0) succeeds
+  expect verdict(Rise { taut: 0, peak: 10_001 }, 0) fails :too_stretchy
+}
+
+test "a cable with several faults is refused for the one that could have caused the others" {
+  frayed = Rise { taut: 0, peak: 12 * degree }
+  expect verdict(frayed, 5 * degree, back_stop: -60 * degree) fails :jammed
+  expect verdict(frayed, 5 * degree, back_stop: -76 * degree) fails :cable_drags
+  expect verdict(frayed, 0, back_stop: -76 * degree) fails :too_stretchy
+  expect verdict(Rise { taut: 0, peak: 6 * degree }, 0, back_stop: -76 * degree) fails :jammed
 }
 
 test "a cable is slack below a quarter of its pretension" {
