@@ -19,6 +19,8 @@ const pass_ticks = counted_ticks + 2 * margin_ticks
 pub const pass_length = pass_ticks * speed
 
 type Stage =
+  // Down to half of the pretension. The slack can't be felt, since friction and the sensor's offset
+  // aren't known yet, so this shows how stiff the cable is and how much further the slack must be.
   | unloading
   | dropping(Extrapolated)  // To where the passes start.
   | passing
@@ -63,13 +65,18 @@ pub fn Gauge.step(edit self, sample: Sample, target: Target, tool: Tool) -> Nudg
   }
 }
 
-// Going by how far the cable has been let down, the passes start where it has lost another whole
-// pretension. That's twice what it seems to carry, since friction hides some. But they keep clear
-// of the back stop, which would lower the readings, and never pull harder than the probe did.
+// The passes start where the cable is slack. But they keep clear of the back stop, which would
+// lower the readings, and never pull harder than the probe did.
 fn Gauge.passes_start(self, half_loaded: Target, torques: Torques) -> Extrapolated {
+  // Going by how far the cable has been let down, it has lost another whole pretension here. That's
+  // twice what it seems to carry, since friction hides some.
   let_down = @start + easing_distance - half_loaded
   slack = half_loaded - let_down * torques.pretension / (torques.proof - torques.pretension)
-  clear = @back_stop.position_at(torques.pretension / 4, torques) + pass_length
+
+  // The stop begins at what the motor reads with no load, which the passes have yet to measure. On
+  // any tool that's accepted, that's under a quarter of the pretension (see would_hide_a_snap).
+  highest_unloaded = torques.pretension / 4
+  clear = @back_stop.position_at(highest_unloaded, torques) + pass_length
   min(max(slack, clear), @start)
 }
 

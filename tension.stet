@@ -16,6 +16,10 @@ import ./units { Nudge, Position, Sample, Target, degree }
 
 const speed = 20
 
+// On its way back through the slack, the target keeps this many ticks' travel short of the load. A
+// motor and its readings may trail it by a few ticks, and have to have slowed down by then too.
+const braking_ticks = 8
+
 // A probe leaves the disk a little short of the proof torque.
 const overrun = degree
 
@@ -30,7 +34,10 @@ data Rise { taut: Position, peak: Position }
 
 type Stage =
   | gauging
-  | slackening
+  // The gauge's passes usually leave the cable slack, and then this takes one tick. But they're
+  // placed by an estimate, and kept off the back stop, so they can end with it loaded. The pull has
+  // to start from a reading of half of the pretension at most, or it could miss where that's met.
+  | confirming_slack
   | taking_up
   | stretching(Position)
   | releasing(Rise)
@@ -62,7 +69,7 @@ pub spec fn Tensioner.is_backed_by(
   was_slack = pull.starts_slack(trace, round, tool)
   was_taut = was_slack and rises_to(trace, pull.slack, pull.taut, pretension)
   match @stage {
-    :gauging | :slackening => 0 <= round.off_taut < trace.size
+    :gauging | :confirming_slack => 0 <= round.off_taut < trace.size
     :taking_up => was_slack and stays_under(trace, pull.slack, trace.size, pretension)
     :stretching(taut) => was_taut
       and trace[pull.taut].position == taut
@@ -79,7 +86,7 @@ pub spec fn Tensioner.is_backed_by(
 // Notes `now` as the latest tick of this tensioner's stage. A stage's last is the one that counts.
 pub spec fn Tensioner.note(self, pull: Pull, now: Int) -> Pull {
   match @stage {
-    :slackening => Pull { ..pull, slack: now }
+    :confirming_slack => Pull { ..pull, slack: now }
     :taking_up => Pull { ..pull, taut: now }
     :stretching(_) => Pull { ..pull, peak: now }
     :releasing(_) => Pull { ..pull, released: now }
@@ -111,10 +118,10 @@ pub fn Tensioner.step(edit self, sample: Sample, target: Target, tool: Tool) -> 
   match @stage {
     :gauging => {
       nudge = @gauge.step(sample, target, tool)
-      if @gauge.is_done() { @stage = :slackening }
+      if @gauge.is_done() { @stage = :confirming_slack }
       nudge
     }
-    :slackening => {
+    :confirming_slack => {
       if sample.torque <= torques.pretension / 2 { @stage = :taking_up }
       -speed
     }
@@ -122,7 +129,7 @@ pub fn Tensioner.step(edit self, sample: Sample, target: Target, tool: Tool) -> 
       if sample.torque >= torques.pretension { @stage = :stretching(sample.position) }
 
       // The disk hurries through the slack, and has slowed down before the cable is half loaded.
-      ((@gauge.half_loaded - target) / 8).clamp(speed, top_speed)
+      ((@gauge.half_loaded - target) / braking_ticks).clamp(speed, top_speed)
     }
     :stretching(taut) => {
       if sample.torque >= torques.proof {
