@@ -9,21 +9,22 @@ must not panic
 
 import ./bill { Bill, bill_for }
 import ./bus
-import ./course { follows }
+import ./course { Stand, follows }
 import ./diagnosis
 import ./eeprom { Eeprom, Event }
+import ./evidence { Frame, Milestones }
 import ./history { History }
 import ./ledger { Ledger }
 import ./motion
 import ./reader { Reader }
 import ./receipt
-import ./session { Samples, Session, are_within_limits, at_rest }
+import ./session { Calibrations, Samples, Session, Targets, are_within_limits, at_rest }
 import ./stay { Stay }
 import ./symptoms { is_spike, with_repeats }
 import ./tally
 import ./tension
 import ./tool { Memory, Tool, Uses, decode }
-import ./units { Target, disk_count }
+import ./units { DiskIndex, Target, disk_count }
 
 pub type Arm = tally.Arm
 pub type Calibration = tension.Calibration
@@ -143,12 +144,12 @@ pub fn Driver.tick(edit self, sensors: Sensors, request: Pose) -> Output {
   }
 
   // The targets go on from those of the last tick, toward as much of the request as fits.
-  claim if result.is_powered { @session()?.targets == result.targets }
+  claim if result.is_powered { @powered()?.targets == result.targets }
   claim if result.motion is :scaled_back(part) { part.numerator < part.denominator }
   claim if result.motion.part() is some(part) {
     @report() is some(report)
-      and (old self).session() is some(last)
-      and @session() is some(now)
+      and (old self).powered() is some(last)
+      and @powered() is some(now)
       and follows(request, part, last.stand(), now.stand(), report.cables, report.tool)
   }
 
@@ -210,8 +211,8 @@ fn Driver.answer(edit self, request: Pose, sensors: Sensors, transfer: Transfer?
 
   claim if result.motion.part() is some(part) {
     @report() is some(report)
-      and (old self).session() is some(last)
-      and @session() is some(now)
+      and (old self).powered() is some(last)
+      and @powered() is some(now)
       and follows(request, part, last.stand(), now.stand(), report.cables, report.tool)
   }
 
@@ -286,12 +287,52 @@ fn start_if_held(admitted: Admitted, sensors: Sensors) -> Phase fails Diagnosis 
   :powered(Session(admitted.tool, admitted.bill, admitted.uses_left, sensors.disks))
 }
 
-// These are for the proofs in proved.stet.
-internal spec fn Driver.session(self) -> Session? {
-  if @phase is :powered(session) { session } else { none }
+// The rest of this file is for the proofs in proved.stet.
+
+// A driver whose motors are powered, at whatever stage.
+internal spec data Powered {
+  tool: Tool,
+  targets: Targets,
+  calibrations: Calibrations? = none,
+  places: motion.Places = [0; disk_count],
+  slack_ticks: [Int; disk_count] = [0; disk_count],
 }
 
-internal spec fn Driver.is_paid(self) -> Bool { @session() is some(session) and session.is_paid() }
+internal spec fn Powered.stand(self) -> Stand { Stand { targets: @targets, places: @places } }
+
+internal spec fn Driver.powered(self) -> Powered? {
+  :powered(session) = @phase else return none
+  Powered {
+    tool: session.tool,
+    targets: session.targets,
+    calibrations: session.calibrations(),
+    places: session.stand().places,
+    slack_ticks: [
+      session.slack_ticks(0),
+      session.slack_ticks(1),
+      session.slack_ticks(2),
+      session.slack_ticks(3),
+    ],
+  }
+}
+
+internal spec fn Driver.has_phase_of(self, other: Driver) -> Bool { identical(@phase, other.phase) }
+
+// Whether one disk's trace bears out how far a powered driver has come.
+internal spec fn Driver.is_backed_by(
+  self,
+  disk: DiskIndex,
+  trace: [Frame],
+  seen: Milestones,
+) -> Bool {
+  @phase is :powered(session) and session.is_backed_by(disk, trace, seen)
+}
+
+internal spec fn Driver.note(self, disk: DiskIndex, seen: Milestones, now: Int) -> Milestones {
+  if @phase is :powered(session) { session.note(disk, seen, now) } else { seen }
+}
+
+internal spec fn Driver.is_paid(self) -> Bool { @phase is :powered(session) and session.is_paid() }
 
 internal spec fn Driver.ledger(self) -> Ledger { @ledger }
 
@@ -300,8 +341,8 @@ internal spec fn Driver.history(self) -> History { @history }
 // What the next tick's samples should count as. Spikes are passed over from the start of the
 // charge.
 internal spec fn Driver.counted(self, samples: Samples) -> Samples {
-  if @session() is some(session) and @status() is :charging | :ready {
-    with_repeats(samples, @history, session.tool)
+  if @powered() is some(powered) and @status() is :charging | :ready {
+    with_repeats(samples, @history, powered.tool)
   } else {
     samples
   }

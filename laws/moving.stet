@@ -9,8 +9,8 @@ pub fn session_starts_from_home(edit driver: Driver, tick: Tick) {
     if (old driver).report() is some(earlier) {
       earlier == report
     } else {
-      (old driver).session() is some(last)
-        and last.stand().places == [0, 0, 0, 0]
+      (old driver).powered() is some(last)
+        and last.places == [0, 0, 0, 0]
         and every i, cable in report.cables { last.targets[i] == cable.home }
     }
   }

@@ -51,12 +51,12 @@ pub fn spike_is_a_repeat(driver: Driver, tick: Tick, repeats: Samples) -> ProofO
         and spiked_output.is_powered
         and spiked_output.motion is :refused
         and spiked_output.transfer is none
-        and driver.session()?.targets == spiked_output.targets
+        and driver.powered()?.targets == spiked_output.targets
         and identical(spiked.ledger(), driver.ledger())
     } else {
       spiked_output == steady_output
         and spiked.status() == steady.status()
-        and identical(spiked.session(), steady.session())
+        and spiked.has_phase_of(steady)
         and identical(spiked.ledger(), steady.ledger())
     }
   )
@@ -67,9 +67,9 @@ pub fn held_back_session_begins(edit driver: Driver, tick: Tick) -> Output {
   require driver.status() is :charging and tick.sensors.is_tool_present
 
   claim if (old driver).is_paid()
-      and (old driver).session() is some(session)
+      and (old driver).powered() is some(powered)
       and every i, sample in tick.sensors.disks {
-        is_near_pretension(sample, session.tool) and not is_stalled(sample, session.targets[i])
+        is_near_pretension(sample, powered.tool) and not is_stalled(sample, powered.targets[i])
       } {
     result.motion is not :refused
   }
@@ -82,11 +82,11 @@ pub fn held_back_session_begins(edit driver: Driver, tick: Tick) -> Output {
 pub fn spike_never_ends_a_session(edit driver: Driver, tick: Tick) -> Output {
   require driver.status() is :ready and tick.sensors.is_tool_present
 
-  claim if (old driver).session() is some(session) and every i, sample in tick.sensors.disks {
-    (is_spike(sample, i, (old driver).history(), session.tool)
-        or not is_overloaded(sample, session.tool))
-      and not is_stalled(sample, session.targets[i])
-      and session.slack_ticks(i) < 10
+  claim if (old driver).powered() is some(powered) and every i, sample in tick.sensors.disks {
+    (is_spike(sample, i, (old driver).history(), powered.tool)
+        or not is_overloaded(sample, powered.tool))
+      and not is_stalled(sample, powered.targets[i])
+      and powered.slack_ticks[i] < 10
   } {
     result.is_powered and result.motion is not :refused
   }
@@ -105,10 +105,10 @@ pub fn true_overload_is_stopped(edit driver: Driver, first: Tick, second: Tick, 
   holds(
     proof_only(
       if output.is_powered {
-        driver.session() is some(session)
-          and if is_overloaded(second.sensors.disks[disk], session.tool) {
+        driver.powered() is some(powered)
+          and if is_overloaded(second.sensors.disks[disk], powered.tool) {
             status is :charging | :ready
-              and not is_overloaded(first.sensors.disks[disk], session.tool)
+              and not is_overloaded(first.sensors.disks[disk], powered.tool)
           }
       }
     )

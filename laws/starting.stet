@@ -10,12 +10,12 @@ pub fn moves_only_when_engaged_and_tensioned(arm: Arm, ticks: [Tick], disk: Disk
   spec var trace: [Frame] = []
   spec var seen = Milestones { round: Round {}, pull: Pull {} }
   for tick in ticks {
-    invariant if driver.session() is some(session) {
-      session.targets[disk] == last_target and session.is_backed_by(disk, trace, seen)
+    invariant if driver.powered() is some(powered) {
+      powered.targets[disk] == last_target and driver.is_backed_by(disk, trace, seen)
     }
 
     // The driver only says where to look in the trace. What's there is the onlooker's own record.
-    spec seen = driver.session()?.note(disk, seen, trace.size) else seen
+    spec seen = driver.note(disk, seen, trace.size)
     spec may_count = tick.sensors.is_wrist_held or driver.status() is :charging | :ready
     output = driver.tick(tick.sensors, tick.request)
 

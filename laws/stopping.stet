@@ -8,8 +8,8 @@ pub fn overload_is_never_powered(edit driver: Driver, tick: Tick) -> Output {
   spec samples = (old driver).counted(tick.sensors.disks)
 
   claim if result.is_powered {
-    driver.session() is some(session)
-      and every sample in samples { not is_overloaded(sample, session.tool) }
+    driver.powered() is some(powered)
+      and every sample in samples { not is_overloaded(sample, powered.tool) }
   }
 
   driver.tick(tick.sensors, tick.request)
@@ -23,13 +23,13 @@ pub fn motor_fault_is_named(edit driver: Driver, first: Tick, second: Tick, disk
 
   // This tick goes back to waiting instead, as free_wrist_waits says.
   if not second.sensors.is_wrist_held and driver.status() is :engaging | :tensioning { return }
-  spec session = driver.session()
+  spec before = driver.powered()
   spec samples = driver.counted(second.sensors.disks)
   output = driver.tick(second.sensors, second.request)
 
   holds(
     proof_only(
-      session is some(powered)
+      before is some(powered)
         and if is_overloaded(samples[disk], powered.tool)
             or is_stalled(samples[disk], last.targets[disk]) {
               not output.is_powered
@@ -45,14 +45,14 @@ pub fn slipped_cable_stops_the_charge(edit driver: Driver, tick: Tick) -> Output
   spec samples = (old driver).counted(tick.sensors.disks)
 
   claim if result.transfer is some(:write(_, _)) {
-    driver.session() is some(session)
-      and every sample in samples { is_near_pretension(sample, session.tool) }
+    driver.powered() is some(powered)
+      and every sample in samples { is_near_pretension(sample, powered.tool) }
   }
 
   // A session goes by the sensors' own readings, whatever the driver takes for a spike.
   claim if result.motion is not :refused and (old driver).status() is not :ready {
-    driver.session() is some(session)
-      and every sample in tick.sensors.disks { is_near_pretension(sample, session.tool) }
+    driver.powered() is some(powered)
+      and every sample in tick.sensors.disks { is_near_pretension(sample, powered.tool) }
   }
 
   driver.tick(tick.sensors, tick.request)
@@ -65,14 +65,14 @@ pub fn wrong_tension_is_named(edit driver: Driver, tick: Tick) -> Output {
 
   spec samples = (old driver).counted(tick.sensors.disks)
 
-  claim if (old driver).session() is some(session)
-      and any sample in samples { not is_near_pretension(sample, session.tool) } {
+  claim if (old driver).powered() is some(powered)
+      and any sample in samples { not is_near_pretension(sample, powered.tool) } {
     driver.status() is :failed(:disk(_, _)) and not result.is_powered and result.transfer is none
   }
 
-  claim if (old driver).session() is some(session)
+  claim if (old driver).powered() is some(powered)
       and driver.status() is :failed(:disk(blamed, fault)) {
-    shows_in_charge(fault, samples[blamed], session.targets[blamed], session.tool)
+    shows_in_charge(fault, samples[blamed], powered.targets[blamed], powered.tool)
   }
 
   driver.tick(tick.sensors, tick.request)
@@ -84,8 +84,8 @@ pub fn session_lasts_until_a_fault(arm: Arm, ticks: [Tick], disk: DiskIndex) {
   var driver = Driver(arm), last: Targets = [0; disk_count]
   spec var slack_ticks = 0
   for tick in ticks {
-    invariant if driver.session() is some(session) {
-      session.targets == last and session.slack_ticks(disk) == slack_ticks
+    invariant if driver.powered() is some(powered) {
+      powered.targets == last and powered.slack_ticks[disk] == slack_ticks
     }
 
     spec samples = driver.counted(tick.sensors.disks)

@@ -10,9 +10,9 @@ pub fn free_wrist_is_never_swept(edit driver: Driver, tick: Tick) -> Output {
 
   // At whatever stage, a wrist that could be in a patient is never sent past its cables' limits.
   claim if not tick.sensors.is_wrist_held and result.is_powered {
-    driver.session() is some(session)
-      and session.calibrations() is some(cables)
-      and are_within_limits(result.targets, cables, session.tool)
+    driver.powered() is some(powered)
+      and powered.calibrations is some(cables)
+      and are_within_limits(result.targets, cables, powered.tool)
   }
 
   driver.tick(tick.sensors, tick.request)
