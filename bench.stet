@@ -5,7 +5,7 @@ pub module
 import ./simulation/chip
 import ./simulation/disk
 import ./tally { new_memory, uses_left }
-import ./tool { Memory, Tool, Uses }
+import ./tool { Tool, Uses }
 import ./units { Pose, disk_count }
 import ./wrist { Driver, Output, Procedure, Sensors, Status }
 

@@ -2,7 +2,8 @@
 // constant or helper with motion.stet, so that one slip can't change both.
 
 import ./motion { Fraction, Places }
-import ./session { Calibrations, Targets }
+import ./motors { Targets }
+import ./session { Calibrations }
 import ./tool { Stretch, Tool }
 import ./units { DiskIndex, Pose, disk_count }
 

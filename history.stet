@@ -3,8 +3,8 @@
 // The readings themselves are kept, and not a count since the last overload, because they start
 // before the tool's memory has said what its overload is.
 
-import ./session { Samples }
-import ./symptoms { is_spike, with_repeats }
+import ./motors { Samples }
+import ./symptoms { with_repeats }
 import ./tool { Tool }
 import ./units { DiskIndex, disk_count }
 

@@ -15,8 +15,9 @@ import ./course { Stand, asked_offsets, furthest, follows, remaining, step_of }
 import ./eeprom { Eeprom, Event }
 import ./evidence { Frame, Milestones, Pull, Round, frame_of, is_held, is_pushed }
 import ./ledger { Ledger }
+import ./motors { Samples, Targets }
 import ./receipt { receipt_at, receipt_in, resumed_address, set }
-import ./session { Calibrations, Samples, Targets, are_within_limits }
+import ./session { Calibrations, are_within_limits }
 import ./stay { Stay, described }
 import ./symptoms {
   is_near_pretension, is_overloaded, is_spike, is_stalled, is_under_a_quarter, shows,

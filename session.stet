@@ -1,31 +1,27 @@
 // The part of a tool's stay in which the motors are powered: from the first wiggle until it's
 // removed, fails or has to wait for its wrist to be held again.
 
-import ./bill { Bill }
+import ./admission { Admitted }
 import ./bus { Reply, Transfer }
 import ./charge { Charge }
 import ./course { Stand, follows }
-import ./diagnosis { Diagnosis, DiskFault }
+import ./diagnosis { Diagnosis }
 import ./eeprom { Eeprom, Event }
 import ./engagement { Probe }
 import ./evidence { Frame, Milestones, Pull, Round, frame_of }
 import ./ledger { Ledger }
 import ./motion { Fraction, Mover }
+import ./motors { Samples, Targets, are_near, at_rest, check_motors }
 import ./stay { Stay }
 import ./symptoms { is_near_pretension, is_overloaded, shows, shows_in_charge }
 import ./tally { used }
 import ./tension { Calibration, Tensioner, is_slack }
-import ./tool { Tool, Uses }
-import ./units { DiskIndex, Pose, Sample, Target, degree, disk_count }
-
-// This is five ticks' travel at the highest speed that a tool may ask for.
-const max_lag = 10 * degree
+import ./tool { Tool }
+import ./units { DiskIndex, Pose, disk_count }
 
 // A cable's load may dip for a moment as the wrist reverses.
 const max_slack_ticks = 10
 
-pub type Samples = [Sample; disk_count]
-pub type Targets = [Target; disk_count]
 pub type Calibrations = [Calibration; disk_count]
 
 type SlackTicks = Int where 0 <= it <= max_slack_ticks
@@ -46,11 +42,9 @@ pub type Stage =
   | ready(Cables)
 
 pub type Session {
-  pub readonly tool: Tool,
+  pub readonly admitted: Admitted,
   pub readonly targets: Targets,
   pub readonly stage: Stage = :engaging([Probe(); disk_count]),
-  pub readonly uses_left: Uses,  // Once this session's has been charged.
-  pub readonly bill: Bill,
 }
   claim if @stage is :tensioning(tensioners) {
     every i, tensioner in tensioners {
@@ -59,8 +53,8 @@ pub type Session {
   }
 
   claim if @stage is :charging(cables, _) | :ready(cables) {
-    cables.mover.is_for(@tool) and every i, calibration in cables.calibrations {
-      cables.mover.has_row(i, calibration.stretch, @tool)
+    cables.mover.is_for(@admitted.tool) and every i, calibration in cables.calibrations {
+      cables.mover.has_row(i, calibration.stretch, @admitted.tool)
         and @targets[i] == calibration.home + cables.mover.offsets()[i]
     }
   }
@@ -69,27 +63,21 @@ pub type Session {
     cables.slack_ticks == [0, 0, 0, 0] and cables.mover.places == [0, 0, 0, 0]
   }
 
-pub fn Session.new(tool: Tool, bill: Bill, uses_left: Uses, samples: Samples) -> Session
-    fails Diagnosis {
+pub fn Session.new(admitted: Admitted, samples: Samples) -> Session fails Diagnosis {
   targets = at_rest(samples)
-  check_motors(samples, targets, tool)
-  Session { tool, targets, uses_left, bill }
-}
-
-// Returns targets that leave the motors where they are.
-pub fn at_rest(samples: Samples) -> Targets {
-  [samples[0].position, samples[1].position, samples[2].position, samples[3].position]
+  check_motors(samples, targets, admitted.tool)
+  Session { admitted, targets }
 }
 
 // Whether one disk's trace bears out how far the session has come.
 pub spec fn Session.is_backed_by(self, disk: DiskIndex, trace: [Frame], seen: Milestones) -> Bool {
-  is_engaged = seen.round.is_in(trace, @tool)
+  is_engaged = seen.round.is_in(trace, @admitted.tool)
   match @stage {
-    :engaging(probes) => probes[disk].is_backed_by(trace, seen.round, @tool)
+    :engaging(probes) => probes[disk].is_backed_by(trace, seen.round, @admitted.tool)
     :tensioning(tensioners) =>
-      is_engaged and tensioners[disk].is_backed_by(trace, seen.round, seen.pull, @tool)
+      is_engaged and tensioners[disk].is_backed_by(trace, seen.round, seen.pull, @admitted.tool)
     :charging(cables, _) | :ready(cables) =>
-      is_engaged and seen.pull.is_in(trace, seen.round, cables.calibrations[disk], @tool)
+      is_engaged and seen.pull.is_in(trace, seen.round, cables.calibrations[disk], @admitted.tool)
   }
 }
 
@@ -103,12 +91,12 @@ pub spec fn Session.note(self, disk: DiskIndex, seen: Milestones, now: Int) -> M
 
 // Whether the memory and the ledger are as this session believes.
 pub spec fn Session.agrees_with(self, eeprom: Eeprom, ledger: Ledger, stay: Stay) -> Bool {
-  stay.admits(@tool, @bill, @uses_left) and match @stage {
+  stay.admits(@admitted) and match @stage {
     :engaging(_) | :tensioning(_) => stay.is_untouched(eeprom, ledger) and eeprom.under_way is none
-    :charging(_, charge) => stay.is_open(eeprom, ledger, @tool, @bill)
+    :charging(_, charge) => stay.is_open(eeprom, ledger, @admitted.tool, @admitted.bill)
       and charge.agrees_with(eeprom, ledger.arm)
-      and charge.keeps_to(stay.payment(@bill), eeprom.bytes)
-    :ready(_) => stay.is_closed(eeprom, ledger, @tool, @bill)
+      and charge.keeps_to(stay.payment(@admitted.bill), eeprom.bytes)
+    :ready(_) => stay.is_closed(eeprom, ledger, @admitted.tool, @admitted.bill)
   }
 }
 
@@ -154,24 +142,24 @@ pub fn Session.advance(
 
   // Faults are watched for, and nothing else stops a session that's ready.
   claim if succeeds {
-    every sample in samples { not is_overloaded(sample, @tool) }
+    every sample in samples { not is_overloaded(sample, @admitted.tool) }
   }
 
   claim if succeeds and (old self).stage is :charging(_, _) {
-    every sample in samples { is_near_pretension(sample, @tool) }
+    every sample in samples { is_near_pretension(sample, @admitted.tool) }
   }
 
   claim if fails diagnosis and (old self).stage is :charging(_, _) {
     if diagnosis is :disk(i, fault) {
-      shows_in_charge(fault, samples[i], (old @targets)[i], @tool)
+      shows_in_charge(fault, samples[i], (old @targets)[i], @admitted.tool)
     } else {
-      every sample in samples { is_near_pretension(sample, @tool) }
+      every sample in samples { is_near_pretension(sample, @admitted.tool) }
     }
   }
 
   claim if succeeds {
     every disk: DiskIndex {
-      is_counted = (old self).stage is :ready(_) and is_slack(samples[disk], @tool.torques)
+      is_counted = (old self).stage is :ready(_) and is_slack(samples[disk], @admitted.tool.torques)
       @slack_ticks(disk) == if is_counted { (old self).slack_ticks(disk) + 1 } else { 0 }
     }
   }
@@ -184,9 +172,10 @@ pub fn Session.advance(
   claim if fails diagnosis and (old self).stage is :ready(_) {
     diagnosis is :disk(i, fault)
       and if fault is :tension_lost {
-        is_slack(samples[i], @tool.torques) and (old self).slack_ticks(i) == max_slack_ticks
+        is_slack(samples[i], @admitted.tool.torques)
+          and (old self).slack_ticks(i) == max_slack_ticks
       } else {
-        shows(fault, samples[i], @targets[i], @tool)
+        shows(fault, samples[i], @targets[i], @admitted.tool)
       }
   }
 
@@ -215,24 +204,28 @@ pub fn Session.advance(
     }
   }
 
-  check_motors(samples, @targets, @tool)
+  check_motors(samples, @targets, @admitted.tool)
   match edit @stage {
     :engaging(probes) => {
-      engage(edit probes, edit @targets, samples, @tool)
+      engage(edit probes, edit @targets, samples, @admitted.tool)
       if probes.all(probe => probe.is_engaged()) {
-        @stage = :tensioning(tensioners_after(probes, @targets, @tool))
+        @stage = :tensioning(tensioners_after(probes, @targets, @admitted.tool))
       }
     }
     :tensioning(tensioners) => {
-      calibrations = tension(edit tensioners, edit @targets, samples, @tool) else return none
+      calibrations =
+        tension(edit tensioners, edit @targets, samples, @admitted.tool) else return none
 
       // A resumption spends nothing, and leaves any use that's owed for a later session.
-      if not @bill.is_resumption() { ledger.open(@tool.serial, @bill.slot) }
-      @stage = :charging(Cables(@tool, calibrations), Charge(@bill, ledger.arm))
+      if not @admitted.bill.is_resumption() {
+        ledger.open(@admitted.tool.serial, @admitted.bill.slot)
+      }
+
+      @stage = :charging(Cables(@admitted.tool, calibrations), Charge(@admitted.bill, ledger.arm))
     }
     :charging(cables, charge) => {
       // The wrist is still, so a dip isn't excused. Waiting one out could cost a broken tool a use.
-      check_pretension(samples, @tool)
+      check_pretension(samples, @admitted.tool)
       if not charge.is_confirmed() {
         transfer = charge.step(reply) catch fault { fail :memory(fault) }
         if not charge.is_confirmed() { return transfer }
@@ -240,10 +233,10 @@ pub fn Session.advance(
 
       // A spike may be the start of a true overload. The use stays owed until that's known.
       if has_spike { return none }
-      if not @bill.is_resumption() { ledger.close(@tool.serial) }
+      if not @admitted.bill.is_resumption() { ledger.close(@admitted.tool.serial) }
       @stage = :ready(cables)
     }
-    :ready(cables) => cables.watch(samples, @tool)
+    :ready(cables) => cables.watch(samples, @admitted.tool)
   }
 
   none
@@ -264,9 +257,12 @@ pub fn Session.follow(edit self, request: Pose) -> Fraction? {
   }
 
   claim every disk: DiskIndex { @slack_ticks(disk) == (old self).slack_ticks(disk) }
-  claim if @stage is :ready(cables) { are_within_limits(@targets, cables.calibrations, @tool) }
+  claim if @stage is :ready(cables) {
+    are_within_limits(@targets, cables.calibrations, @admitted.tool)
+  }
+
   claim if @stage is :ready(cables) and result is some(part) {
-    follows(request, part, (old self).stand(), @stand(), cables.calibrations, @tool)
+    follows(request, part, (old self).stand(), @stand(), cables.calibrations, @admitted.tool)
   }
 
   if edit @stage is :ready(cables) {
@@ -282,18 +278,6 @@ pub fn Session.follow(edit self, request: Pose) -> Fraction? {
 pub spec fn are_within_limits(targets: Targets, calibrations: Calibrations, tool: Tool) -> Bool {
   every i, cable in tool.cables {
     -cable.max_pay_out <= targets[i] - calibrations[i].home <= cable.max_pull
-  }
-}
-
-// Targets that are this close to real positions have room to move without overflowing.
-spec fn are_near(targets: Targets, samples: Samples) -> Bool {
-  every i in 0..disk_count { (targets[i] - samples[i].position).abs() <= max_lag }
-}
-
-fn check_motors(samples: Samples, targets: Targets, tool: Tool) fails Diagnosis {
-  for i, sample in samples {
-    if Int(sample.torque).abs() > tool.torques.overload { fail :disk(i, :overloaded) }
-    if (targets[i] - sample.position).abs() > max_lag { fail :disk(i, :motor_stalled) }
   }
 }
 

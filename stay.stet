@@ -1,13 +1,14 @@
 // What one stay on an arm may have done so far, to a tool's memory and to the arm's ledger. Only
 // proofs use this.
 
+import ./admission { Admitted }
 import ./bill { Bill, bill_for }
 import ./eeprom { Eeprom }
 import ./ledger { Ledger }
 import ./payment { Payment }
 import ./receipt { Procedure }
 import ./tally { Slot, is_unused, uses_left }
-import ./tool { Memory, Tool, Uses, decode }
+import ./tool { Memory, Tool, decode }
 
 // Returns the tool that a memory describes, if it describes one.
 pub fn described(memory: Memory) -> Tool? {
@@ -29,8 +30,10 @@ pub spec fn Stay.uses_once_charged(self, tool: Tool, slot: Slot) -> Int {
 }
 
 // Whether this is the tool that was attached, with its bill and the uses that will leave.
-pub spec fn Stay.admits(self, tool: Tool, bill: Bill, uses: Uses) -> Bool {
-  described(@memory) == tool and @bill() == bill and uses == @uses_once_charged(tool, bill.slot)
+pub spec fn Stay.admits(self, admitted: Admitted) -> Bool {
+  described(@memory) == admitted.tool
+    and @bill() == admitted.bill
+    and admitted.uses_left == @uses_once_charged(admitted.tool, admitted.bill.slot)
 }
 
 pub spec fn Stay.is_untouched(self, eeprom: Eeprom, ledger: Ledger) -> Bool {

@@ -3,7 +3,7 @@
 
 import ./diagnosis { DiskFault }
 import ./history { History }
-import ./session { Samples }
+import ./motors { Samples }
 import ./tool { Tool }
 import ./units { DiskIndex, Sample, Target, degree }
 

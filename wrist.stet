@@ -7,7 +7,7 @@ pub module
 
 must not panic
 
-import ./bill { Bill, bill_for }
+import ./admission { Admitted, admit }
 import ./bus
 import ./course { Stand, follows }
 import ./diagnosis
@@ -16,14 +16,15 @@ import ./evidence { Frame, Milestones }
 import ./history { History }
 import ./ledger { Ledger }
 import ./motion
+import ./motors { Samples, Targets, at_rest }
 import ./reader { Reader }
 import ./receipt
-import ./session { Calibrations, Samples, Session, Targets, are_within_limits, at_rest }
+import ./session { Calibrations, Session, are_within_limits }
 import ./stay { Stay }
 import ./symptoms { is_spike, with_repeats }
 import ./tally
 import ./tension
-import ./tool { Memory, Tool, Uses, decode }
+import ./tool { Tool, Uses }
 import ./units { DiskIndex, Target, disk_count }
 
 pub type Arm = tally.Arm
@@ -90,10 +91,6 @@ pub data Report {
   cables: [Calibration; disk_count],
 }
 
-// A tool whose memory allows a session. Nothing else is kept while it waits for its wrist to be
-// held.
-data Admitted { tool: Tool, bill: Bill, uses_left: Uses }
-
 type Phase =
   | no_tool
   | reading(Reader, Procedure?)
@@ -126,10 +123,10 @@ pub fn Driver.report(self) -> Report? {
   :powered(session) = @phase else return none
   :ready(cables) = session.stage else return none
   Report {
-    tool: session.tool,
-    procedure: session.bill.procedure,
-    is_resumed: session.bill.is_resumption(),
-    uses_left: session.uses_left,
+    tool: session.admitted.tool,
+    procedure: session.admitted.bill.procedure,
+    is_resumed: session.admitted.bill.is_resumption(),
+    uses_left: session.admitted.uses_left,
     cables: cables.calibrations,
   }
 }
@@ -237,7 +234,7 @@ fn Driver.advance(edit self, sensors: Sensors) -> Transfer? fails Diagnosis {
   match edit @phase {
     :powered(session) => {
       if session.stage is :charging(_, _) | :ready(_) {
-        samples = @history.without_spikes(sensors.disks, session.tool)
+        samples = @history.without_spikes(sensors.disks, session.admitted.tool)
 
         // Only the charge asks, so a session's ticks are spared the comparison.
         has_spike = session.stage is :charging(_, _) and samples != sensors.disks
@@ -249,8 +246,7 @@ fn Driver.advance(edit self, sensors: Sensors) -> Transfer? fails Diagnosis {
         return session.advance(sensors.disks, has_spike: false, sensors.reply, edit @ledger)
       }
 
-      @phase =
-        :waiting(Admitted { tool: session.tool, bill: session.bill, uses_left: session.uses_left })
+      @phase = :waiting(session.admitted)
     }
     :no_tool => {
       @phase = :reading(Reader(), sensors.procedure)
@@ -268,23 +264,9 @@ fn Driver.advance(edit self, sensors: Sensors) -> Transfer? fails Diagnosis {
   none
 }
 
-fn admit(memory: Memory, ledger: Ledger, procedure: Procedure?) -> Admitted fails Diagnosis {
-  claim if succeeds {
-    result.uses_left
-      == Stay { memory, ledger, procedure }.uses_once_charged(result.tool, result.bill.slot)
-  }
-
-  tool = decode(memory) catch reason { fail :description(reason) }
-  bill = bill_for(tool, memory, ledger, procedure) else fail :used_up
-  var once_charged = copy memory
-  once_charged[tally.mark_address(bill.slot)] = tally.used
-  proof tally.one_slot_is_one_use(memory, once_charged, bill.slot, tool.rated_uses)
-  Admitted { tool, bill, uses_left: tally.uses_left(once_charged, tool.rated_uses) }
-}
-
 fn start_if_held(admitted: Admitted, sensors: Sensors) -> Phase fails Diagnosis {
   if not sensors.is_wrist_held { return :waiting(admitted) }
-  :powered(Session(admitted.tool, admitted.bill, admitted.uses_left, sensors.disks))
+  :powered(Session(admitted, sensors.disks))
 }
 
 // The rest of this file is for the proofs in proved.stet.
@@ -303,7 +285,7 @@ internal spec fn Powered.stand(self) -> Stand { Stand { targets: @targets, place
 internal spec fn Driver.powered(self) -> Powered? {
   :powered(session) = @phase else return none
   Powered {
-    tool: session.tool,
+    tool: session.admitted.tool,
     targets: session.targets,
     calibrations: session.calibrations(),
     places: session.stand().places,
@@ -357,7 +339,7 @@ internal spec fn Driver.agrees_with(self, eeprom: Eeprom, stay: Stay, has_moved:
       and stay.is_untouched(eeprom, @ledger)
       and reader.agrees_with(eeprom)
     :waiting(admitted) => not has_moved
-      and stay.admits(admitted.tool, admitted.bill, admitted.uses_left)
+      and stay.admits(admitted)
       and stay.is_untouched(eeprom, @ledger)
       and eeprom.under_way is none
     :powered(session) =>
