@@ -52,7 +52,7 @@ pub spec fn Charge.keeps_to(self, payment: Payment, bytes: Memory) -> Bool {
     and if @is_writing and @wanted() is some((address, _)) { payment.may_tear(bytes, address) }
 }
 
-// Takes one tick's reply, and returns the transfer to start.
+// Takes one tick's reply, and returns the transfer to start. A confirmed charge does nothing more.
 pub fn Charge.step(edit self, reply: Reply) -> Transfer? fails MemoryFault {
   claim @bill == old @bill
   claim if succeeds and result is some(:write(address, byte)) {
@@ -70,6 +70,7 @@ pub fn Charge.step(edit self, reply: Reply) -> Transfer? fails MemoryFault {
     }
   }
 
+  if @is_confirmed() { return none }
   if @link.receive(reply) is some(byte) { @accept(byte) }
   @link.send(try @next_transfer())
 }

@@ -5,7 +5,7 @@ import ./admission { Admitted }
 import ./bus { Reply, Transfer }
 import ./charge { Charge }
 import ./course { Stand, follows }
-import ./diagnosis { Diagnosis }
+import ./diagnosis { Diagnosis, DiskFault }
 import ./eeprom { Eeprom, Event }
 import ./engagement { Probe }
 import ./evidence { Frame, Milestones, Pull, Round, frame_of }
@@ -17,7 +17,7 @@ import ./symptoms { is_near_pretension, is_overloaded, shows, shows_in_charge }
 import ./tally { used }
 import ./tension { Calibration, Tensioner, is_slack }
 import ./tool { Tool }
-import ./units { DiskIndex, Pose, disk_count }
+import ./units { DiskIndex, Pose, Sample, disk_count }
 
 // A cable's load may dip for a moment as the wrist reverses.
 const max_slack_ticks = 10
@@ -122,14 +122,8 @@ pub spec fn Session.slack_ticks(self, disk: DiskIndex) -> Int {
 }
 
 // Does all of a tick's work that doesn't depend on the request, and returns the transfer to start.
-// In the charge, `has_spike` says that some sample has its motor's last torque for the real one.
-pub fn Session.advance(
-  edit self,
-  samples: Samples,
-  has_spike: Bool,
-  reply: Reply,
-  edit ledger: Ledger,
-) -> Transfer? fails Diagnosis {
+pub fn Session.advance(edit self, samples: Samples, reply: Reply, edit ledger: Ledger) -> Transfer?
+    fails Diagnosis {
   // The disks' traces go on bearing out the session.
   claim every disk: DiskIndex, trace: [Frame], seen: Milestones, step: Int {
     // Once the session is ready, `follow` takes the step.
@@ -164,7 +158,7 @@ pub fn Session.advance(
     }
   }
 
-  claim if (old self).stage is :ready(_) { @stage is :ready(_) }
+  claim ((old self).stage is :ready(_)) == (@stage is :ready(_))
   claim if @stage is :ready(_) {
     @stand() == (old self).stand() and @calibrations() == (old self).calibrations()
   }
@@ -182,10 +176,6 @@ pub fn Session.advance(
   // Only the charge uses the memory, and the count stays accounted for.
   claim if succeeds and result is not none {
     @stage is :charging(_, _) and (old self).stage is :charging(_, _)
-  }
-
-  claim if @stage is :ready(_) and (old self).stage is not :ready(_) {
-    (old self).stage is :charging(_, _) and not has_spike
   }
 
   claim if succeeds and @is_paid() and not (old self).is_paid() {
@@ -225,21 +215,30 @@ pub fn Session.advance(
     }
     :charging(cables, charge) => {
       // The wrist is still, so a dip isn't excused. Waiting one out could cost a broken tool a use.
-      check_pretension(samples, @admitted.tool)
-      if not charge.is_confirmed() {
-        transfer = charge.step(reply) catch fault { fail :memory(fault) }
-        if not charge.is_confirmed() { return transfer }
+      for i, sample in samples {
+        if tension_fault(sample, @admitted.tool) is some(fault) { fail :disk(i, fault) }
       }
 
-      // A spike may be the start of a true overload. The use stays owed until that's known.
-      if has_spike { return none }
-      if not @admitted.bill.is_resumption() { ledger.close(@admitted.tool.serial) }
-      @stage = :ready(cables)
+      return charge.step(reply) catch fault { fail :memory(fault) }
     }
     :ready(cables) => cables.watch(samples, @admitted.tool)
   }
 
   none
+}
+
+// Begins the session once it's paid for, in a tick whose real readings are all in range. One that
+// was passed over as a spike may be the start of a true overload, so the use stays owed until then.
+pub fn Session.begin_if_due(edit self, readings: Samples, edit ledger: Ledger) {
+  :charging(cables, charge) = @stage else return
+  Admitted { tool, bill, .. } = @admitted
+  if not charge.is_confirmed()
+      or readings.any(reading => tension_fault(reading, tool) is not none) {
+    return
+  }
+
+  if not bill.is_resumption() { ledger.close(tool.serial) }
+  @stage = :ready(cables)
 }
 
 // Steps the targets toward a request, and returns how much of it fits. Returns none if it's
@@ -283,11 +282,10 @@ pub spec fn are_within_limits(targets: Targets, calibrations: Calibrations, tool
 
 // Until a session begins, no tissue loads a cable. So one that's far from its pretension has moved
 // since it was measured, and its home is wrong.
-fn check_pretension(samples: Samples, tool: Tool) fails Diagnosis {
-  for i, sample in samples {
-    if 2 * Int(sample.torque) < tool.torques.pretension { fail :disk(i, :tension_lost) }
-    if 2 * Int(sample.torque) > 3 * tool.torques.pretension { fail :disk(i, :too_tight) }
-  }
+fn tension_fault(sample: Sample, tool: Tool) -> DiskFault? {
+  if 2 * Int(sample.torque) < tool.torques.pretension { return :tension_lost }
+  if 2 * Int(sample.torque) > 3 * tool.torques.pretension { return :too_tight }
+  none
 }
 
 fn engage(edit probes: [Probe; disk_count], edit targets: Targets, samples: Samples, tool: Tool)

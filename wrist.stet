@@ -235,15 +235,14 @@ fn Driver.advance(edit self, sensors: Sensors) -> Transfer? fails Diagnosis {
     :powered(session) => {
       if session.stage is :charging(_, _) | :ready(_) {
         samples = @history.without_spikes(sensors.disks, session.admitted.tool)
-
-        // Only the charge asks, so a session's ticks are spared the comparison.
-        has_spike = session.stage is :charging(_, _) and samples != sensors.disks
-        return session.advance(samples, has_spike, sensors.reply, edit @ledger)
+        transfer = session.advance(samples, sensors.reply, edit @ledger)
+        session.begin_if_due(sensors.disks, edit @ledger)
+        return transfer
       }
 
       // The disks are being driven into their stops, so no spike is passed over.
       if sensors.is_wrist_held {
-        return session.advance(sensors.disks, has_spike: false, sensors.reply, edit @ledger)
+        return session.advance(sensors.disks, sensors.reply, edit @ledger)
       }
 
       @phase = :waiting(session.admitted)
