@@ -3,7 +3,7 @@
 
 import ./motion { Fraction, Places }
 import ./motors { Targets }
-import ./session { Calibrations }
+import ./tension { Calibrations }
 import ./tool { Stretch, Tool }
 import ./units { DiskIndex, Pose, disk_count }
 

@@ -15,11 +15,6 @@ pub fn at_rest(samples: Samples) -> Targets {
   [samples[0].position, samples[1].position, samples[2].position, samples[3].position]
 }
 
-// Targets that are this close to real positions have room to move without overflowing.
-pub spec fn are_near(targets: Targets, samples: Samples) -> Bool {
-  every i in 0..disk_count { (targets[i] - samples[i].position).abs() <= max_lag }
-}
-
 pub fn check_motors(samples: Samples, targets: Targets, tool: Tool) fails Diagnosis {
   for i, sample in samples {
     if Int(sample.torque).abs() > tool.torques.overload { fail :disk(i, :overloaded) }

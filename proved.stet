@@ -17,7 +17,7 @@ import ./evidence { Frame, Milestones, Pull, Round, frame_of, is_held, is_pushed
 import ./ledger { Ledger }
 import ./motors { Samples, Targets }
 import ./receipt { receipt_at, receipt_in, resumed_address, set }
-import ./session { Calibrations, are_within_limits }
+import ./session { are_within_limits }
 import ./stay { Stay, described }
 import ./symptoms {
   is_near_pretension, is_overloaded, is_spike, is_stalled, is_under_a_quarter, shows,
@@ -26,6 +26,7 @@ import ./symptoms {
 import ./tally {
   Slot, arm_address, differ_only_in, is_unused, mark_address, one_slot_is_one_use, uses_left,
 }
+import ./tension { Calibrations }
 import ./tool { Cable, Memory, Tool, Uses }
 import ./units { Direction, DiskIndex, Pose, Sample, degree, disk_count }
 import ./wrist { Arm, Driver, Fraction, Output, Procedure, Sensors }

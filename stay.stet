@@ -42,6 +42,11 @@ pub spec fn Stay.is_untouched(self, eeprom: Eeprom, ledger: Ledger) -> Bool {
     and eeprom.under_way is not some(:write(_, _))
 }
 
+// The tool has been admitted, and its charge hasn't begun.
+pub spec fn Stay.awaits_charge(self, admitted: Admitted, eeprom: Eeprom, ledger: Ledger) -> Bool {
+  @admits(admitted) and @is_untouched(eeprom, ledger) and eeprom.under_way is none
+}
+
 pub spec fn Stay.payment(self, bill: Bill) -> Payment {
   Payment { start: @memory, bill, arm: @ledger.arm }
 }

@@ -1,9 +1,9 @@
 // The faults that stop a tool, as NOTES.md gives them. Only proofs use this. It shares no constant
 // or helper with the driver, so that one slip can't change both.
 
-import ./diagnosis { DiskFault }
+import ./diagnosis { Diagnosis, DiskFault }
 import ./history { History }
-import ./motors { Samples }
+import ./motors { Samples, Targets }
 import ./tool { Tool }
 import ./units { DiskIndex, Sample, Target, degree }
 
@@ -33,7 +33,22 @@ pub spec fn shows(fault: DiskFault, sample: Sample, target: Target, tool: Tool) 
   }
 }
 
-// The same during the charge, when a cable may also be blamed for its tension.
+pub spec fn has_motor_fault(samples: Samples, targets: Targets, tool: Tool) -> Bool {
+  any i, sample in samples {
+    is_overloaded(sample, tool) or is_stalled(sample, targets[i])
+  }
+}
+
+pub spec fn names_motor_fault(
+  diagnosis: Diagnosis,
+  samples: Samples,
+  targets: Targets,
+  tool: Tool,
+) -> Bool {
+  diagnosis is :disk(i, fault) and shows(fault, samples[i], targets[i], tool)
+}
+
+// Like `shows`, during the charge, when a cable may also be blamed for its tension.
 pub spec fn shows_in_charge(fault: DiskFault, sample: Sample, target: Target, tool: Tool) -> Bool {
   is_far = not is_near_pretension(sample, tool)
   match fault {

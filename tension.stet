@@ -10,9 +10,10 @@ import ./back_stop { BackStop }
 import ./diagnosis { DiskFault }
 import ./evidence { Frame, Pull, Round, frame_of, rises_to, stays_over, stays_under }
 import ./gauge { Gauge, pass_length, top_speed }
+import ./motors { Targets }
 import ./symptoms { is_under_a_quarter }
 import ./tool { Span, Stretch, Tool, Torques }
-import ./units { Nudge, Position, Sample, Target, degree }
+import ./units { Nudge, Position, Sample, Target, degree, disk_count }
 
 const speed = 20
 
@@ -28,6 +29,12 @@ const clearance = degree / 2
 
 // Home is where the disk holds its cable at the pretension.
 pub data Calibration { home: Position, stretch: Stretch }
+
+pub type Calibrations = [Calibration; disk_count]
+
+pub fn homes(calibrations: Calibrations) -> Targets {
+  [calibrations[0].home, calibrations[1].home, calibrations[2].home, calibrations[3].home]
+}
 
 // Where the torque rose to the pretension, and then to the proof torque.
 data Rise { taut: Position, peak: Position }
@@ -110,7 +117,7 @@ pub fn Tensioner.step(edit self, sample: Sample, target: Target, tool: Tool) -> 
   }
 
   // A cable is only blamed for how far its motor has really turned. If that's stuck, the target
-  // goes on until the session sees a stall.
+  // goes on until that's seen as a stall.
   if sample.position < @start - tool.max_travel { fail :stays_loaded }
   if sample.position > @start + tool.max_stretch + overrun { fail :tension_lost }
 

@@ -19,11 +19,12 @@ import ./motion
 import ./motors { Samples, Targets, at_rest }
 import ./reader { Reader }
 import ./receipt
-import ./session { Calibrations, Session, are_within_limits }
+import ./session { Session, SlackTicks, are_within_limits }
+import ./start_up { Charging, Engaging, Tensioning }
 import ./stay { Stay }
 import ./symptoms { is_spike, with_repeats }
 import ./tally
-import ./tension
+import ./tension { Calibrations }
 import ./tool { Tool, Uses }
 import ./units { DiskIndex, Target, disk_count }
 
@@ -95,7 +96,10 @@ type Phase =
   | no_tool
   | reading(Reader, Procedure?)
   | waiting(Admitted)
-  | powered(Session)
+  | engaging(Engaging)
+  | tensioning(Tensioning)
+  | charging(Charging)
+  | ready(Session)
   | failed(Diagnosis)
 
 pub type Driver { ledger: Ledger, phase: Phase = :no_tool, history: History = History() }
@@ -108,26 +112,24 @@ pub fn Driver.status(self) -> Status {
     :no_tool => :no_tool
     :reading(_, _) => :reading
     :waiting(_) => :waiting
+    :engaging(_) => :engaging
+    :tensioning(_) => :tensioning
+    :charging(_) => :charging
+    :ready(_) => :ready
     :failed(diagnosis) => :failed(diagnosis)
-    :powered(session) => match session.stage {
-      :engaging(_) => :engaging
-      :tensioning(_) => :tensioning
-      :charging(_, _) => :charging
-      :ready(_) => :ready
-    }
   }
 }
 
 // Returns none unless the driver is ready.
 pub fn Driver.report(self) -> Report? {
-  :powered(session) = @phase else return none
-  :ready(cables) = session.stage else return none
+  :ready(session) = @phase else return none
+  Admitted { tool, bill, uses_left } = session.admitted
   Report {
-    tool: session.admitted.tool,
-    procedure: session.admitted.bill.procedure,
-    is_resumed: session.admitted.bill.is_resumption(),
-    uses_left: session.admitted.uses_left,
-    cables: cables.calibrations,
+    tool,
+    procedure: bill.procedure,
+    is_resumed: bill.is_resumption(),
+    uses_left,
+    cables: session.calibrations,
   }
 }
 
@@ -199,11 +201,10 @@ pub fn Driver.tick(edit self, sensors: Sensors, request: Pose) -> Output {
 
 fn Driver.answer(edit self, request: Pose, sensors: Sensors, transfer: Transfer?) -> Output {
   claim (result.motion is not :refused) == ((old self).status() is :ready)
-  claim result.transfer == transfer and result.is_powered == (@phase is :powered(_))
+  claim result.transfer == transfer and result.is_powered == (@powered() is not none)
   claim if result.motion is :refused {
     identical(self, old self)
-      and result.targets
-        == if @phase is :powered(session) { session.targets } else { at_rest(sensors.disks) }
+      and result.targets == (@powered()?.targets else at_rest(sensors.disks))
   }
 
   claim if result.motion.part() is some(part) {
@@ -213,18 +214,28 @@ fn Driver.answer(edit self, request: Pose, sensors: Sensors, transfer: Transfer?
       and follows(request, part, last.stand(), now.stand(), report.cables, report.tool)
   }
 
-  if edit @phase is :powered(session) {
-    motion: Motion = match session.follow(request) {
-      none => :refused
-      some(fraction) => if fraction.is_whole() { :followed } else { :scaled_back(fraction) }
+  var motion: Motion = :refused
+  targets = match edit @phase {
+    :no_tool | :reading(_, _) | :waiting(_) | :failed(_) => return Output {
+      targets: at_rest(sensors.disks),
+      is_powered: false,
+      transfer,
+      motion,
     }
-
-    return Output { targets: session.targets, is_powered: true, transfer, motion }
+    :engaging(engaging) => engaging.targets
+    :tensioning(tensioning) => tensioning.targets
+    :charging(charging) => charging.targets()
+    :ready(session) => {
+      fraction = session.follow(request)
+      motion = if fraction.is_whole() { :followed } else { :scaled_back(fraction) }
+      session.targets
+    }
   }
 
-  Output { targets: at_rest(sensors.disks), is_powered: false, transfer, motion: :refused }
+  Output { targets, is_powered: true, transfer, motion }
 }
 
+// Does all of a tick's work that doesn't depend on the request, and returns the transfer to start.
 fn Driver.advance(edit self, sensors: Sensors) -> Transfer? fails Diagnosis {
   if not sensors.is_tool_present {
     @phase = :no_tool
@@ -232,21 +243,6 @@ fn Driver.advance(edit self, sensors: Sensors) -> Transfer? fails Diagnosis {
   }
 
   match edit @phase {
-    :powered(session) => {
-      if session.stage is :charging(_, _) | :ready(_) {
-        samples = @history.without_spikes(sensors.disks, session.admitted.tool)
-        transfer = session.advance(samples, sensors.reply, edit @ledger)
-        session.begin_if_due(sensors.disks, edit @ledger)
-        return transfer
-      }
-
-      // The disks are being driven into their stops, so no spike is passed over.
-      if sensors.is_wrist_held {
-        return session.advance(sensors.disks, sensors.reply, edit @ledger)
-      }
-
-      @phase = :waiting(session.admitted)
-    }
     :no_tool => {
       @phase = :reading(Reader(), sensors.procedure)
       @history = History()
@@ -257,6 +253,25 @@ fn Driver.advance(edit self, sensors: Sensors) -> Transfer? fails Diagnosis {
       @phase = start_if_held(admit(reader.memory, @ledger, procedure), sensors)
     }
     :waiting(admitted) => @phase = start_if_held(admitted, sensors)
+
+    // These two drive the disks into their stops, so they need the cannula, and pass no spike over.
+    :engaging(engaging) if not sensors.is_wrist_held => @phase = :waiting(engaging.admitted)
+    :engaging(engaging) => {
+      engaging.step(sensors.disks)
+      if engaging.is_done() { @phase = :tensioning(Tensioning(engaging)) }
+    }
+    :tensioning(tensioning) if not sensors.is_wrist_held => @phase = :waiting(tensioning.admitted)
+    :tensioning(tensioning) => if tensioning.step(sensors.disks) is some(calibrations) {
+      @phase = :charging(Charging(tensioning.admitted, calibrations, edit @ledger))
+    }
+
+    :charging(charging) => {
+      samples = @history.without_spikes(sensors.disks, charging.admitted.tool)
+      transfer = charging.step(samples, sensors.reply)
+      if not charging.is_done(sensors.disks) { return transfer }
+      @phase = :ready(charging.begin_session(edit @ledger))
+    }
+    :ready(session) => session.watch(@history.without_spikes(sensors.disks, session.admitted.tool))
     :failed(_) => {}
   }
 
@@ -265,7 +280,7 @@ fn Driver.advance(edit self, sensors: Sensors) -> Transfer? fails Diagnosis {
 
 fn start_if_held(admitted: Admitted, sensors: Sensors) -> Phase fails Diagnosis {
   if not sensors.is_wrist_held { return :waiting(admitted) }
-  :powered(Session(admitted, sensors.disks))
+  :engaging(Engaging(admitted, sensors.disks))
 }
 
 // The rest of this file is for the proofs in proved.stet.
@@ -276,24 +291,28 @@ internal spec data Powered {
   targets: Targets,
   calibrations: Calibrations? = none,
   places: motion.Places = [0; disk_count],
-  slack_ticks: [Int; disk_count] = [0; disk_count],
+  slack_ticks: [SlackTicks; disk_count] = [0; disk_count],
 }
 
 internal spec fn Powered.stand(self) -> Stand { Stand { targets: @targets, places: @places } }
 
 internal spec fn Driver.powered(self) -> Powered? {
-  :powered(session) = @phase else return none
-  Powered {
-    tool: session.admitted.tool,
-    targets: session.targets,
-    calibrations: session.calibrations(),
-    places: session.stand().places,
-    slack_ticks: [
-      session.slack_ticks(0),
-      session.slack_ticks(1),
-      session.slack_ticks(2),
-      session.slack_ticks(3),
-    ],
+  match @phase {
+    :no_tool | :reading(_, _) | :waiting(_) | :failed(_) => none
+    :engaging(stage) => Powered { tool: stage.admitted.tool, targets: stage.targets }
+    :tensioning(stage) => Powered { tool: stage.admitted.tool, targets: stage.targets }
+    :charging(stage) => Powered {
+      tool: stage.admitted.tool,
+      targets: stage.targets(),
+      calibrations: stage.calibrations,
+    }
+    :ready(session) => Powered {
+      tool: session.admitted.tool,
+      targets: session.targets,
+      calibrations: session.calibrations,
+      places: session.mover.places,
+      slack_ticks: session.slack_ticks,
+    }
   }
 }
 
@@ -306,14 +325,32 @@ internal spec fn Driver.is_backed_by(
   trace: [Frame],
   seen: Milestones,
 ) -> Bool {
-  @phase is :powered(session) and session.is_backed_by(disk, trace, seen)
+  Powered { tool, calibrations, .. } = @powered() else return false
+  if @phase is :engaging(stage) {
+    return stage.probes[disk].is_backed_by(trace, seen.round, tool)
+  }
+
+  seen.round.is_in(trace, tool)
+    and if @phase is :tensioning(stage) {
+      stage.tensioners[disk].is_backed_by(trace, seen.round, seen.pull, tool)
+    } else {
+      calibrations is some(cables) and seen.pull.is_in(trace, seen.round, cables[disk], tool)
+    }
 }
 
+// Notes `now` as the latest tick of whatever one disk is doing.
 internal spec fn Driver.note(self, disk: DiskIndex, seen: Milestones, now: Int) -> Milestones {
-  if @phase is :powered(session) { session.note(disk, seen, now) } else { seen }
+  match @phase {
+    :engaging(stage) => Milestones { ..seen, round: stage.probes[disk].note(seen.round, now) }
+    :tensioning(stage) => Milestones { ..seen, pull: stage.tensioners[disk].note(seen.pull, now) }
+    else => seen
+  }
 }
 
-internal spec fn Driver.is_paid(self) -> Bool { @phase is :powered(session) and session.is_paid() }
+// Whether the charge has read its last byte back. A spike may still be holding the session back.
+internal spec fn Driver.is_paid(self) -> Bool {
+  @phase is :ready(_) or (@phase is :charging(charging) and charging.is_paid())
+}
 
 internal spec fn Driver.ledger(self) -> Ledger { @ledger }
 
@@ -337,12 +374,13 @@ internal spec fn Driver.agrees_with(self, eeprom: Eeprom, stay: Stay, has_moved:
       and procedure == stay.procedure
       and stay.is_untouched(eeprom, @ledger)
       and reader.agrees_with(eeprom)
-    :waiting(admitted) => not has_moved
-      and stay.admits(admitted)
-      and stay.is_untouched(eeprom, @ledger)
-      and eeprom.under_way is none
-    :powered(session) =>
-      has_moved == (session.stage is :ready(_)) and session.agrees_with(eeprom, @ledger, stay)
+    :waiting(admitted) => not has_moved and stay.awaits_charge(admitted, eeprom, @ledger)
+    :engaging(stage) => not has_moved and stay.awaits_charge(stage.admitted, eeprom, @ledger)
+    :tensioning(stage) => not has_moved and stay.awaits_charge(stage.admitted, eeprom, @ledger)
+    :charging(stage) => not has_moved and stage.agrees_with(eeprom, @ledger, stay)
+    :ready(session) => has_moved
+      and stay.admits(session.admitted)
+      and stay.is_closed(eeprom, @ledger, session.admitted.tool, session.admitted.bill)
     :failed(_) => stay.is_accounted(eeprom, @ledger, has_moved)
   }
 }
