@@ -18,9 +18,9 @@ const max_writes = 3
 const max_reads = 5
 
 pub type Charge {
-  pub readonly bill: Bill,
+  bill: Bill,
   arm: Arm,
-  pub readonly stage: Step,
+  stage: Step,
   is_writing: Bool = false,
   writes: Int = 0,
   last_read: u8? = none,  // This is waiting for a second read to agree with it.
@@ -54,7 +54,6 @@ pub spec fn Charge.keeps_to(self, payment: Payment, bytes: Memory) -> Bool {
 
 // Takes one tick's reply, and returns the transfer to start. A confirmed charge does nothing more.
 pub fn Charge.step(edit self, reply: Reply) -> Transfer? fails MemoryFault {
-  claim @bill == old @bill
   claim if succeeds and result is some(:write(address, byte)) {
     @bill.wanted(@stage, @arm) == (address, byte)
   }

@@ -52,7 +52,7 @@ pub spec fn Payment.may_tear(self, bytes: Memory, address: u8) -> Bool {
   } else {
     (address == arm_address(@bill.slot) and is_unused(bytes, @bill.slot))
       or (address == mark_address(@bill.slot) and bytes[arm_address(@bill.slot)] == @arm)
-      or receipt_at <= address < seal_address
+      or (@bill.procedure is not none and receipt_at <= address < seal_address)
   }
 }
 
@@ -87,7 +87,8 @@ spec fn Payment.may_change(self, at: Int) -> Bool {
   if @bill.is_resumption() { return at == resumed_address }
   at == arm_address(@bill.slot)
     or at == mark_address(@bill.slot)
-    or receipt_at <= at <= seal_address
+    or (@bill.procedure is not none and receipt_at <= at <= seal_address)
+    or (is_sealed(@start) and at == seal_address)
     or (@bill.first is :unsigning(slot) and at == arm_address(slot))
 }
 

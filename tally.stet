@@ -53,12 +53,6 @@ internal spec fn is_free_or_signed(memory: Memory, slot: Slot, arm: Arm) -> Bool
   is_unused(memory, slot) or memory[arm_address(slot)] == arm
 }
 
-internal spec fn differ_only_in(a: Memory, b: Memory, slot: Slot) -> Bool {
-  every at in 0..a.size {
-    at == arm_address(slot) or at == mark_address(slot) or a[at] == b[at]
-  }
-}
-
 internal spec fn marks_differ_only_in(a: Memory, b: Memory, slot: Slot) -> Bool {
   every other: Slot { other == slot or is_unused(a, other) == is_unused(b, other) }
 }

@@ -118,6 +118,31 @@ pub fn visit_spends_one_use(edit driver: Driver, edit eeprom: Eeprom, visit: Vis
   outcome
 }
 
+// A visit spends one use at most, and signs it, so that its arm can take it up again. If it has no
+// number, and no receipt to void, it changes no byte but that use's two.
+pub fn visit_signs_one_slot(edit driver: Driver, edit eeprom: Eeprom, visit: Visit) -> Outcome {
+  require driver.status() is :no_tool and eeprom.under_way is none
+
+  spec start = old eeprom.bytes
+  spec before = (old driver).ledger()
+  spec billed = Stay { memory: start, ledger: before, procedure: visit.procedure() }.slot()
+
+  claim every slot: Slot {
+    if is_unused(start, slot) != is_unused(eeprom.bytes, slot) {
+      slot == billed and if is_unused(start, slot) { eeprom.bytes[arm_address(slot)] == before.arm }
+    }
+  }
+
+  claim if visit.procedure() is none and not is_sealed(start) {
+    every at, byte in start {
+      eeprom.bytes[at] == byte
+        or (billed is some(slot) and (at == arm_address(slot) or at == mark_address(slot)))
+    }
+  }
+
+  run_visit(edit driver, edit eeprom, visit)
+}
+
 proof fn stay_is_one_use(stay: Stay, eeprom: Eeprom, ledger: Ledger, has_moved: Bool) {
   require stay.is_accounted(eeprom, ledger, has_moved)
   claim described(eeprom.bytes) == described(stay.memory)
