@@ -28,11 +28,15 @@ pub type DiskFault =
   | not_caught
   | only_friction
   | holds_only(Direction)
+  // Its travel is too short, or it has no room to pay its cable out. A sensor that reads far too
+  // low hides the back stop, and gets this too.
   | jammed
   | cable_loose
   | stays_loaded
   | tension_lost
   | too_tight
+  // Its cable has too much friction, or its torque sensor is faulty: the driver can't tell which. A
+  // disk with too little slack to gauge its cable in can get this too.
   | cable_drags
   | too_stretchy
   | too_stiff

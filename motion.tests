@@ -2,7 +2,7 @@ import ./catalog { forceps }
 import ./tool { Cable }
 
 // With no flex, stretch plays no part, so the numbers are easy to work by hand.
-fn limp_forceps() -> Mover {
+fn flexless_forceps() -> Mover {
   Mover(Tool { ..forceps(), flex: 0 }, [6 * degree; disk_count])
 }
 
@@ -35,7 +35,7 @@ fn plain_goal(tool: Tool, stretches: [Stretch; disk_count], request: Pose) -> Li
 }
 
 test "each angle goes through its column of the matrix" {
-  var mover = limp_forceps()
+  var mover = flexless_forceps()
   expect mover.settle(Pose { pitch: 20_000 }).is_whole()
   expect mover.offsets() == [15_000, 15_000, -15_000, -15_000]
   expect mover.settle(Pose { pitch: 20_000, yaw: -10_000, grip: 4000 }).is_whole()
@@ -50,7 +50,7 @@ test "a stretchier cable's disk turns further" {
 }
 
 test "a request at a limit is followed, and one past it is scaled back as a whole" {
-  var mover = limp_forceps()
+  var mover = flexless_forceps()
   expect mover.settle(Pose { yaw: 80_000 }).is_whole()
   expect not mover.settle(Pose { yaw: 80_001 }).is_whole()
   expect mover.offsets() == [80_000, -80_000, 80_000, -80_000]
@@ -69,7 +69,7 @@ test "a cable with no room to pull allows none of a request that pulls it" {
 }
 
 test "a jump is spread over ticks, with the disks in proportion" {
-  var mover = limp_forceps()
+  var mover = flexless_forceps()
   _ = mover.follow(Pose { pitch: 40_000, yaw: 10_000 })
   expect mover.offsets() == [500, 250, -250, -500]
 }

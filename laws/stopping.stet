@@ -3,7 +3,8 @@
 
 part of proved
 
-// No motor is powered in a tick in which any is overloaded, at whatever stage.
+// No motor is powered in a tick in which any is overloaded, unless that's a spike and the charge
+// has started. true_overload_is_stopped says what follows for the sensors' own readings.
 pub fn overload_is_never_powered(edit driver: Driver, tick: Tick) -> Output {
   spec samples = (old driver).counted(tick.sensors.disks)
 

@@ -3,7 +3,7 @@
 import wrist { Diagnosis, Pose, degree }
 import ../bench { Bench, Build, Specimen }
 import ../catalog { forceps }
-import ../tool { Tool, Torques }
+import ../tool { Tool }
 import ./helpers { Design, Misreading, attached, refusal, start_up_with, stiff_tool, tick_with }
 
 const request = Pose { pitch: 30 * degree }
@@ -122,24 +122,4 @@ test "a sensor with the noise and offset that README.md allows gets its session"
 
   var bench = attached(Specimen(tool, [build; 4]), seed)
   expect start_up_with(edit bench, high_by(pretension * offset / 100), request) == :ready
-}
-
-// The softest cable that a description allows has the furthest to go before it's slack.
-test "gauging a cable's friction adds under half a second to start-up" {
-  soft = Tool {
-    ..forceps(),
-    torques: Torques { pretension: 148, proof: 296, overload: 450 },
-    max_travel: 300 * degree,
-    max_stretch: 30 * degree,
-  }
-
-  (specimen, ticks_without) = each(
-    (Specimen(forceps()), 2859),
-    (stiff_tool(), 2967),
-    (Specimen(soft, [Build { cable_stiffness: 5, friction: 0, noise: 0 }; 4]), 8544),
-  )
-
-  var bench = attached(specimen)
-  for _ in 0..ticks_without + 500 { _ = bench.tick() }
-  expect bench.driver.status() == :ready
 }

@@ -4,8 +4,8 @@ import wrist { Output, Pose, Sample, Sensors, degree }
 import ../bench { Build, Specimen }
 import ../catalog { forceps }
 import ../simulation/disk { Disk }
-import ../tool { Tool }
-import ./helpers { Rating, attached, bench_at, longest_start_up, new_bench, run_until }
+import ../tool { Tool, Torques }
+import ./helpers { Rating, attached, bench_at, longest_start_up, new_bench, run_until, stiff_tool }
 
 type AnyAngle = Int where 0 <= it < 360 * degree
 type AnyStart = Int where 0 <= it <= 120 * degree
@@ -175,6 +175,27 @@ fn plausible(wild: Sensors, last: Output) -> Sensors {
   }
 
   sensors
+}
+
+// A soft cable has further to go at each step of tensioning. This one stretches nearly 30 degrees,
+// which is the most that a description allows.
+test "a tool is ready in 3.2 seconds, or in 9 with the softest cables" {
+  soft = Tool {
+    ..forceps(),
+    torques: Torques { pretension: 148, proof: 296, overload: 450 },
+    max_travel: 300 * degree,
+    max_stretch: 30 * degree,
+  }
+
+  (specimen, ticks) = each(
+    (Specimen(forceps()), 3200),
+    (stiff_tool(), 3200),
+    (Specimen(soft, [Build { cable_stiffness: 5, friction: 0, noise: 0 }; 4]), 9000),
+  )
+
+  var bench = attached(specimen)
+  for _ in 0..ticks { _ = bench.tick() }
+  expect bench.driver.status() == :ready
 }
 
 // The motors follow their targets here, so that the driver keeps going.

@@ -104,11 +104,10 @@ test "a spike isn't blamed for another motor's overload" {
   expect_stops(edit bench, given, 2, :disk(3, :overloaded))
 }
 
-test "a spike at any tick of the charge but its last changes nothing" {
-  tick = each(1..=18)
-  if tick != 17 {
-    expect_goes_on(bench_at(:charging), readings(0, each(401, -401), [tick]))
-  }
+// This charge takes 17 ticks. A spike in the last holds the session back, which is tested below.
+test "a spike earlier in the charge, or just after it, changes nothing" {
+  tick = if each(true, false) { each(1..=16) } else { 18 }
+  expect_goes_on(bench_at(:charging), readings(0, each(401, -401), [tick]))
 }
 
 test "the charge still stops for a true overload, or a cable that's too tight" {
@@ -240,6 +239,7 @@ test "a driver does what one would whose spikes were taken out for it" (
 
   var bench = if starts_in_charge { bench_at(:charging) } else { holding() }
   if starts_in_charge and is_last_tick_upset {
+    // This is the charge's 17th and last tick, since they're counted from 0 here.
     given.push(Reading { tick: 16, motor: upsets[0].motor, torque: upsets[0].torque })
   }
 
