@@ -199,7 +199,9 @@ pub fn Driver.tick(edit self, sensors: Sensors, request: Pose) -> Output {
   @answer(request, sensors, transfer)
 }
 
-fn Driver.answer(edit self, request: Pose, sensors: Sensors, transfer: Transfer?) -> Output {
+// Steps a session toward the request, and says what the motors are to do. As a call, this would
+// cost each tick a nanosecond or two.
+inline fn Driver.answer(edit self, request: Pose, sensors: Sensors, transfer: Transfer?) -> Output {
   claim (result.motion is not :refused) == ((old self).status() is :ready)
   claim result.transfer == transfer and result.is_powered == (@powered() is not none)
   claim if result.motion is :refused {
