@@ -1,4 +1,4 @@
-// The faults that stop a tool, as NOTES.md gives them. Only proofs use this. It shares no constant
+// The faults that stop a tool, as README.md gives them. Only proofs use this. It shares no constant
 // or helper with the driver, so that one slip can't change both.
 
 import ./diagnosis { Diagnosis, DiskFault }
